@@ -1,0 +1,104 @@
+// How a virtual desktop is divided into panes. Lengths are in the desktop's own pixels.
+
+// Blocks are a whole number of rows high, and so is the strip of tabs at the top of a pane.
+pub const row_height = 40
+
+const min_pane_width = 160
+
+// A pane needs a row for its tabs, and one for its blocks.
+const min_pane_rows = 2
+
+pub table Desktop | width: Int | height: Int {
+  vga             | 640        | 480
+  svga            | 800        | 600
+  netbook         | 1024       | 600
+  xga             | 1024       | 768
+  hd              | 1280       | 720
+}
+
+pub fn Desktop.label(self) -> Text { "{@width} × {@height}" }
+
+// Panes are numbered down each column, from the left.
+pub table Frame | label: Str           | columns: Size | panes: Size {
+  single        | "One pane"           | 1             | 1
+  stacked       | "Top and bottom"     | 1             | 2
+  two_columns   | "Two columns"        | 2             | 2
+  split_right   | "Split on the right" | 2             | 3
+  split_left    | "Split on the left"  | 2             | 3
+  three_columns | "Three columns"      | 3             | 3
+  quarters      | "Four panes"         | 2             | 4
+}
+
+table is_split(frame: Frame, column: Int) -> Bool {
+  :stacked or :quarters | _ => true
+  :split_left           | 0 => true
+  :split_right          | 1 => true
+  _                     | _ => false
+}
+
+pub fn Frame.pane_names(self) -> List<Text> {
+  match self {
+    :single => ["Main"]
+    :stacked => ["Top", "Bottom"]
+    :two_columns => ["Left", "Right"]
+    :split_right => ["Left", "Top right", "Bottom right"]
+    :split_left => ["Top left", "Bottom left", "Right"]
+    :three_columns => ["Left", "Middle", "Right"]
+    :quarters => ["Top left", "Bottom left", "Top right", "Bottom right"]
+  }
+}
+
+pub type Percent = Int where 0 <= it <= 100
+
+// Where the dividers are. They're shares of the desktop, so that a layout fits any size of it.
+pub data Splits { left: Percent = 50, right: Percent = 67, top: Percent = 50 }
+
+pub data Point { x: Int, y: Int }
+
+// The straight-line distance, to the nearest pixel.
+pub fn Point.distance_to(self, other: Point) -> Int {
+  (across, down) = (other.x - @x, other.y - @y)
+  ((4 * (across * across + down * down)).isqrt() + 1) / 2
+}
+
+pub data Area { x: Int, y: Int, width: Int, height: Int }
+
+pub fn Area.center(self) -> Point { Point { x: @x + @width / 2, y: @y + @height / 2 } }
+
+// How many rows of blocks a pane of this size shows at once.
+pub fn Area.visible_rows(self) -> Int { @height / row_height - 1 }
+
+pub fn Frame.areas(self, splits: Splits, desktop: Desktop) -> List<Area> {
+  edges = @column_edges(splits, desktop)
+  top = top_height(splits, desktop)
+  var areas = List<Area>()
+  for column in 0..@columns {
+    (x, width) = (edges[column], edges[column + 1] - edges[column])
+    if is_split(self, column) {
+      areas.push(Area { x, y: 0, width, height: top })
+      areas.push(Area { x, y: top, width, height: desktop.height - top })
+    } else {
+      areas.push(Area { x, y: 0, width, height: desktop.height })
+    }
+  }
+
+  areas
+}
+
+// Each divider stops where it leaves room for the columns on both sides of it.
+fn Frame.column_edges(self, splits: Splits, desktop: Desktop) -> List<Int> {
+  var edges: List<Int> = [0]
+  for column in 1..@columns {
+    wanted = desktop.width * (if column == 1 { splits.left } else { splits.right }) / 100
+    last_possible = desktop.width - min_pane_width * (@columns - column)
+    edges.push(wanted.clamp(edges[column - 1] + min_pane_width, last_possible))
+  }
+
+  edges + [desktop.width]
+}
+
+// The divider between stacked panes snaps to the nearest row.
+fn top_height(splits: Splits, desktop: Desktop) -> Int {
+  rows = (desktop.height * splits.top / 100 + row_height / 2) / row_height
+  rows.clamp(min_pane_rows, desktop.height / row_height - min_pane_rows) * row_height
+}
