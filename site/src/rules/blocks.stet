@@ -1,0 +1,18 @@
+// The things that an agent reads, fills in or presses.
+
+pub type BlockId = Int
+
+pub const max_block_rows = 8
+
+pub type BlockRows = Int where 1 <= it <= max_block_rows, "A block is 1 to 8 rows high."
+
+pub table Kind | label: Str       | usual_rows: BlockRows {
+  field        | "Customer field" | 1
+  notes        | "Notes"          | 3
+  button       | "Action button"  | 1
+}
+
+// `example` is only drawn, so that the screen looks like the real one.
+pub data Block { name: Text, kind: Kind, rows: BlockRows = 1, example: Text = "" }
+
+pub type Blocks = Map<BlockId, Block>

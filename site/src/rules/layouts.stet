@@ -1,0 +1,117 @@
+// A layout says which pane each tab is in, and which tab each block is on.
+import json { Json }
+import ./blocks { BlockId }
+import ./frames { Frame, Splits }
+
+pub type TabId = Int
+pub data Tab { key id: TabId, name: Text, pane: Size }
+pub data Placement { key block: BlockId, tab: TabId }
+
+// The tabs of a pane are in order from the left, and the blocks of a tab from the top.
+pub type Layout {
+  pub readonly frame: Frame,
+  pub readonly splits: Splits,
+  pub readonly tabs: List<Tab>,
+  pub readonly placements: List<Placement>,
+}
+  // No block is on the screen twice, and none is stranded on a tab or in a pane that has gone.
+  // allow(slow-guard): one screen holds tens of blocks.
+  claim every i, a in @placements {
+    every j, b in @placements { i == j or a.block != b.block }
+  }
+  // allow(slow-guard): one screen holds a few tabs.
+  claim every i, a in @tabs {
+    every j, b in @tabs { i == j or a.id != b.id }
+  }
+  // allow(slow-guard): one screen holds a few tabs.
+  claim every placement in @placements { @tabs.any(tab => tab.id == placement.tab) }
+  claim every tab in @tabs { tab.pane < @frame.panes }
+
+pub Layout is Json
+
+// A layout that has no tabs yet.
+pub fn Layout.new(frame: Frame) -> Layout {
+  Layout { frame, splits: even_splits(frame), tabs: [], placements: [] }
+}
+
+fn even_splits(frame: Frame) -> Splits {
+  if frame.columns == 3 { Splits { left: 33 } } else { Splits {} }
+}
+
+pub fn Layout.has(self, block: BlockId) -> Bool {
+  @placements.any(placement => placement.block == block)
+}
+
+pub fn Layout.tab(self, id: TabId) -> Tab? { @tabs.first_where(tab => tab.id == id) }
+
+pub fn Layout.tab_of(self, block: BlockId) -> TabId? {
+  @placements.first_where(placement => placement.block == block)?.tab
+}
+
+pub fn Layout.tabs_in(self, pane: Int) -> List<Tab> { @tabs.filter(tab => tab.pane == pane) }
+
+// The tab that's open in this pane when a call begins.
+pub fn Layout.first_tab(self, pane: Int) -> TabId? {
+  @tabs.first_where(tab => tab.pane == pane)?.id
+}
+
+pub fn Layout.blocks_on(self, tab: TabId) -> List<BlockId> {
+  @placements.filter(placement => placement.tab == tab).map(placement => placement.block)
+}
+
+// Puts a block on a tab, just above the block `before`, or else at the bottom.
+pub fn Layout.place(edit self, block: BlockId, tab: TabId, before: BlockId? = none) {
+  claim every other: BlockId { other == block or @has(other) == old @has(other) }
+  claim if old @has(block) or @tabs.any(it => it.id == tab) { @has(block) }
+
+  if not @tabs.any(it => it.id == tab) { return }
+  @delete(block)
+  at = @placements.find_where(it => it.block == before and it.tab == tab) else @placements.size
+  @placements.insert(at, Placement { block, tab })
+}
+
+pub fn Layout.delete(edit self, block: BlockId) {
+  claim every other: BlockId { @has(other) == (other != block and old @has(other)) }
+
+  @placements.retain(placement => placement.block != block)
+}
+
+pub fn Layout.add_tab(edit self, name: Str, pane: Size) -> TabId {
+  require pane < @frame.panes
+
+  id = (@tabs.map(tab => tab.id).max() else 0) + 1
+  @tabs.push(Tab { id, name, pane })
+  id
+}
+
+pub fn Layout.rename_tab(edit self, id: TabId, name: Str) {
+  at = @tabs.find_where(tab => tab.id == id) else return
+  @tabs[at].name = name
+}
+
+// Makes a tab the first of a pane's, or else the last. Its blocks go with it.
+pub fn Layout.move_tab(edit self, id: TabId, pane: Size, is_first: Bool = false) {
+  require pane < @frame.panes
+  claim @placements == old @placements
+
+  at = @tabs.find_where(tab => tab.id == id) else return
+  moved = Tab { ..@tabs.remove(at), pane }
+  @tabs.insert(if is_first { 0 } else { @tabs.size }, moved)
+}
+
+// Deletes the tab's blocks too.
+pub fn Layout.delete_tab(edit self, id: TabId) {
+  @placements.retain(placement => placement.tab != id)
+  @tabs.retain(tab => tab.id != id)
+}
+
+// The tabs of any pane that the new frame lacks move to its last pane.
+pub fn Layout.set_frame(edit self, frame: Frame) {
+  claim @placements == old @placements
+
+  if frame.columns != @frame.columns { @splits = even_splits(frame) }
+  @frame = frame
+  @tabs = @tabs.map(tab => Tab { ..tab, pane: min(tab.pane, frame.panes - 1) })
+}
+
+pub fn Layout.set_splits(edit self, splits: Splits) { @splits = splits }
