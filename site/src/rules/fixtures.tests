@@ -1,0 +1,40 @@
+// A screen that's small enough to work out by hand. The desktop is 640 × 480, so each pane is 320
+// wide and shows 11 rows, and the pointer starts at (320, 240).
+//
+//     | Main | More |        | Actions |
+//     | 1 Name               | 5 Save
+//     | 2 History (8 rows)   |
+//     | 3 Notes (4 rows)     |           "More" has just 4 Balance.
+import ./blocks { Block, Blocks }
+import ./layouts { Layout }
+
+pub fn small_blocks() -> Blocks {
+  var all: Blocks = Map()
+  all[1] = Block { name: "Name", kind: :field }
+  all[2] = Block { name: "History", kind: :notes, rows: 8 }
+  all[3] = Block { name: "Notes", kind: :notes, rows: 4 }
+  all[4] = Block { name: "Balance", kind: :field }
+  all[5] = Block { name: "Save", kind: :button }
+  all
+}
+
+pub fn small_layout() -> Layout {
+  var layout = Layout(:two_columns)
+  main = layout.add_tab("Main", 0)
+  more = layout.add_tab("More", 0)
+  actions = layout.add_tab("Actions", 1)
+  for block in 1..=3 { layout.place(block, main) }
+  layout.place(4, more)
+  layout.place(5, actions)
+  layout
+}
+
+pub type SmallId = Int where 1 <= it <= 5
+pub type SmallTab = Int where 1 <= it <= 3
+
+pub fn rearranged(moves: [(SmallId, SmallTab)]) -> Layout {
+  var layout = small_layout()
+  for (block, tab) in moves { layout.place(block, tab) }
+
+  layout
+}

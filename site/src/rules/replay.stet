@@ -1,0 +1,101 @@
+// Replays one call over a screen, as an agent would work through it.
+import ./blocks { BlockId }
+import ./frames { Point, row_height }
+import ./layouts { TabId }
+import ./screens { Screen, Spot }
+
+// What it takes to reach one block. `tab_click` is where its tab is clicked, if that's needed, and
+// `top_row` is the row that the tab is scrolled to afterward.
+pub data Move {
+  spot: Spot,
+  tab_click: Point?,
+  rows_scrolled: Int,
+  top_row: Int,
+  target: Point,
+  travel: Int,
+}
+
+// A pane shows the tab that was last used in it, or else its first. A step changes tabs just when
+// its block is on some other one.
+pub spec fn needs_tab_change(spots: [Spot], step: Int) -> Bool {
+  spot = spots[step]
+  match last_tab_used(spots, step, spot.pane) {
+    some(tab) => tab != spot.tab
+    none => not spot.is_on_first_tab
+  }
+}
+
+spec fn last_tab_used(spots: [Spot], before_step: Int, pane: Size) -> TabId? {
+  require 0 <= before_step <= spots.size
+
+  if before_step == 0 { return none }
+  latest = spots[before_step - 1]
+  if latest.pane == pane { latest.tab } else { last_tab_used(spots, before_step - 1, pane) }
+}
+
+// Returns a move for each step, or none if the call is impossible.
+pub fn replay(screen: Screen, steps: [BlockId]) -> List<Move>? {
+  claim (result is none) == steps.any(block => not screen.spots.has(block))
+  claim if result is some(moves) {
+    moves.size == steps.size
+      and every i, block in steps { screen.spots.get(block) == moves[i].spot }
+  }
+
+  claim if result is some(moves) and screen.locate(steps) is some(spots) {
+    every i, move in moves { (move.tab_click is not none) == needs_tab_change(spots, i) }
+  }
+
+  walk(screen.start, try screen.locate(steps))
+}
+
+fn walk(start: Point, spots: [Spot]) -> List<Move> {
+  claim result.size == spots.size
+  claim every i, move in result { move.spot == spots[i] }
+  claim every i, move in result { (move.tab_click is not none) == needs_tab_change(spots, i) }
+
+  // A tab stays where it was scrolled to while another one is open.
+  var open_tabs = Map<Size, TabId>(), top_rows = Map<TabId, Int>()
+  var moves = List<Move>(), pointer = start
+  for step, spot in spots {
+    invariant every pane: Size { open_tabs.get(pane) == last_tab_used(spots, step, pane) }
+
+    is_open = open_tabs.get(spot.pane).map(tab => tab == spot.tab) else spot.is_on_first_tab
+    move = reach(spot, pointer, is_open, top_rows.get(spot.tab) else 0)
+    open_tabs[spot.pane] = spot.tab
+    top_rows[spot.tab] = move.top_row
+    pointer = move.target
+    moves.push(move)
+  }
+
+  moves
+}
+
+// The pointer goes by way of the tab if that's shut, to the middle of what shows of the block.
+fn reach(spot: Spot, pointer: Point, is_open: Bool, old_top_row: Int) -> Move {
+  claim result.spot == spot and (result.tab_click is none) == is_open
+
+  room = spot.area.visible_rows()
+  rows_shown = min(spot.rows, room)
+  top_row = scroll_to_show(spot.first_row, rows_shown, room, old_top_row)
+  top_edge = spot.area.y + (1 + spot.first_row - top_row) * row_height
+  target = Point { x: spot.area.center().x, y: top_edge + rows_shown * row_height / 2 }
+  tab_click: Point? = if is_open { none } else { spot.tab_center }
+  by_way_of = tab_click else pointer
+  travel = pointer.distance_to(by_way_of) + by_way_of.distance_to(target)
+  Move { spot, tab_click, rows_scrolled: (top_row - old_top_row).abs(), top_row, target, travel }
+}
+
+// Returns the new top row of a pane that has `room` rows.
+fn scroll_to_show(first_row: Int, rows: Int, room: Int, top_row: Int) -> Int {
+  require rows <= room
+
+  // The rows come into view, and no shorter scroll would do.
+  claim result <= first_row and first_row + rows <= result + room
+  claim every other: Int {
+    if other <= first_row and first_row + rows <= other + room {
+      top_row <= result <= other or other <= result <= top_row
+    }
+  }
+
+  top_row.clamp(first_row + rows - room, first_row)
+}

@@ -1,0 +1,81 @@
+// Works out where a layout puts each block on a desktop. The replay and the drawing both go by
+// this.
+import ./blocks { BlockId, BlockRows, Blocks }
+import ./frames { Area, Desktop, Point, row_height }
+import ./layouts { Layout, Tab, TabId }
+
+const max_tab_width = 112
+
+// The end of each strip of tabs is left free for the pane's menu.
+const pane_menu_width = 32
+
+// Where one block is. `first_row` counts from the top of its tab, and `area` is its whole pane's.
+pub data Spot {
+  block: BlockId,
+  pane: Size,
+  tab: TabId,
+  is_on_first_tab: Bool,
+  tab_center: Point,
+  area: Area,
+  first_row: Int,
+  rows: BlockRows,
+}
+
+// `start` is where the pointer is when a call begins.
+pub data Screen { start: Point, spots: Map<BlockId, Spot> }
+
+pub fn tab_width(area: Area, tab_count: Size) -> Int {
+  min(max_tab_width, (area.width - pane_menu_width) / max(tab_count, 1))
+}
+
+fn tab_center(layout: Layout, tab: Tab, area: Area) -> Point {
+  at = layout.tabs.find_where(it => it.id == tab.id) else panic("the tab isn't in this layout")
+  to_its_left = layout.tabs[..at].count(it => it.pane == tab.pane)
+  width = tab_width(area, layout.tabs.count(it => it.pane == tab.pane))
+  Point { x: area.x + to_its_left * width + width / 2, y: area.y + row_height / 2 }
+}
+
+pub fn Screen.new(layout: Layout, blocks: Blocks, desktop: Desktop) -> Screen {
+  // It has just the layout's blocks, each on the tab and in the pane that the layout says.
+  claim every block: BlockId { result.spots.has(block) == layout.has(block) }
+  claim every block, spot in result.spots {
+    spot.block == block
+      and layout.tab_of(block) == spot.tab
+      and layout.tab(spot.tab)?.pane == spot.pane
+      and spot.is_on_first_tab == (layout.first_tab(spot.pane) == spot.tab)
+  }
+
+  areas = layout.frame.areas(layout.splits, desktop)
+  var spots = Map<BlockId, Spot>(), rows_used = Map<TabId, Int>()
+  for placement in layout.placements {
+    tab = layout.tab(placement.tab) else panic("a block is on a tab that has gone")
+    rows = blocks.get(placement.block)?.rows else panic("a layout has an unknown block")
+    first_row = rows_used.get(tab.id) else 0
+    rows_used[tab.id] = first_row + rows
+    spots[placement.block] = Spot {
+      block: placement.block,
+      pane: tab.pane,
+      tab: tab.id,
+      is_on_first_tab: layout.first_tab(tab.pane) == tab.id,
+      tab_center: tab_center(layout, tab, areas[tab.pane]),
+      area: areas[tab.pane],
+      first_row,
+      rows,
+    }
+  }
+
+  Screen { start: Point { x: desktop.width / 2, y: desktop.height / 2 }, spots }
+}
+
+// Where each of a call's blocks is now, or none if any of them has been deleted.
+pub fn Screen.locate(self, steps: [BlockId]) -> List<Spot>? {
+  claim (result is none) == steps.any(block => not @spots.has(block))
+  claim if result is some(found) {
+    found.size == steps.size and every i, block in steps { @spots.get(block) == found[i] }
+  }
+
+  var spots = List<Spot>()
+  for block in steps { spots.push(try @spots.get(block)) }
+
+  spots
+}
