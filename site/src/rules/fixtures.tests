@@ -6,6 +6,7 @@
 //     | 2 History (8 rows)   |
 //     | 3 Notes (4 rows)     |           "More" has just 4 Balance.
 import ./blocks { Block, Blocks }
+import ./effort { Call, Workload }
 import ./layouts { Layout }
 
 pub fn small_blocks() -> Blocks {
@@ -27,6 +28,17 @@ pub fn small_layout() -> Layout {
   layout.place(4, more)
   layout.place(5, actions)
   layout
+}
+
+// "Check" takes a tab change and 241 + 41 + 41 + 320 pixels. "Note" takes two rows of scrolling and
+// 226 + 467 pixels.
+pub fn small_workload() -> Workload {
+  calls = [
+    Call { id: 1, name: "Check", per_day: 100, steps: [1, 4, 5] },
+    Call { id: 2, name: "Note", per_day: 10, steps: [3, 5] },
+  ]
+
+  Workload { blocks: small_blocks(), calls, desktop: :vga }
 }
 
 pub type SmallId = Int where 1 <= it <= 5

@@ -1,0 +1,128 @@
+// Adds up what a day of calls takes on a layout.
+import ./blocks { BlockId, Blocks }
+import ./frames { Desktop }
+import ./layouts { Layout }
+import ./replay { Move, needs_tab_change, replay }
+import ./screens { Screen }
+
+pub type CallId = Int
+pub type PerDay = Int where 1 <= it <= 9999, "Enter a whole number from 1 to 9,999."
+
+// A call names its blocks and not their places, which is how it follows them when they move.
+pub data Call { key id: CallId, name: Text, per_day: PerDay, steps: List<BlockId> }
+
+pub type Cost = Int where 0 <= it <= 10_000, "Enter a whole number from 0 to 10,000."
+
+// How many milliseconds each thing takes. The defaults are rough guesses, for the user to tune.
+pub data Costs { tab_change: Cost = 1200, row_scrolled: Cost = 200, thousand_pixels: Cost = 1500 }
+
+// Effort is counted in microseconds, so that it's always whole and nothing is rounded.
+pub type Effort = Int
+
+pub data Tally { tab_changes: Int = 0, rows_scrolled: Int = 0, travel: Int = 0 }
+
+pub table Part | label: Str {
+  tabs         | "Tab changes"
+  scrolling    | "Scrolling"
+  pointer      | "Pointer travel"
+}
+
+pub fn Tally.of(moves: [Move]) -> Tally {
+  Tally {
+    tab_changes: moves.count(move => move.tab_click is not none),
+    rows_scrolled: moves.sum(move => move.rows_scrolled),
+    travel: moves.sum(move => move.travel),
+  }
+}
+
+pub fn Tally.amount(self, part: Part) -> Int {
+  match part {
+    :tabs => @tab_changes
+    :scrolling => @rows_scrolled
+    :pointer => @travel
+  }
+}
+
+pub fn Tally.effort_in(self, part: Part, costs: Costs) -> Effort {
+  match part {
+    :tabs => @tab_changes * costs.tab_change * 1000
+    :scrolling => @rows_scrolled * costs.row_scrolled * 1000
+    :pointer => @travel * costs.thousand_pixels
+  }
+}
+
+pub fn Tally.effort(self, costs: Costs) -> Effort {
+  @effort_in(:tabs, costs) + @effort_in(:scrolling, costs) + @effort_in(:pointer, costs)
+}
+
+// All that a layout is judged against.
+pub data Workload {
+  blocks: Blocks = Map(),
+  calls: List<Call> = [],
+  desktop: Desktop = :svga,
+  costs: Costs = Costs {},
+}
+
+// What one call takes each time, or none if it's impossible.
+pub data Outcome { key call: CallId, per_day: PerDay, tally: Tally? }
+
+// `daily` and `effort` leave out the calls that are impossible.
+pub data Score { outcomes: List<Outcome>, daily: Tally, effort: Effort }
+
+pub fn Score.impossible_calls(self) -> Int { @outcomes.count(outcome => outcome.tally is none) }
+
+// How many calls a day the totals cover.
+pub fn Score.calls_a_day(self) -> Int {
+  @outcomes.sum(outcome => if outcome.tally is none { 0 } else { Int(outcome.per_day) })
+}
+
+fn Outcome.daily(self, part: Part) -> Int { (@tally?.amount(part) else 0) * @per_day }
+
+fn outcome_of(screen: Screen, call: Call) -> Outcome {
+  claim result.call == call.id and result.per_day == call.per_day
+  claim (result.tally is none) == call.steps.any(block => not screen.spots.has(block))
+  claim if result.tally is some(counted) and screen.locate(call.steps) is some(spots) {
+    counted.tab_changes == range_list(0, spots.size).count(step => needs_tab_change(spots, step))
+  }
+
+  tally = replay(screen, call.steps).map(moves => Tally.of(moves))
+  Outcome { call: call.id, per_day: call.per_day, tally }
+}
+
+pub fn Workload.score(self, layout: Layout) -> Score {
+  // A call is impossible just when it needs a block that the layout doesn't have.
+  claim result.outcomes.size == @calls.size
+  claim every i, call in @calls {
+    (result.outcomes[i].tally is none) == call.steps.any(block => not layout.has(block))
+  }
+
+  screen = Screen(layout, @blocks, @desktop)
+  outcomes = @calls.map(call => outcome_of(screen, call))
+  daily = Tally {
+    tab_changes: outcomes.sum(outcome => outcome.daily(:tabs)),
+    rows_scrolled: outcomes.sum(outcome => outcome.daily(:scrolling)),
+    travel: outcomes.sum(outcome => outcome.daily(:pointer)),
+  }
+
+  Score { outcomes, daily, effort: daily.effort(@costs) }
+}
+
+// Returns the position of the best score, or of the first if several tie.
+pub fn best(scores: [Score]) -> Size? {
+  // Deleting blocks lowers the effort, so a layout mustn't win by making calls impossible.
+  claim (result is none) == scores.all(score => score.impossible_calls() > 0)
+  claim if result is some(at) {
+    at < scores.size
+      and scores[at].impossible_calls() == 0
+      and scores.all(score => score.impossible_calls() > 0 or scores[at].effort <= score.effort)
+  }
+
+  var leader: Size? = none
+  for at, score in scores {
+    if score.impossible_calls() > 0 { continue }
+    if leader is some(other) and scores[other].effort <= score.effort { continue }
+    leader = at
+  }
+
+  leader
+}

@@ -1,0 +1,29 @@
+import ./fixtures { rearranged, small_layout, small_workload }
+
+test "each call counts as often as it comes" {
+  score = small_workload().score(small_layout())
+  expect score.outcomes.map(outcome => outcome.tally)
+    == [Tally { tab_changes: 1, travel: 643 }, Tally { rows_scrolled: 2, travel: 693 }]
+  expect score.daily == Tally { tab_changes: 100, rows_scrolled: 20, travel: 71_230 }
+  expect score.effort == 120_000_000 + 4_000_000 + 106_845_000
+  expect score.calls_a_day() == 110
+}
+
+fn without(block: BlockId) -> Layout {
+  var layout = small_layout()
+  layout.delete(block)
+  layout
+}
+
+test "an impossible call is left out of the totals" {
+  score = small_workload().score(without(4))
+  expect score.impossible_calls() == 1 and score.calls_a_day() == 10
+  expect score.daily == Tally { rows_scrolled: 20, travel: 6930 }
+}
+
+test "the best layout is the first of the cheapest that can take every call" {
+  layouts = [without(4), small_layout(), rearranged([(4, 3)]), rearranged([(4, 3)])]
+  scores = layouts.map(layout => small_workload().score(layout))
+  expect best(scores) == 2
+  expect best(scores[..1]) is none and best([]) is none
+}
