@@ -115,3 +115,34 @@ pub fn Layout.set_frame(edit self, frame: Frame) {
 }
 
 pub fn Layout.set_splits(edit self, splits: Splits) { @splits = splits }
+
+// Two blocks trade places, or two tabs do, along with their blocks.
+pub type Swap = blocks(BlockId, BlockId) | tabs(TabId, TabId)
+
+pub fn Layout.swapped(self, swap: Swap) -> Layout {
+  claim every block: BlockId { result.has(block) == @has(block) }
+
+  var layout = self
+  match swap {
+    :blocks(one, other) => layout.swap_blocks(one, other)
+    :tabs(one, other) => layout.swap_tabs(one, other)
+  }
+
+  layout
+}
+
+fn Layout.swap_blocks(edit self, one: BlockId, other: BlockId) {
+  i = @placements.find_where(placement => placement.block == one) else return
+  j = @placements.find_where(placement => placement.block == other) else return
+  @placements[i].block = other
+  @placements[j].block = one
+}
+
+fn Layout.swap_tabs(edit self, one: TabId, other: TabId) {
+  claim @placements == old @placements
+
+  i = @tabs.find_where(tab => tab.id == one) else return
+  j = @tabs.find_where(tab => tab.id == other) else return
+  (@tabs[i].pane, @tabs[j].pane) = (@tabs[j].pane, @tabs[i].pane)
+  @tabs.swap(i, j)
+}

@@ -1,0 +1,36 @@
+import ./effort { Costs }
+import ./fixtures { SmallId, SmallTab, rearranged, small_layout, small_workload }
+
+fn savings(workload: Workload) -> List<(Swap, Effort)> {
+  found = helpful(workload, small_layout(), candidates(small_layout()))
+  largest(found, 9).map(suggestion => (suggestion.swap, suggestion.saving))
+}
+
+test "a swap that helps one call and hurts another goes by how common they are" {
+  // Only tab changes count here, at a second each.
+  costs = Costs { tab_change: 1000, row_scrolled: 0, thousand_pixels: 0 }
+  var workload = Workload { ..small_workload(), costs }
+  expect savings(workload) == [(:blocks(2, 4), 100_000_000), (:blocks(3, 4), 90_000_000)]
+
+  // The second swap now only breaks even.
+  workload.calls[1].per_day = 100
+  expect savings(workload) == [(:blocks(2, 4), 100_000_000)]
+}
+
+expect savings(Workload { ..small_workload(), calls: [] }).is_empty()
+
+test "tabs that are swapped trade panes" {
+  layout = small_layout().swapped(:tabs(1, 3))
+  expect layout.tabs_in(0).map(tab => tab.name) == ["Actions", "More"]
+  expect layout.first_tab(1) == 1 and layout.blocks_on(1) == [1, 2, 3]
+}
+
+test "every pair is tried once, and a swap undoes itself" (changes: List<(SmallId, SmallTab)>) {
+  layout = rearranged(changes)
+  swaps = candidates(layout)
+  expect swaps.size == 3 + 10
+  for at, swap in swaps {
+    expect layout.swapped(swap) != layout and layout.swapped(swap).swapped(swap) == layout
+    expect swaps[..at].all(other => layout.swapped(other) != layout.swapped(swap))
+  }
+}
