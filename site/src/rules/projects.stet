@@ -1,0 +1,95 @@
+// A project is all that's saved: the blocks, the calls, and each layout that's been tried.
+import json { Json }
+import ./blocks { Block, BlockId }
+import ./effort { Call, CallId, Workload }
+import ./layouts { Layout }
+
+pub data NamedLayout { name: Text, layout: Layout }
+
+// `current` is the position of the layout that's being edited.
+pub data Project { workload: Workload, layouts: List<NamedLayout>, current: Size = 0 }
+
+Project is Json
+
+pub fn Project.blank() -> Project {
+  Project {
+    workload: Workload {},
+    layouts: [NamedLayout { name: "First layout", layout: blank_layout() }],
+  }
+}
+
+pub fn blank_layout() -> Layout {
+  var layout = Layout(:two_columns)
+  _ = layout.add_tab("Customer", 0)
+  _ = layout.add_tab("Actions", 1)
+  layout
+}
+
+// Reads a saved project, which may have been edited by hand.
+pub fn read_project(text: Str) -> Project? {
+  project = try json.try_decode<Project>(text)
+  if project.is_consistent() { project } else { none }
+}
+
+fn Project.is_consistent(self) -> Bool {
+  (blocks, calls) = (@workload.blocks, @workload.calls)
+  @current < @layouts.size
+    and Set.of(calls.map(call => call.id)).size == calls.size
+    and calls.all(call => not call.steps.is_empty() and call.steps.all(id => blocks.has(id)))
+    and @layouts.all(saved => saved.layout.placements.all(it => blocks.has(it.block)))
+}
+
+// A new block is in no layout until it's placed.
+pub fn Project.add_block(edit self, block: Block) -> BlockId {
+  id = (@workload.blocks.keys().max() else 0) + 1
+  @workload.blocks[id] = block
+  id
+}
+
+pub fn Project.is_in_use(self, block: BlockId) -> Bool {
+  @workload.calls.any(call => call.steps.has(block))
+    or @layouts.any(saved => saved.layout.has(block))
+}
+
+// Forgets a block, unless a call or a layout still has it.
+pub fn Project.discard_block(edit self, block: BlockId) {
+  if not @is_in_use(block) { @workload.blocks.retain((id, _) => id != block) }
+}
+
+pub fn Project.unused_call_id(self) -> CallId {
+  (@workload.calls.map(call => call.id).max() else 0) + 1
+}
+
+// Replaces the call that has the same id, if there is one.
+pub fn Project.save_call(edit self, call: Call) {
+  match @workload.calls.find_where(other => other.id == call.id) {
+    some(at) => @workload.calls[at] = call
+    none => @workload.calls.push(call)
+  }
+}
+
+// Adds a layout, and makes it the current one.
+pub fn Project.add_layout(edit self, name: Str, layout: Layout) {
+  @layouts.push(NamedLayout { name, layout })
+  @current = @layouts.size - 1
+  @rename_layout(name)
+}
+
+// A name that's taken gets a number, since layouts are compared by their names.
+pub fn Project.rename_layout(edit self, wanted: Str) {
+  others = (@layouts[..@current] + @layouts[@current + 1..]).map(saved => saved.name)
+  var name: Text = wanted, number = 1
+  while others.has(name) {
+    number += 1
+    name = "{wanted} {number}"
+  }
+
+  @layouts[@current].name = name
+}
+
+// The only layout can't be deleted.
+pub fn Project.delete_layout(edit self) {
+  if @layouts.size == 1 { return }
+  _ = @layouts.remove(@current)
+  @current = min(@current, @layouts.size - 1)
+}

@@ -1,0 +1,37 @@
+import ./sample { sample_project }
+
+test "a project reads back as it was saved" {
+  project = each(sample_project(), Project.blank())
+  expect read_project(json.encode(project)) == project
+}
+
+test "a project whose parts don't agree is refused" {
+  var project = sample_project()
+  match each(0..5) {
+    0 => project.current = 2
+    1 => project.workload.calls[1].id = 1
+    2 => project.workload.calls[0].steps.push(99)
+    3 => project.workload.calls[0].steps.clear()
+    else => project.layouts[1].layout.place(99, 1)
+  }
+
+  expect read_project(json.encode(project)) is none
+}
+
+test "a block is discarded only if no call or layout has it" {
+  var project = Project.blank()
+  ids = ["A", "B", "C"].map(name => project.add_block(Block { name, kind: :field }))
+  project.layouts[0].layout.place(ids[0], 1)
+  project.save_call(Call { id: 1, name: "Call", per_day: 1, steps: [ids[1]] })
+  for id in ids { project.discard_block(id) }
+  expect project.workload.blocks.values().map(block => block.name) == ["A", "B"]
+}
+
+test "layouts have different names, and the last can't be deleted" {
+  var project = Project.blank()
+  for _ in 0..3 { project.add_layout("Idea", blank_layout()) }
+  project.rename_layout("Idea 3")
+  expect project.layouts.map(saved => saved.name) == ["First layout", "Idea", "Idea 2", "Idea 3"]
+  for _ in 0..5 { project.delete_layout() }
+  expect project == Project.blank()
+}
