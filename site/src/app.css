@@ -1,0 +1,30 @@
+.app { display: grid; grid-template: auto minmax(0, 1fr) / minmax(0, 1fr); height: 100dvh; }
+
+.top-bar {
+  display: flex;
+  flex-wrap: wrap;
+  align-items: center;
+  gap: 0 1rem;
+  min-height: 3.25rem;
+  padding: 0 1rem;
+  border-bottom: 1px solid var(--border);
+}
+
+h1 { display: flex; align-items: center; gap: 0.5rem; margin: 0; font-size: 1.05rem; }
+h1 :global(svg) { width: 1.4rem; height: 1.4rem; color: var(--primary-text); }
+
+.arranger {
+  display: grid;
+  grid-template: "calls bench results" minmax(0, 1fr) / 17rem minmax(0, 1fr) 19.5rem;
+  height: 100%;
+}
+
+.arranger > * { display: flex; flex-direction: column; gap: 1.5rem; padding: 1rem; overflow-y: auto; }
+.arranger > * > :global(*) { flex: none; }
+
+.arranger > .bench {
+  grid-area: bench;
+  gap: 0.75rem;
+  padding-block: 0.75rem;
+  background: radial-gradient(var(--border) 1px, transparent 1.5px) 0 0 / 18px 18px, var(--muted);
+}

@@ -1,0 +1,34 @@
+/* With its margins, a face is exactly as high as the replay takes it to be. */
+.face {
+  display: flex;
+  align-items: center;
+  justify-content: space-between;
+  gap: 0.5em;
+  height: calc(var(--rows) * var(--row) - 6 * var(--px));
+  margin: calc(3 * var(--px)) calc(8 * var(--px));
+  padding: 0 0.7em;
+  overflow: hidden;
+  border: 1px solid color-mix(in srgb, var(--kind) 30%, var(--card));
+  border-radius: 0.4em;
+  background: color-mix(in srgb, var(--kind) 8%, var(--card));
+  color: var(--foreground);
+  line-height: 1.4;
+  text-align: start;
+  white-space: nowrap;
+}
+
+.face[data-kind="notes"] {
+  flex-direction: column;
+  align-items: stretch;
+  justify-content: start;
+  gap: 0.2em;
+  padding-top: 0.45em;
+}
+
+.face[data-kind="button"] { background: color-mix(in srgb, var(--kind) 18%, var(--card)); }
+.face[data-kind="notes"] .example { white-space: pre-line; }
+
+.block-name { display: flex; align-items: center; gap: 0.45em; min-width: 0; font-weight: 600; }
+.block-name :global(svg) { flex: none; width: 1.05em; height: 1.05em; color: var(--kind); }
+.block-name span, .example { overflow: hidden; text-overflow: ellipsis; }
+.example { flex-shrink: 1000; color: var(--muted-foreground); font-weight: 400; }

@@ -1,0 +1,71 @@
+.monitor {
+  container-type: inline-size;
+  width: min(100%, max(30rem, (100dvh - 19.5rem) * var(--width) / var(--height)));
+  margin-inline: auto;
+  border: 8px solid var(--bezel);
+  border-radius: 12px;
+  background: var(--bezel);
+  box-shadow: 0 12px 28px -12px rgb(15 23 42 / 45%);
+}
+
+/* Everything inside is measured in --px, which is one of the virtual desktop's pixels. */
+#desktop {
+  --px: calc(100cqw / var(--width));
+  --row: calc(var(--row-height) * var(--px));
+  position: relative;
+  height: calc(var(--height) * var(--px));
+  font-size: calc(15 * var(--px));
+}
+
+.pane {
+  position: absolute;
+  left: calc(var(--x) * var(--px));
+  top: calc(var(--y) * var(--px));
+  width: calc(var(--pane-width) * var(--px));
+  height: calc(var(--pane-height) * var(--px));
+  background: var(--card);
+  outline: 1px solid var(--bezel);
+  outline-offset: -1px;
+}
+
+.pane > header {
+  display: flex;
+  height: var(--row);
+  background: color-mix(in srgb, var(--foreground) 9%, var(--card));
+}
+
+.pane :global([role="tablist"]) { gap: 0; margin: 0; padding: 0; overflow: visible; border: 0; box-shadow: none; }
+
+.pane :global([role="tab"]) {
+  position: relative;
+  flex: none;
+  justify-content: center;
+  width: calc(var(--tab-width) * var(--px));
+  min-width: 0;
+  height: var(--row);
+  min-height: 0;
+  margin: 0;
+  padding: 0 0.3em;
+  border: 0;
+  border-radius: 0;
+  font-size: inherit;
+  outline-offset: -2px;
+}
+
+.pane :global([role="tab"][aria-selected="true"]) {
+  background: var(--card);
+  box-shadow: inset 0 0.25em var(--primary);
+  font-weight: 600;
+}
+
+.tab-name { overflow: hidden; text-overflow: ellipsis; }
+
+.rows {
+  height: calc(var(--visible-rows) * var(--row));
+  margin: 0;
+  padding: 0;
+  overflow: hidden auto;
+  scrollbar-width: thin;
+}
+
+.hint { margin: 0; padding: 0.6em; color: var(--muted-foreground); text-align: center; }

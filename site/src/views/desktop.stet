@@ -1,0 +1,53 @@
+// The virtual desktop, drawn to scale.
+import widgets/tabs
+import ../rules/frames { Area, row_height }
+import ../rules/screens { tab_width }
+import ../state/stage
+import ../state/workspace
+import ./block_face { BlockFace }
+
+pub view VirtualDesktop() {
+  desktop = workspace.workload.desktop
+
+  <div class="monitor" style.--width={desktop.width} style.--height={desktop.height}>
+    <div id="desktop" style.--row-height={row_height}>
+      for pane, area in workspace.areas key pane { <Pane pane={pane} area={area}/> }
+    </div>
+  </div>
+}
+
+view Pane(pane: Size, area: Area) {
+  live pane_tabs = workspace.layout.tabs_in(pane)
+
+  <section
+    id="pane-{pane}"
+    class="pane"
+    style.--x={area.x}
+    style.--y={area.y}
+    style.--pane-width={area.width}
+    style.--pane-height={area.height}
+    style.--visible-rows={area.visible_rows()}
+    style.--tab-width={tab_width(area, @pane_tabs.size)}
+  >
+    <header>
+      if stage.open_tab(pane) is some(open) {
+        <tabs.Tabs
+          id="tabs-{pane}"
+          aria-label="Tabs"
+          items={@pane_tabs}
+          selected={open}
+          on.select={stage.show_tab(value.id)}
+        >
+          view label(tab) { <span class="tab-name">{tab.name}</span> }
+        </tabs.Tabs>
+      }
+    </header>
+    if stage.open_tab(pane) is some(open) {
+      <tabs.Panel id="tabs-{pane}" class="rows" key={(workspace.project.current, open.id)}>
+        for id in workspace.layout.blocks_on(open.id) { <BlockFace id={id}/> }
+      </tabs.Panel>
+    } else {
+      <p class="hint">"This pane has no tabs."</p>
+    }
+  </section>
+}
