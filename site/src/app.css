@@ -28,3 +28,6 @@ h1 :global(svg) { width: 1.4rem; height: 1.4rem; color: var(--primary-text); }
   padding-block: 0.75rem;
   background: radial-gradient(var(--border) 1px, transparent 1.5px) 0 0 / 18px 18px, var(--muted);
 }
+
+.calls { grid-area: calls; border-right: 1px solid var(--border); }
+.results { grid-area: results; border-left: 1px solid var(--border); }

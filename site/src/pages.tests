@@ -30,3 +30,5 @@ pub fn blocks_in(tab: BrowserTab, pane: Int) -> List<Text> {
 pub fn tabs_in(tab: BrowserTab, pane: Int) -> List<Text> {
   tab.texts(css("#pane-{pane} .tab-name"))
 }
+
+pub fn effort_shown(tab: BrowserTab) -> Text { tab.texts(css("#effort")).join("") }

@@ -63,6 +63,11 @@ pub data Workload {
   costs: Costs = Costs {},
 }
 
+// The blocks that a call needs and the layout lacks, each named once.
+pub fn Workload.missing_names(self, call: Call, layout: Layout) -> List<Text> {
+  @blocks.filter((id, _) => call.steps.has(id) and not layout.has(id)).map((_, block) => block.name)
+}
+
 // What one call takes each time, or none if it's impossible.
 pub data Outcome { key call: CallId, per_day: PerDay, tally: Tally? }
 

@@ -1,0 +1,14 @@
+.call { position: relative; display: grid; gap: 0.35rem; padding: 0.5rem 0.65rem; }
+.call.impossible { background: color-mix(in srgb, var(--destructive) 7%, var(--card)); }
+.call p, .time { font-size: 0.8rem; }
+.time { font-weight: 600; white-space: nowrap; }
+.per-day { position: relative; display: flex; flex: none; align-items: center; gap: 0.3rem; }
+
+.per-day input {
+  width: 2.7rem;
+  height: 1.6rem;
+  min-height: 0;
+  padding: 0 0.3rem;
+  font-size: inherit;
+  text-align: end;
+}

@@ -1,0 +1,53 @@
+// The recorded calls, with what each takes on the current layout.
+import ../rules/effort { Call, Effort, Tally }
+import ../rules/wording { time_text }
+import ../state/workspace
+import ./figures { Counts, EffortBar }
+
+pub view CallList() {
+  (calls, outcomes) = (workspace.workload.calls, workspace.score.outcomes)
+  longest = outcomes.filter_map(it => it.tally?.effort(workspace.workload.costs)).max() else 0
+
+  <section class="panel">
+    <header><h2>"Typical calls"</h2></header>
+    if calls.is_empty() {
+      <p class="note">
+        "Record a call by clicking through it, and it’s replayed after every edit."
+      </p>
+    }
+    <ul class="tiles">
+      for at, call in calls {
+        <CallTile call={call} tally={outcomes[at].tally} longest={longest}/>
+      }
+    </ul>
+  </section>
+}
+
+view CallTile(call: Call, tally: Tally?, longest: Effort) {
+  <li class="call" class.impossible={tally is none}>
+    <div class="spread">
+      <b class="call-name">{call.name}</b>
+      <label class="per-day note">
+        <input
+          inputmode="numeric"
+          aria-label="Times a day for {call.name}"
+          value={call.per_day}
+          on.change={workspace.change(it => it.save_call(Call { ..call, per_day: value }))}
+        />
+        "a day"
+      </label>
+    </div>
+    if tally is some(counted) {
+      <EffortBar tally={counted} full={longest}/>
+      <div class="spread">
+        <Counts tally={counted}/>
+        <span class="time">{time_text(counted.effort(workspace.workload.costs))}</span>
+      </div>
+    } else {
+      <p class="danger">
+        <b>"Impossible. "</b>
+        "It needs {workspace.workload.missing_names(call, workspace.layout).join(", ")}."
+      </p>
+    }
+  </li>
+}

@@ -1,0 +1,44 @@
+// What a day of calls takes on the current layout.
+import icons { Icon }
+import ../rules/effort { Part }
+import ../rules/wording { amount_text, time_text }
+import ../state/workspace
+import ./figures { EffortBar, part_icon }
+
+pub view EffortPanel() {
+  score = workspace.score
+  (calls, impossible) = (score.calls_a_day(), score.impossible_calls())
+
+  <section class="panel">
+    <header><h2>"Effort in an agent’s day"</h2></header>
+    <div>
+      <p class="spread"><strong id="effort">{time_text(score.effort)}</strong></p>
+      if calls > 0 {
+        <p id="average" class="note">
+          "{time_text(score.effort / calls)} a call, over {calls.with_noun("call")}"
+        </p>
+      }
+    </div>
+    if impossible > 0 {
+      <p class="alert danger" role="status">
+        "This leaves out {impossible.with_noun("impossible call")}."
+      </p>
+    }
+    <EffortBar tally={score.daily} full={score.effort}/>
+    <ul class="parts">
+      for part in Part.all {
+        <li data-part={part}>
+          <Icon name={part_icon(part)}/>
+          <span class="amount">"{amount_text(part, score.daily.amount(part))}{ending(part)}"</span>
+          <b>{time_text(score.daily.effort_in(part, workspace.workload.costs))}</b>
+        </li>
+      }
+    </ul>
+  </section>
+}
+
+table ending(part: Part) -> Str {
+  :tabs      => ""
+  :scrolling => " scrolled"
+  :pointer   => " of travel"
+}

@@ -1,0 +1,43 @@
+import test_tabs { css }
+import ../pages { effort_shown, open_project, open_small }
+import ../rules/projects { Project }
+
+with test_tabs
+
+test "the day's effort is broken down by part and by call" {
+  tab = open_small()
+  expect effort_shown(tab) == "3 min 51 s"
+  expect tab.texts(css("#average")) == ["2.1 s a call, over 110 calls"]
+  expect tab.texts(css(".amount")) == ["100 tab changes", "20 rows scrolled", "71,230 px of travel"]
+  expect tab.texts(css(".parts b")) == ["2 min 0 s", "4.0 s", "1 min 47 s"]
+  expect tab.texts(css(".call .count")) == ["1", "0", "643", "0", "2", "693"]
+  expect tab.texts(css(".call .time")) == ["2.2 s", "1.4 s"]
+}
+
+test "the bar's stretches are in proportion" {
+  tab = open_small()
+  whole = tab.bounding_box(css(".results .effort-bar")).width
+  stretches = tab.bounding_boxes(css(".results .effort-bar span"))
+  expect stretches.map(box => (100.0 * box.width / whole).round()) == [52.0, 2.0, 46.0]
+}
+
+test "how common a call is changes its weight, and is saved" {
+  tab = open_small()
+  tab.type("Times a day for Check", "10")
+  tab.press("enter")
+  expect effort_shown(tab) == "36.0 s"
+  tab.reload()
+  expect effort_shown(tab) == "36.0 s"
+}
+
+test "a count that makes no sense is refused" {
+  tab = open_small()
+  tab.type("Times a day for Check", each("0", "-3", "lots", "", "10000"))
+  tab.press("tab")
+  expect effort_shown(tab) == "3 min 51 s" and tab.value("Times a day for Check") == "100"
+}
+
+test "a project with no calls takes no effort" {
+  tab = open_project(Project.blank())
+  expect effort_shown(tab) == "0.0 s" and tab.count(css("#average")) == 0
+}
