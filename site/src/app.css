@@ -12,6 +12,7 @@
 
 h1 { display: flex; align-items: center; gap: 0.5rem; margin: 0; font-size: 1.05rem; }
 h1 :global(svg) { width: 1.4rem; height: 1.4rem; color: var(--primary-text); }
+.actions { display: flex; gap: 0.25rem; margin-inline-start: auto; }
 
 .arranger {
   display: grid;

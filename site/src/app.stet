@@ -1,16 +1,40 @@
 import icons { Icon }
 import widgets/tooltips
+import ./state/moving
+import ./state/workspace
+import ./views/block_list { Shelf }
 import ./views/call_list { CallList }
+import ./views/commands
+import ./views/controls { IconButton }
 import ./views/desktop { VirtualDesktop }
 import ./views/effort_panel { EffortPanel }
 
 view Page() {
-  <div class="app">
+  <div
+    class="app"
+    on.keydown={commands.press(event)}
+    on.pointermove={moving.follow_pointer(event.client_x, event.client_y)}
+    on.pointerup={moving.release_pointer()}
+  >
     <header class="top-bar">
       <h1><Icon name={icons.panels_top_left}/>"Screen Arranger"</h1>
+      <div class="actions">
+        <IconButton
+          label="Undo"
+          icon={icons.undo_2}
+          disabled={not workspace.can_undo}
+          on.click={workspace.undo_change()}
+        />
+        <IconButton
+          label="Redo"
+          icon={icons.redo_2}
+          disabled={not workspace.can_redo}
+          on.click={workspace.redo_change()}
+        />
+      </div>
     </header>
     <main class="arranger">
-      <div class="calls"><CallList/></div>
+      <div class="calls"><CallList/><Shelf/></div>
       <div class="bench"><VirtualDesktop/></div>
       <div class="results"><EffortPanel/></div>
     </main>

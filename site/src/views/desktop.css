@@ -24,9 +24,9 @@
   width: calc(var(--pane-width) * var(--px));
   height: calc(var(--pane-height) * var(--px));
   background: var(--card);
-  outline: 1px solid var(--bezel);
-  outline-offset: -1px;
 }
+
+.pane::after { content: ""; position: absolute; inset: 0; border: 1px solid var(--bezel); pointer-events: none; }
 
 .pane > header {
   display: flex;
@@ -60,12 +60,17 @@
 
 .tab-name { overflow: hidden; text-overflow: ellipsis; }
 
+.tab-panel { display: block; margin: 0; padding: 0; }
+
 .rows {
   height: calc(var(--visible-rows) * var(--row));
   margin: 0;
-  padding: 0;
   overflow: hidden auto;
   scrollbar-width: thin;
 }
+
+/* A block that's being carried out of a tab has to stay in sight when that tab shuts. */
+.rows.shut { position: absolute; width: 0; visibility: hidden; }
+.rows.shut :global(.lifted) { visibility: visible; }
 
 .hint { margin: 0; padding: 0.6em; color: var(--muted-foreground); text-align: center; }

@@ -4,7 +4,7 @@ import ../rules/frames { Area, row_height }
 import ../rules/screens { tab_width }
 import ../state/stage
 import ../state/workspace
-import ./block_face { BlockFace }
+import ./block_list { BlockList }
 
 pub view VirtualDesktop() {
   desktop = workspace.workload.desktop
@@ -38,13 +38,20 @@ view Pane(pane: Size, area: Area) {
           selected={open}
           on.select={stage.show_tab(value.id)}
         >
-          view label(tab) { <span class="tab-name">{tab.name}</span> }
+          view label(tab) {
+            <span id="tab-name-{tab.id}" class="tab-name">{tab.name}</span>
+          }
         </tabs.Tabs>
       }
     </header>
     if stage.open_tab(pane) is some(open) {
-      <tabs.Panel id="tabs-{pane}" class="rows" key={(workspace.project.current, open.id)}>
-        for id in workspace.layout.blocks_on(open.id) { <BlockFace id={id}/> }
+      <tabs.Panel id="tabs-{pane}" class="tab-panel" key={workspace.project.current}>
+        // Shut tabs are only hidden, since a drag is canceled if the list that it began in goes.
+        for tab in @pane_tabs {
+          <div id="rows-{tab.id}" class="rows" class.shut={tab.id != open.id}>
+            <BlockList tab={tab}/>
+          </div>
+        }
       </tabs.Panel>
     } else {
       <p class="hint">"This pane has no tabs."</p>

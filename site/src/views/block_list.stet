@@ -1,0 +1,80 @@
+// Lists of blocks that can be dragged: a tab's, and the shelf of those that have been deleted.
+import icons { Icon }
+import extra/sortable
+import ../rules/blocks { BlockId }
+import ../rules/layouts { Tab }
+import ../state/moving
+import ../state/stage
+import ../state/workspace
+import ./block_face { BlockFace }
+
+pub view BlockList(tab: Tab) {
+  <sortable.Column
+    class="blocks"
+    board={moving.board}
+    index={moving.list_of(tab.id)}
+    label={tab.name}
+  >
+    view row(id) {
+      <BlockFace id={id}/>
+      <span class="tools">
+        <Tool
+          verb="Delete"
+          id={id}
+          icon={icons.trash_2}
+          on.click={workspace.change_layout(it => it.delete(id))}
+        />
+      </span>
+    }
+  </sortable.Column>
+}
+
+pub view Shelf() {
+  <section id="shelf" class="panel">
+    <header><h2>"Not in this layout"</h2></header>
+    <div class="tray">
+      if moving.board.rows(moving.shelf_list).is_empty() {
+        <p class="note">"Deleted blocks wait here, so you can drag them back."</p>
+      }
+      <sortable.Column
+        class="blocks"
+        board={moving.board}
+        index={moving.shelf_list}
+        label="Deleted blocks"
+      >
+        view row(id) {
+          <BlockFace id={id}/>
+          <span class="tools">
+            if not workspace.layout.tabs.is_empty() {
+              <Tool verb="Put back" id={id} icon={icons.plus} on.click={put_back(id)}/>
+            }
+            if not workspace.project.is_in_use(id) {
+              <Tool
+                verb="Discard"
+                id={id}
+                icon={icons.x}
+                on.click={workspace.change(it => it.discard_block(id))}
+              />
+            }
+          </span>
+        }
+      </sortable.Column>
+    </div>
+  </section>
+}
+
+fn put_back(id: BlockId) {
+  tab = stage.first_open_tab() else return
+  workspace.change_layout(it => it.place(id, tab, before: it.blocks_on(tab).first()))
+}
+
+view Tool(verb: Str, id: BlockId, icon: icons.Drawing, on.click) {
+  <button
+    class="plain"
+    aria-label="{verb} {workspace.block(id).name}"
+    data-tip={verb}
+    on.click={on.click()}
+  >
+    <Icon name={icon}/>
+  </button>
+}

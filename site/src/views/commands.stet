@@ -1,0 +1,19 @@
+// What the keyboard can do anywhere on the page.
+import widgets/shortcuts
+import ../state/workspace
+
+type Action = undo | redo
+
+const commands = [
+  shortcuts.Command { id: Action.undo, label: "Undo", keys: "mod+z" },
+  shortcuts.Command { id: Action.redo, label: "Redo", keys: "mod+shift+z" },
+]
+
+var listener = shortcuts.Listener()
+
+pub fn press(key: KeyEvent) {
+  match @listener.press(key, commands) else return {
+    :undo => workspace.undo_change()
+    :redo => workspace.redo_change()
+  }
+}
