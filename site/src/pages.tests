@@ -1,6 +1,8 @@
 // Helpers for the page tests.
 import json
 import test_tabs { BrowserTab, css, open_blank_tab }
+import ./rules/blocks { Block }
+import ./rules/effort { Call }
 import ./rules/fixtures { small_layout, small_workload }
 import ./rules/projects { NamedLayout, Project }
 
@@ -19,6 +21,22 @@ pub fn small_project() -> Project {
     workload: small_workload(),
     layouts: [NamedLayout { name: "Small", layout: small_layout() }],
   }
+}
+
+// A hundred blocks, and thirty calls of twenty steps.
+pub fn large_project() -> Project {
+  var project = small_project()
+  for number in 6..=100 {
+    id = project.add_block(Block { name: "Field {number}", kind: :field })
+    project.layouts[0].layout.place(id, 1 + number % 3)
+  }
+
+  for id in 3..=30 {
+    steps = List.filled_by(20, step => 1 + (id * 31 + step * step * 7) % 100)
+    project.save_call(Call { id, name: "Call {id}", per_day: 5, steps })
+  }
+
+  project
 }
 
 pub fn open_small() -> BrowserTab { open_project(small_project()) }

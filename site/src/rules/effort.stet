@@ -81,6 +81,15 @@ pub fn Score.calls_a_day(self) -> Int {
   @outcomes.sum(outcome => if outcome.tally is none { 0 } else { Int(outcome.per_day) })
 }
 
+// How much more effort this takes than `other`, or none if they don't cover the same calls.
+pub fn Score.change_from(self, other: Score) -> Effort? {
+  if @outcomes.map(it => it.tally is none) != other.outcomes.map(it => it.tally is none) {
+    return none
+  }
+
+  @effort - other.effort
+}
+
 fn Outcome.daily(self, part: Part) -> Int { (@tally?.amount(part) else 0) * @per_day }
 
 fn outcome_of(screen: Screen, call: Call) -> Outcome {

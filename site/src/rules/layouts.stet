@@ -119,6 +119,14 @@ pub fn Layout.set_splits(edit self, splits: Splits) { @splits = splits }
 // Two blocks trade places, or two tabs do, along with their blocks.
 pub type Swap = blocks(BlockId, BlockId) | tabs(TabId, TabId)
 
+// Whether a swap moves this tab, or a block that's on it.
+pub fn Layout.is_affected(self, tab: TabId, swap: Swap) -> Bool {
+  match swap {
+    :blocks(one, other) => @tab_of(one) == tab or @tab_of(other) == tab
+    :tabs(one, other) => one == tab or other == tab
+  }
+}
+
 pub fn Layout.swapped(self, swap: Swap) -> Layout {
   claim every block: BlockId { result.has(block) == @has(block) }
 

@@ -24,6 +24,10 @@ pub fn amount_text(part: Part, amount: Int) -> Text {
   "{amount.with_commas()} {unit}"
 }
 
+pub fn signed(change: Int) -> Text {
+  if change < 0 { "−{(-change).with_commas()}" } else { "+{change.with_commas()}" }
+}
+
 expect time_text(0) == "0.0 s"
 expect time_text(49_999) == "under 0.1 s"
 expect time_text(2_150_000) == "2.2 s"

@@ -2,6 +2,7 @@
 import storage
 import extra/undo
 import ../rules/blocks { Block, BlockId }
+import ../rules/effort { Score }
 import ../rules/layouts { Layout }
 import ../rules/projects { Project, read_project }
 import ../rules/sample { sample_project }
@@ -9,12 +10,14 @@ import ../rules/screens { Screen }
 
 var history = undo.History<Project>.new(max_steps: 200)
 
-// Undo mustn't erase what was done in another browser tab.
+// What the layout scored before the latest change, if that rearranged it.
+pub var earlier_score: Score? = none
+
 live store = storage.slot(
   "project",
   sample_project(),
   from_text: read_project,
-  on.outside_change: @history.clear(),
+  on.outside_change: forget_history(),
 )
 
 pub live project = @store.value
@@ -30,25 +33,38 @@ pub live can_redo = @history.can_redo()
 
 pub fn block(id: BlockId) -> Block { @workload.blocks.get(id) else panic("no block has this id") }
 
-// Saves a change as one step for Undo.
-pub fn change(make_change: fn(edit Project)) {
+// Saves a change as a step for Undo, or with `joins_last`, as more of the step before.
+pub fn change(make_change: fn(edit Project), joins_last: Bool = false) {
   var changed = copy @project
   make_change(edit changed)
   if changed == @project { return }
-  @history.record(@project)
-  @store.set(changed)
+  if not joins_last { @history.record(@project) }
+  save(changed)
 }
 
-pub fn change_layout(make_change: fn(edit Layout)) {
-  change(it => make_change(edit it.layouts[it.current].layout))
+pub fn change_layout(make_change: fn(edit Layout), joins_last: Bool = false) {
+  before: Score? = if joins_last { copy @earlier_score } else { copy @score }
+  change(it => make_change(edit it.layouts[it.current].layout), joins_last: joins_last)
+  @earlier_score = before
 }
 
 pub fn undo_change() {
   var earlier = copy @project
-  if @history.undo(edit earlier) { @store.set(earlier) }
+  if @history.undo(edit earlier) { save(earlier) }
 }
 
 pub fn redo_change() {
   var later = copy @project
-  if @history.redo(edit later) { @store.set(later) }
+  if @history.redo(edit later) { save(later) }
+}
+
+fn save(changed: Project) {
+  @store.set(changed)
+  @earlier_score = none
+}
+
+// Undo mustn't erase what was done in another browser tab.
+fn forget_history() {
+  @history.clear()
+  @earlier_score = none
 }

@@ -32,3 +32,4 @@
 .block-name :global(svg) { flex: none; width: 1.05em; height: 1.05em; color: var(--kind); }
 .block-name span, .example { overflow: hidden; text-overflow: ellipsis; }
 .example { flex-shrink: 1000; color: var(--muted-foreground); font-weight: 400; }
+.face.marked { border-color: var(--swap); box-shadow: 0 0 0 2px var(--swap); --kind: var(--swap); }

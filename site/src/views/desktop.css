@@ -59,6 +59,7 @@
 }
 
 .tab-name { overflow: hidden; text-overflow: ellipsis; }
+.tab-name.marked { padding-inline: 0.4em; border-radius: 0.3em; box-shadow: 0 0 0 2px var(--swap); }
 
 .tab-panel { display: block; margin: 0; padding: 0; }
 

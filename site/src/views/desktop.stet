@@ -1,7 +1,9 @@
 // The virtual desktop, drawn to scale.
 import widgets/tabs
 import ../rules/frames { Area, row_height }
+import ../rules/layouts { Tab }
 import ../rules/screens { tab_width }
+import ../state/advice
 import ../state/stage
 import ../state/workspace
 import ./block_list { BlockList }
@@ -39,7 +41,7 @@ view Pane(pane: Size, area: Area) {
           on.select={stage.show_tab(value.id)}
         >
           view label(tab) {
-            <span id="tab-name-{tab.id}" class="tab-name">{tab.name}</span>
+            <TabName tab={tab}/>
           }
         </tabs.Tabs>
       }
@@ -57,4 +59,10 @@ view Pane(pane: Size, area: Area) {
       <p class="hint">"This pane has no tabs."</p>
     }
   </section>
+}
+
+view TabName(tab: Tab) {
+  is_marked = advice.preview is some(swap) and workspace.layout.is_affected(tab.id, swap)
+
+  <span id="tab-name-{tab.id}" class="tab-name" class.marked={is_marked}>{tab.name}</span>
 }

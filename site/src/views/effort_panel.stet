@@ -12,7 +12,7 @@ pub view EffortPanel() {
   <section class="panel">
     <header><h2>"Effort in an agent’s day"</h2></header>
     <div>
-      <p class="spread"><strong id="effort">{time_text(score.effort)}</strong></p>
+      <p class="spread"><strong id="effort">{time_text(score.effort)}</strong><Trend/></p>
       if calls > 0 {
         <p id="average" class="note">
           "{time_text(score.effort / calls)} a call, over {calls.with_noun("call")}"
@@ -35,6 +35,23 @@ pub view EffortPanel() {
       }
     </ul>
   </section>
+}
+
+view Trend() {
+  earlier = workspace.earlier_score else return
+  change = workspace.score.change_from(earlier) else return
+
+  if change == 0 { return }
+
+  <span
+    id="trend"
+    class="badge"
+    class.success={change < 0}
+    class.danger={change > 0}
+    data-tip="From your last edit"
+  >
+    "{time_text(change.abs())} {if change < 0 { "less" } else { "more" }}"
+  </span>
 }
 
 table ending(part: Part) -> Str {

@@ -1,0 +1,13 @@
+section { outline: none; }
+
+.suggestion {
+  display: grid;
+  grid-template-columns: minmax(0, 1fr) auto;
+  gap: 0.1rem 0.5rem;
+  padding: 0.5rem 0.65rem;
+}
+
+.suggestion:hover { border-color: var(--swap); }
+.suggestion button { grid-area: 2 / 2 / 4; align-self: center; }
+.pair { grid-column: 1 / -1; font-weight: 600; }
+.saving { font-size: 0.8rem; }

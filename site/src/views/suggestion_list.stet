@@ -1,0 +1,84 @@
+// The swaps that would save the most.
+import icons { Icon }
+import ../rules/effort { Part }
+import ../rules/layouts { Swap, TabId }
+import ../rules/swaps { Suggestion }
+import ../rules/wording { signed, time_text }
+import ../state/advice
+import ../state/workspace
+import ./figures { Count }
+
+pub view SuggestionList() {
+  <section id="suggestions" class="panel" tabindex="-1">
+    <header>
+      <h2>"Helpful swaps"</h2>
+      if advice.apply_all.running {
+        <button class="small" on.click={advice.apply_all.stop()}>"Stop swapping"</button>
+      } else if advice.suggestions is some([_, ..]) {
+        <button
+          class="small"
+          data-tip="Make the best swap until none helps"
+          on.click={advice.apply_all()}
+        >
+          <Icon name={icons.sparkles}/>"Keep swapping"
+        </button>
+      }
+    </header>
+    match advice.suggestions {
+      none => <p class="note">"Trying every swap…"</p>
+      some(_) if workspace.score.calls_a_day() == 0 => <p class="note">
+        "There are no calls to replay."
+      </p>
+      some([]) => <p class="alert success">
+        "No single swap lowers the effort. Moving a block or changing the panes still might."
+      </p>
+      some(found) => {
+        <ul class="tiles">
+          for suggestion in found key suggestion.swap { <SuggestionTile suggestion={suggestion}/> }
+        </ul>
+        <p class="note">"Each swap was tried by itself, so the savings don’t add up."</p>
+      }
+    }
+  </section>
+}
+
+view SuggestionTile(suggestion: Suggestion) {
+  (one, other) = names_in(suggestion.swap)
+
+  <li
+    class="suggestion"
+    on.pointerenter={advice.point_at(suggestion.swap)}
+    on.pointerleave={advice.point_at(none)}
+    on.focusin={advice.point_at(suggestion.swap)}
+    on.focusout={advice.point_at(none)}
+  >
+    <b class="pair">{one} <span class="muted">" ⇄ "</span> {other}</b>
+    <span class="saving success">"Saves {time_text(suggestion.saving)} a day"</span>
+    <span class="counts">
+      for part in Part.all {
+        change = suggestion.score.daily.amount(part) - workspace.score.daily.amount(part)
+        if change != 0 { <Count part={part} text={signed(change)}/> }
+      }
+    </span>
+    // The second half of a double click would land on the next suggestion.
+    <button
+      class="small"
+      aria-label="Swap {one} with {other}"
+      on.click={if event.click_count <= 1 { advice.apply(suggestion.swap) }}
+    >
+      "Swap"
+    </button>
+  </li>
+}
+
+fn names_in(swap: Swap) -> (Text, Text) {
+  match swap {
+    :blocks(one, other) => (workspace.block(one).name, workspace.block(other).name)
+    :tabs(one, other) => (tab_name(one), tab_name(other))
+  }
+}
+
+fn tab_name(id: TabId) -> Text {
+  tab = workspace.layout.tab(id) else panic("a suggestion names a tab that has gone")
+  "{tab.name} tab"
+}

@@ -1,0 +1,63 @@
+import test_tabs { BrowserTab, becomes_true, css, wait }
+import ../pages { blocks_in, effort_shown, large_project, open_project, open_small, small_project }
+import ../rules/effort { Costs }
+
+with test_tabs
+
+// Only tab changes count here, at a second each.
+fn open_counting_tabs() -> BrowserTab {
+  var project = small_project()
+  project.workload.costs = Costs { tab_change: 1000, row_scrolled: 0, thousand_pixels: 0 }
+  open_project(project)
+}
+
+test "a swap saves what it said it would" {
+  tab = open_counting_tabs()
+  expect tab.texts(css(".pair")) == ["History ⇄ Balance", "Notes ⇄ Balance"]
+  expect tab.texts(css(".saving")) == ["Saves 1 min 40 s a day", "Saves 1 min 30 s a day"]
+  expect tab.texts(css(".suggestion [data-part=tabs]")) == ["−100", "−90"]
+  tab.click("Swap Notes with Balance")
+  expect blocks_in(tab, 0) == ["Name", "History", "Balance"]
+  expect effort_shown(tab) == "10.0 s" and tab.texts(css("#trend")) == ["1 min 30 s less"]
+  tab.click("Undo")
+  expect tab.count(css("#trend")) == 0
+}
+
+test "making a call impossible isn't shown as a saving" {
+  tab = open_small()
+  tab.click("Delete Name")
+  expect tab.count(css("#trend")) == 0
+}
+
+test "pointing at a swap marks its blocks and their tabs" {
+  tab = open_counting_tabs()
+  tab.hover("Swap History with Balance")
+  expect tab.texts(css(".face.marked")) == ["History"]
+  expect tab.texts(css(".tab-name.marked")) == ["Main", "More"]
+}
+
+test "swapping goes on until none helps, and is undone in one step" {
+  tab = open_small()
+  tab.click("Keep swapping")
+  wait(10s)
+  expect tab.has_text(css("#suggestions"), "No single swap lowers the effort.")
+  tab.click("Undo")
+  expect effort_shown(tab) == "3 min 51 s" and tab.is_disabled("Undo")
+}
+
+test "Undo stops the swapping" {
+  tab = open_small()
+  tab.click("Keep swapping")
+  tab.click("Undo")
+  wait(10s)
+  expect effort_shown(tab) == "3 min 51 s"
+}
+
+test "a long search offers nothing from before the edit" {
+  set_time_limit(120s)
+  tab = open_project(large_project())
+  expect becomes_true(10s, () => tab.count(css(".suggestion")) == 4)
+  tab.click("Delete History")
+  expect tab.is_visible("Trying every swap…") and tab.count(css(".suggestion")) == 0
+  expect becomes_true(10s, () => tab.count(css(".suggestion")) == 4)
+}
