@@ -33,3 +33,6 @@
   background: var(--card);
   overflow-wrap: anywhere;
 }
+
+/* This is the card under the desktop. */
+.strip { margin: 0; padding: 0.6rem 0.75rem; border: 1px solid var(--border); border-radius: 12px; background: var(--card); }

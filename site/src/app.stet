@@ -8,6 +8,7 @@ import ./views/commands
 import ./views/controls { IconButton }
 import ./views/desktop { VirtualDesktop }
 import ./views/effort_panel { EffortPanel }
+import ./views/step_strip { StepStrip }
 import ./views/suggestion_list { SuggestionList }
 
 view Page() {
@@ -36,7 +37,7 @@ view Page() {
     </header>
     <main class="arranger">
       <div class="calls"><CallList/><Shelf/></div>
-      <div class="bench"><VirtualDesktop/></div>
+      <div class="bench"><VirtualDesktop/><StepStrip/></div>
       <div class="results"><EffortPanel/><SuggestionList/></div>
     </main>
     <tooltips.Tooltips/>

@@ -63,6 +63,10 @@ pub data Workload {
   costs: Costs = Costs {},
 }
 
+pub fn Workload.uses_a_day(self, block: BlockId) -> Int {
+  @calls.sum(call => call.per_day * call.steps.count(step => step == block))
+}
+
 // The blocks that a call needs and the layout lacks, each named once.
 pub fn Workload.missing_names(self, call: Call, layout: Layout) -> List<Text> {
   @blocks.filter((id, _) => call.steps.has(id) and not layout.has(id)).map((_, block) => block.name)

@@ -28,8 +28,9 @@
 .face[data-kind="button"] { background: color-mix(in srgb, var(--kind) 18%, var(--card)); }
 .face[data-kind="notes"] .example { white-space: pre-line; }
 
-.block-name { display: flex; align-items: center; gap: 0.45em; min-width: 0; font-weight: 600; }
-.block-name :global(svg) { flex: none; width: 1.05em; height: 1.05em; color: var(--kind); }
-.block-name span, .example { overflow: hidden; text-overflow: ellipsis; }
+.title { display: flex; align-items: center; gap: 0.45em; min-width: 0; font-weight: 600; }
+.title :global(svg) { flex: none; width: 1.05em; height: 1.05em; color: var(--kind); }
+.uses { color: var(--muted-foreground); font-size: 0.8em; font-weight: 400; }
+.block-name, .example { overflow: hidden; text-overflow: ellipsis; }
 .example { flex-shrink: 1000; color: var(--muted-foreground); font-weight: 400; }
 .face.marked { border-color: var(--swap); box-shadow: 0 0 0 2px var(--swap); --kind: var(--swap); }

@@ -12,10 +12,17 @@ pub table kind_icon(kind: Kind) -> icons.Drawing {
 
 pub view BlockFace(id: BlockId) {
   block = workspace.block(id)
+  uses = workspace.workload.uses_a_day(id)
   is_marked = advice.preview is some(:blocks(one, other)) and (id == one or id == other)
 
   <span class="face" class.marked={is_marked} data-kind={block.kind} style.--rows={block.rows}>
-    <span class="block-name"><Icon name={kind_icon(block.kind)}/><span>{block.name}</span></span>
+    <span class="title">
+      <Icon name={kind_icon(block.kind)}/>
+      <span class="block-name">{block.name}</span>
+      if uses > 0 {
+        <span class="uses" data-tip="Times used in a day">"{uses.with_commas()}×"</span>
+      }
+    </span>
     if block.kind != :button { <span class="example">{block.example}</span> }
   </span>
 }

@@ -6,9 +6,9 @@ with test_tabs
 fn block(name: Str) -> Text { css(".block-name", text: name) }
 
 fn carry(tab: BrowserTab, name: Str, to: Str) {
-  tab.point_at(block(name), 45.0, 8.0)
+  tab.point_at(block(name), 25.0, 8.0)
   tab.pointer_down()
-  tab.point_at(block(name), 35.0, 8.0)
+  tab.point_at(block(name), 15.0, 8.0)
   tab.point_at(to, 20.0, 4.0)
   wait(400ms)
 }

@@ -12,3 +12,10 @@
   font-size: inherit;
   text-align: end;
 }
+
+/* The name's button covers the whole tile. */
+.call-name { position: static; font-weight: 600; text-align: start; white-space: normal; }
+.call-name::after { content: ""; position: absolute; inset: 0; cursor: pointer; }
+.call :global(.count) { position: relative; }
+.call:hover { border-color: var(--input); }
+.call.chosen { border-color: var(--primary); box-shadow: 0 0 0 1px var(--primary); }

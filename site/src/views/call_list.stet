@@ -1,6 +1,7 @@
 // The recorded calls, with what each takes on the current layout.
 import ../rules/effort { Call, Effort, Tally }
 import ../rules/wording { time_text }
+import ../state/playback
 import ../state/workspace
 import ./figures { Counts, EffortBar }
 
@@ -24,9 +25,17 @@ pub view CallList() {
 }
 
 view CallTile(call: Call, tally: Tally?, longest: Effort) {
-  <li class="call" class.impossible={tally is none}>
+  live is_chosen = playback.call?.id == call.id
+
+  <li class="call" class.chosen={@is_chosen} class.impossible={tally is none}>
     <div class="spread">
-      <b class="call-name">{call.name}</b>
+      <button
+        class="plain call-name"
+        aria-pressed={@is_chosen}
+        on.click={playback.choose(if @is_chosen { none } else { call.id })}
+      >
+        {call.name}
+      </button>
       <label class="per-day note">
         <input
           inputmode="numeric"

@@ -74,4 +74,19 @@
 .rows.shut { position: absolute; width: 0; visibility: hidden; }
 .rows.shut :global(.lifted) { visibility: visible; }
 
+.playing .rows { scroll-behavior: smooth; }
+
+.rows-below {
+  position: absolute;
+  right: 0;
+  bottom: 0;
+  padding: 0 0.6em;
+  border-radius: 0.5em 0 0 0;
+  background: var(--part);
+  color: var(--card);
+  font-size: 0.8em;
+  font-weight: 600;
+  pointer-events: none;
+}
+
 .hint { margin: 0; padding: 0.6em; color: var(--muted-foreground); text-align: center; }

@@ -4,16 +4,19 @@ import ../rules/frames { Area, row_height }
 import ../rules/layouts { Tab }
 import ../rules/screens { tab_width }
 import ../state/advice
+import ../state/playback
 import ../state/stage
 import ../state/workspace
 import ./block_list { BlockList }
+import ./route { Route }
 
 pub view VirtualDesktop() {
   desktop = workspace.workload.desktop
 
   <div class="monitor" style.--width={desktop.width} style.--height={desktop.height}>
-    <div id="desktop" style.--row-height={row_height}>
+    <div id="desktop" class.playing={playback.play.running} style.--row-height={row_height}>
       for pane, area in workspace.areas key pane { <Pane pane={pane} area={area}/> }
+      <Route moves={playback.moves_shown}/>
     </div>
   </div>
 }
@@ -50,15 +53,32 @@ view Pane(pane: Size, area: Area) {
       <tabs.Panel id="tabs-{pane}" class="tab-panel" key={workspace.project.current}>
         // Shut tabs are only hidden, since a drag is canceled if the list that it began in goes.
         for tab in @pane_tabs {
-          <div id="rows-{tab.id}" class="rows" class.shut={tab.id != open.id}>
-            <BlockList tab={tab}/>
-          </div>
+          <Rows tab={tab} room={area.visible_rows()} is_open={tab.id == open.id}/>
         }
       </tabs.Panel>
     } else {
       <p class="hint">"This pane has no tabs."</p>
     }
   </section>
+}
+
+view Rows(tab: Tab, room: Int, is_open: Bool) {
+  live rows = workspace.layout.blocks_on(tab.id).sum(id => Int(workspace.block(id).rows))
+  live rows_below = @rows - room - stage.top_row(tab.id)
+
+  task start_at_top { stage.note_scroll(tab.id, 0.0) }
+
+  <div
+    id="rows-{tab.id}"
+    class="rows"
+    class.shut={not is_open}
+    on.scroll={stage.note_scroll(tab.id, event.top)}
+  >
+    <BlockList tab={tab}/>
+  </div>
+  if is_open and @rows_below > 0 {
+    <span class="rows-below" data-part="scrolling">"↓ {@rows_below.with_noun("more row")}"</span>
+  }
 }
 
 view TabName(tab: Tab) {

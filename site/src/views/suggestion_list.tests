@@ -32,7 +32,7 @@ test "making a call impossible isn't shown as a saving" {
 test "pointing at a swap marks its blocks and their tabs" {
   tab = open_counting_tabs()
   tab.hover("Swap History with Balance")
-  expect tab.texts(css(".face.marked")) == ["History"]
+  expect tab.texts(css(".face.marked .block-name")) == ["History"]
   expect tab.texts(css(".tab-name.marked")) == ["Main", "More"]
 }
 

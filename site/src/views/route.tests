@@ -1,0 +1,61 @@
+import test_tabs { BrowserTab, css, wait }
+import ../pages { blocks_in, open_small }
+
+with test_tabs
+
+fn line_ends(tab: BrowserTab) -> List<Text> {
+  List.filled_by(tab.count(css(".route > svg line")), at => {
+    line = css(".route > svg line:nth-of-type({at + 1})")
+    ["x1", "y1", "x2", "y2"].map(name => tab.attribute(line, name) else "?").join(" ")
+  })
+}
+
+test "the route goes by way of the tab, and names the block that's out of sight" {
+  tab = open_small()
+  expect line_ends(tab) == ["320 240 160 60", "160 60 168 20", "168 20 160 60", "160 60 480 60"]
+  expect tab.texts(css(".pin")) == ["1", "2 Balance", "3"]
+  expect tab.texts(css(".step .count")) == ["241", "1", "82", "320"]
+  tab.click("More")
+  expect tab.texts(css(".pin")) == ["1 Name", "2", "3"]
+  tab.click("Hide the route")
+  expect tab.count(css(".pin")) == 0
+}
+
+test "blocks say how often they're used, and panes how much is out of sight" {
+  tab = open_small()
+  expect tab.texts(css(".uses")) == ["100×", "10×", "110×"]
+  expect tab.texts(css(".rows-below")) == ["↓ 2 more rows"]
+}
+
+test "at each step, the block is drawn just where the replay counted it to be" {
+  tab = open_small()
+  tab.click("Note")
+  for step, (name, x, y) in [("Notes", 160.0, 400.0), ("Save", 480.0, 60.0)] {
+    tab.click(css(".steps li:nth-child({step + 1}) button"))
+    desktop = tab.bounding_box(css("#desktop"))
+    face = tab.bounding_box(css("li:has([aria-label='Delete {name}']) .face"))
+    scale = desktop.width / 640.0
+    expect (face.x + face.width / 2.0 - desktop.x - x * scale).abs() < 1.0
+    expect (face.y + face.height / 2.0 - desktop.y - y * scale).abs() < 1.0
+  }
+}
+
+test "a replay opens tabs as it goes, and puts them back at its end" {
+  tab = open_small()
+  tab.click("Replay")
+  wait(2800ms)
+  expect blocks_in(tab, 0) == ["Balance"]
+  expect tab.texts(css(".step[aria-pressed=true] .step-name")) == ["2 Balance"]
+  wait(5s)
+  expect blocks_in(tab, 0) == ["Name", "History", "Notes"] and tab.is_enabled("Replay")
+}
+
+test "an edit stops a replay, and an impossible call can't be played" {
+  tab = open_small()
+  tab.click("Replay")
+  expect tab.count(css("#agent-pointer")) == 1
+  tab.click("Delete Save")
+  wait(3s)
+  expect tab.count(css("#agent-pointer")) == 0 and tab.is_disabled("Replay")
+  expect tab.texts(css(".step:has(.danger) .step-name")) == ["3 Save"]
+}
