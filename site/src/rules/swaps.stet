@@ -53,13 +53,26 @@ pub fn helpful(workload: Workload, layout: Layout, swaps: [Swap]) -> List<Sugges
   suggestions
 }
 
-// The `count` largest savings, with the largest first.
-pub fn largest(suggestions: [Suggestion], count: Size) -> List<Suggestion> {
-  claim result.size == min(count, suggestions.size)
+// Up to `count` of the largest savings. No block or tab is in two of them, or one badly placed
+// block would fill the whole list.
+pub fn shortlist(suggestions: [Suggestion], count: Size) -> List<Suggestion> {
   claim every kept in result { suggestions.has(kept) }
-  claim every i in 1..result.size { result[i - 1].saving >= result[i].saving }
+  claim if count > 0 { result.is_empty() == suggestions.is_empty() }
 
-  var sorted = suggestions.sorted_by(suggestion => -suggestion.saving)
-  sorted.truncate(count)
-  sorted
+  var kept = List<Suggestion>()
+  for suggestion in suggestions.sorted_by(it => -it.saving) {
+    if kept.size < count and not kept.any(other => overlap(other.swap, suggestion.swap)) {
+      kept.push(suggestion)
+    }
+  }
+
+  kept
+}
+
+fn overlap(one: Swap, other: Swap) -> Bool {
+  match (one, other) {
+    (:blocks(a, b), :blocks(c, d)) | (:tabs(a, b), :tabs(c, d)) =>
+      a == c or a == d or b == c or b == d
+    else => false
+  }
 }

@@ -3,7 +3,7 @@ import ./fixtures { SmallId, SmallTab, rearranged, small_layout, small_workload 
 
 fn savings(workload: Workload) -> List<(Swap, Effort)> {
   found = helpful(workload, small_layout(), candidates(small_layout()))
-  largest(found, 9).map(suggestion => (suggestion.swap, suggestion.saving))
+  found.map(suggestion => (suggestion.swap, suggestion.saving))
 }
 
 test "a swap that helps one call and hurts another goes by how common they are" {
@@ -33,4 +33,11 @@ test "every pair is tried once, and a swap undoes itself" (changes: List<(SmallI
     expect layout.swapped(swap) != layout and layout.swapped(swap).swapped(swap) == layout
     expect swaps[..at].all(other => layout.swapped(other) != layout.swapped(swap))
   }
+}
+
+test "the shortlist has the largest savings that share no block" {
+  score = small_workload().score(small_layout())
+  swaps: List<Swap> = [:blocks(5, 6), :tabs(1, 2), :blocks(3, 4), :blocks(2, 3), :blocks(1, 2)]
+  found = List.filled_by(5, at => Suggestion { swap: swaps[at], score, saving: at + 1 })
+  expect shortlist(found, 3).map(it => it.swap) == [:blocks(1, 2), :blocks(3, 4), :tabs(1, 2)]
 }

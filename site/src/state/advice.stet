@@ -1,7 +1,7 @@
 // Searches for helpful swaps after every edit.
 import ../rules/effort { Workload }
 import ../rules/layouts { Layout, Swap }
-import ../rules/swaps { Suggestion, candidates, helpful, largest }
+import ../rules/swaps { Suggestion, candidates, helpful, shortlist }
 import ./workspace
 
 const suggestions_shown = 4
@@ -35,11 +35,10 @@ task search {
   var found = List<Suggestion>()
   for from in 0..swaps.size by batch {
     if from > 0 { await sleep(1ms) }
-    more = helpful(workload, layout, swaps[from..min(from + batch, swaps.size)])
-    found = largest(found + more, suggestions_shown)
+    found += helpful(workload, layout, swaps[from..min(from + batch, swaps.size)])
   }
 
-  @last_search = Search { workload, layout, found }
+  @last_search = Search { workload, layout, found: shortlist(found, suggestions_shown) }
 }
 
 pub fn point_at(swap: Swap?) { @pointed_at = swap }

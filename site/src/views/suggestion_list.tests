@@ -13,12 +13,12 @@ fn open_counting_tabs() -> BrowserTab {
 
 test "a swap saves what it said it would" {
   tab = open_counting_tabs()
-  expect tab.texts(css(".pair")) == ["History ⇄ Balance", "Notes ⇄ Balance"]
-  expect tab.texts(css(".saving")) == ["Saves 1 min 40 s a day", "Saves 1 min 30 s a day"]
-  expect tab.texts(css(".suggestion [data-part=tabs]")) == ["−100", "−90"]
-  tab.click("Swap Notes with Balance")
-  expect blocks_in(tab, 0) == ["Name", "History", "Balance"]
-  expect effort_shown(tab) == "10.0 s" and tab.texts(css("#trend")) == ["1 min 30 s less"]
+  expect tab.texts(css(".pair")) == ["History ⇄ Balance"]
+  expect tab.texts(css(".saving")) == ["Saves 1 min 40 s a day"]
+  expect tab.texts(css(".suggestion [data-part=tabs]")) == ["−100"]
+  tab.click("Swap History with Balance")
+  expect blocks_in(tab, 0) == ["Name", "Balance", "Notes"]
+  expect effort_shown(tab) == "0.0 s" and tab.texts(css("#trend")) == ["1 min 40 s less"]
   tab.click("Undo")
   expect tab.count(css("#trend")) == 0
 }
