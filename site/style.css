@@ -5,6 +5,7 @@
 :root {
   --font-size: 14px;
   --swap: light-dark(#16a34a, #4ade80);
+  --recording: #dc2626;
   --bezel: light-dark(#232a3b, #434b60);
 }
 

@@ -32,3 +32,6 @@ h1 :global(svg) { width: 1.4rem; height: 1.4rem; color: var(--primary-text); }
 
 .calls { grid-area: calls; border-right: 1px solid var(--border); }
 .results { grid-area: results; border-left: 1px solid var(--border); }
+
+/* Only the desktop and the form can be used during a recording. */
+.app :global([inert]) { opacity: 0.4; }

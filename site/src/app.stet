@@ -1,6 +1,7 @@
 import icons { Icon }
 import widgets/tooltips
 import ./state/moving
+import ./state/recorder
 import ./state/workspace
 import ./views/block_list { Shelf }
 import ./views/call_list { CallList }
@@ -8,6 +9,7 @@ import ./views/commands
 import ./views/controls { IconButton }
 import ./views/desktop { VirtualDesktop }
 import ./views/effort_panel { EffortPanel }
+import ./views/recording { RecordingForm }
 import ./views/step_strip { StepStrip }
 import ./views/suggestion_list { SuggestionList }
 
@@ -20,7 +22,7 @@ view Page() {
   >
     <header class="top-bar">
       <h1><Icon name={icons.panels_top_left}/>"Screen Arranger"</h1>
-      <div class="actions">
+      <div class="actions" inert={recorder.is_recording}>
         <IconButton
           label="Undo"
           icon={icons.undo_2}
@@ -36,9 +38,12 @@ view Page() {
       </div>
     </header>
     <main class="arranger">
-      <div class="calls"><CallList/><Shelf/></div>
-      <div class="bench"><VirtualDesktop/><StepStrip/></div>
-      <div class="results"><EffortPanel/><SuggestionList/></div>
+      <div class="calls" inert={recorder.is_recording}><CallList/><Shelf/></div>
+      <div class="bench">
+        <VirtualDesktop/>
+        if recorder.is_recording { <RecordingForm/> } else { <StepStrip/> }
+      </div>
+      <div class="results" inert={recorder.is_recording}><EffortPanel/><SuggestionList/></div>
     </main>
     <tooltips.Tooltips/>
   </div>

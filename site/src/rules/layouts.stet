@@ -130,7 +130,7 @@ pub fn Layout.is_affected(self, tab: TabId, swap: Swap) -> Bool {
 pub fn Layout.swapped(self, swap: Swap) -> Layout {
   claim every block: BlockId { result.has(block) == @has(block) }
 
-  var layout = self
+  var layout = copy self
   match swap {
     :blocks(one, other) => layout.swap_blocks(one, other)
     :tabs(one, other) => layout.swap_tabs(one, other)

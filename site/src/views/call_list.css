@@ -19,3 +19,5 @@
 .call :global(.count) { position: relative; }
 .call:hover { border-color: var(--input); }
 .call.chosen { border-color: var(--primary); box-shadow: 0 0 0 1px var(--primary); }
+
+.record::before { content: ""; width: 0.6rem; height: 0.6rem; border-radius: 50%; background: var(--recording); }

@@ -2,6 +2,7 @@
 import ../rules/effort { Call, Effort, Tally }
 import ../rules/wording { time_text }
 import ../state/playback
+import ../state/recorder
 import ../state/workspace
 import ./figures { Counts, EffortBar }
 
@@ -10,7 +11,16 @@ pub view CallList() {
   longest = outcomes.filter_map(it => it.tally?.effort(workspace.workload.costs)).max() else 0
 
   <section class="panel">
-    <header><h2>"Typical calls"</h2></header>
+    <header>
+      <h2>"Typical calls"</h2>
+      <button
+        class="small record"
+        disabled={workspace.layout.placements.is_empty()}
+        on.click={recorder.start(none)}
+      >
+        "Record a call"
+      </button>
+    </header>
     if calls.is_empty() {
       <p class="note">
         "Record a call by clicking through it, and it’s replayed after every edit."

@@ -1,5 +1,6 @@
 // What the keyboard can do anywhere on the page.
 import widgets/shortcuts
+import ../state/recorder
 import ../state/workspace
 
 type Action = undo | redo
@@ -12,6 +13,7 @@ const commands = [
 var listener = shortcuts.Listener()
 
 pub fn press(key: KeyEvent) {
+  if recorder.is_recording { return }
   match @listener.press(key, commands) else return {
     :undo => workspace.undo_change()
     :redo => workspace.redo_change()

@@ -8,6 +8,8 @@
   box-shadow: 0 12px 28px -12px rgb(15 23 42 / 45%);
 }
 
+.monitor.recording { border-color: var(--recording); }
+
 /* Everything inside is measured in --px, which is one of the virtual desktop's pixels. */
 #desktop {
   --px: calc(100cqw / var(--width));

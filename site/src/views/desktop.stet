@@ -5,18 +5,25 @@ import ../rules/layouts { Tab }
 import ../rules/screens { tab_width }
 import ../state/advice
 import ../state/playback
+import ../state/recorder
 import ../state/stage
 import ../state/workspace
 import ./block_list { BlockList }
+import ./recording { BlockButtons }
 import ./route { Route }
 
 pub view VirtualDesktop() {
   desktop = workspace.workload.desktop
 
-  <div class="monitor" style.--width={desktop.width} style.--height={desktop.height}>
+  <div
+    class="monitor"
+    class.recording={recorder.is_recording}
+    style.--width={desktop.width}
+    style.--height={desktop.height}
+  >
     <div id="desktop" class.playing={playback.play.running} style.--row-height={row_height}>
       for pane, area in workspace.areas key pane { <Pane pane={pane} area={area}/> }
-      <Route moves={playback.moves_shown}/>
+      <Route moves={if recorder.is_recording { recorder.moves } else { playback.moves_shown }}/>
     </div>
   </div>
 }
@@ -50,7 +57,11 @@ view Pane(pane: Size, area: Area) {
       }
     </header>
     if stage.open_tab(pane) is some(open) {
-      <tabs.Panel id="tabs-{pane}" class="tab-panel" key={workspace.project.current}>
+      <tabs.Panel
+        id="tabs-{pane}"
+        class="tab-panel"
+        key={(workspace.project.current, recorder.is_recording)}
+      >
         // Shut tabs are only hidden, since a drag is canceled if the list that it began in goes.
         for tab in @pane_tabs {
           <Rows tab={tab} room={area.visible_rows()} is_open={tab.id == open.id}/>
@@ -74,7 +85,7 @@ view Rows(tab: Tab, room: Int, is_open: Bool) {
     class.shut={not is_open}
     on.scroll={stage.note_scroll(tab.id, event.top)}
   >
-    <BlockList tab={tab}/>
+    if recorder.is_recording { <BlockButtons tab={tab}/> } else { <BlockList tab={tab}/> }
   </div>
   if is_open and @rows_below > 0 {
     <span class="rows-below" data-part="scrolling">"↓ {@rows_below.with_noun("more row")}"</span>

@@ -4,6 +4,7 @@ import ../rules/blocks { BlockId }
 import ../rules/effort { Call, Part, Tally }
 import ../rules/replay { Move }
 import ../state/playback
+import ../state/recorder
 import ../state/workspace
 import ./controls { IconButton }
 import ./figures { Count }
@@ -42,6 +43,12 @@ view Heading(call: Call) {
       </button>
     }
     <h2>{call.name}</h2>
+    <IconButton label="Edit this call" icon={icons.pencil} on.click={recorder.start(call)}/>
+    <IconButton
+      label="Delete this call"
+      icon={icons.trash_2}
+      on.click={workspace.change(it => it.workload.calls.retain(other => other.id != call.id))}
+    />
     <IconButton label="Hide the route" icon={icons.x} on.click={playback.choose(none)}/>
   </div>
 }

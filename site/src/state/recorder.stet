@@ -1,0 +1,52 @@
+// The call that's being recorded or edited. Nothing is saved until it's finished.
+import extra/sortable
+import ../rules/blocks { BlockId }
+import ../rules/effort { Call, PerDay }
+import ../rules/replay { Move, replay }
+import ./advice
+import ./playback
+import ./stage
+import ./workspace
+
+// A call may use a block twice, so each step has an id of its own.
+pub data Step { key id: Int, block: BlockId }
+
+pub var is_recording = false
+pub var original: Call? = none
+
+var clicked: List<Step> = []
+var next_step_id = 0
+
+// Another browser tab can discard a block in the middle of a recording.
+pub live steps = @clicked.filter(step => workspace.workload.blocks.has(step.block))
+pub live moves: List<Move> = replay(workspace.screen, @steps.map(step => step.block)) else []
+
+// Begins a new call, or reopens one.
+pub fn start(call: Call?) {
+  advice.apply_all.stop()
+  playback.stop()
+  stage.show_first_tabs()
+  (@is_recording, @original, @clicked) = (true, call, [])
+  for block in call?.steps else [] { add_step(block) }
+}
+
+pub fn add_step(block: BlockId) {
+  @clicked.push(Step { id: @next_step_id, block })
+  @next_step_id += 1
+}
+
+pub fn remove_step(id: Int) { @clicked.retain(step => step.id != id) }
+
+pub fn move_step(move: sortable.Move<Int>) { move.apply(edit @clicked, step => step.id) }
+
+pub fn cancel() { @is_recording = false }
+
+pub fn finish(name: Str, per_day: PerDay) {
+  if @steps.is_empty() { return }
+  id = @original?.id else workspace.project.unused_call_id()
+  call = Call { id, name, per_day, steps: @steps.map(step => step.block) }
+  workspace.change(it => it.save_call(call))
+  @is_recording = false
+  stage.show_first_tabs()
+  playback.choose(id)
+}

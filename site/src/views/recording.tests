@@ -1,0 +1,74 @@
+import test_tabs { css, open_tab }
+import ../pages { effort_shown, open_small }
+
+with test_tabs
+
+test "a recording keeps the blocks that were clicked, and not the tabs that were browsed" {
+  tab = open_small()
+  tab.click("Record a call")
+  expect tab.is_disabled("Save call")
+  for target in ["More", "Main", "Use Name", "Use Save", "Use Name"] { tab.click(target) }
+  tab.type("Name of the call", " Quick ")
+  tab.type("Times a day", "20")
+  tab.click("Save call")
+  expect tab.texts(css(".call-name")) == ["Check", "Note", "Quick"]
+  expect tab.texts(css(".call.chosen .count")) == ["0", "0", "881"]
+  expect effort_shown(tab) == "4 min 17 s"
+}
+
+test "a call isn't saved until it says how common it is" {
+  tab = open_small()
+  tab.click("Record a call")
+  tab.click("Use Name")
+  for count in ["", "0"] {
+    tab.type("Times a day", count)
+    tab.click("Save call")
+    expect tab.is_visible("Recording")
+  }
+
+  tab.type("Times a day", "3")
+  tab.click("Save call")
+  expect tab.value("Times a day for Unnamed call") == "3"
+}
+
+test "an impossible call can be mended by removing a step" {
+  tab = open_small()
+  for target in ["Delete Save", "Edit this call", "Remove step 3", "Save call"] {
+    tab.click(target)
+  }
+
+  expect tab.texts(css(".step-name")) == ["1 Name", "2 Balance"]
+  expect tab.texts(css(".impossible .call-name")) == ["Note"]
+  expect tab.value("Times a day for Check") == "100"
+}
+
+test "steps can be put in another order" {
+  tab = open_small()
+  tab.click("Edit this call")
+  tab.press_in(css(".recorded li:first-child > button:first-child"), "space")
+  tab.press("right")
+  tab.press("space")
+  expect tab.is_visible("Recording")
+  tab.click("Save call")
+  expect tab.texts(css(".step-name")) == ["1 Balance", "2 Name", "3 Save"]
+}
+
+test "a recording that's canceled changes nothing, and Undo is off meanwhile" {
+  tab = open_small()
+  for target in ["Delete History", "Edit this call", "Use Notes"] { tab.click(target) }
+  tab.press("ctrl+z")
+  tab.click("Cancel")
+  expect tab.count(css(".step")) == 3 and tab.is_visible("Put back History")
+  tab.click("Record a call")
+  expect tab.value("Name of the call") == "" and tab.is_disabled("Save call")
+}
+
+test "a block that another browser tab discards drops out of the recording" {
+  tab = open_small()
+  for target in ["Record a call", "Use History", "Use Save"] { tab.click(target) }
+  other = open_tab("/")
+  other.click("Delete History")
+  other.click("Discard History")
+  tab.click("Save call")
+  expect tab.texts(css(".step-name")) == ["1 Save"] and other.count(css(".call")) == 3
+}
