@@ -8,6 +8,7 @@ import ./views/call_list { CallList }
 import ./views/commands
 import ./views/controls { IconButton }
 import ./views/desktop { VirtualDesktop }
+import ./views/dialogs { Dialogs }
 import ./views/effort_panel { EffortPanel }
 import ./views/recording { RecordingForm }
 import ./views/step_strip { StepStrip }
@@ -45,6 +46,7 @@ view Page() {
       </div>
       <div class="results" inert={recorder.is_recording}><EffortPanel/><SuggestionList/></div>
     </main>
+    <Dialogs/>
     <tooltips.Tooltips/>
   </div>
 }

@@ -50,3 +50,7 @@ pub fn tabs_in(tab: BrowserTab, pane: Int) -> List<Text> {
 }
 
 pub fn effort_shown(tab: BrowserTab) -> Text { tab.texts(css("#effort")).join("") }
+
+pub fn click_each(tab: BrowserTab, targets: [Str]) {
+  for target in targets { tab.click(target) }
+}

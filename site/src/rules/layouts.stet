@@ -70,6 +70,11 @@ pub fn Layout.place(edit self, block: BlockId, tab: TabId, before: BlockId? = no
   @placements.insert(at, Placement { block, tab })
 }
 
+// The top of a tab is where a block that has just arrived can be seen.
+pub fn Layout.place_on_top(edit self, block: BlockId, tab: TabId) {
+  @place(block, tab, before: @blocks_on(tab).first_where(other => other != block))
+}
+
 pub fn Layout.delete(edit self, block: BlockId) {
   claim every other: BlockId { @has(other) == (other != block and old @has(other)) }
 

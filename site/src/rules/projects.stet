@@ -2,7 +2,7 @@
 import json { Json }
 import ./blocks { Block, BlockId }
 import ./effort { Call, CallId, Workload }
-import ./layouts { Layout }
+import ./layouts { Layout, TabId }
 
 pub data NamedLayout { name: Text, layout: Layout }
 
@@ -44,6 +44,18 @@ pub fn Project.add_block(edit self, block: Block) -> BlockId {
   id = (@workload.blocks.keys().max() else 0) + 1
   @workload.blocks[id] = block
   id
+}
+
+// Replaces a block, or adds one if there's no `id`. `tab` is where it goes in the current layout.
+pub fn Project.save_block(edit self, id: BlockId?, block: Block, tab: TabId?) {
+  saved = id else @add_block(block)
+  @workload.blocks[saved] = block
+  edit layout = @layouts[@current].layout
+  if layout.tab_of(saved) == tab { return }
+  match tab {
+    some(chosen) => layout.place_on_top(saved, chosen)
+    none => layout.delete(saved)
+  }
 }
 
 pub fn Project.is_in_use(self, block: BlockId) -> Bool {

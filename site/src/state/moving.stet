@@ -48,12 +48,9 @@ pub fn follow_pointer(x: F64, y: F64) {
   }
 }
 
-// A block that's dropped on a tab's title goes to the top of that tab, where it can be seen.
 pub fn release_pointer() {
   (block, tab) = @over_tab else return
-  workspace.change_layout(
-    it => it.place(block, tab, before: it.blocks_on(tab).first_where(id => id != block))
-  )
+  workspace.change_layout(it => it.place_on_top(block, tab))
 }
 
 // The wait lets both the board and `release_pointer` hear of a drop, in either order.

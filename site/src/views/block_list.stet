@@ -3,6 +3,7 @@ import icons { Icon }
 import extra/sortable
 import ../rules/blocks { BlockId }
 import ../rules/layouts { Tab }
+import ../state/editors
 import ../state/moving
 import ../state/stage
 import ../state/workspace
@@ -18,6 +19,7 @@ pub view BlockList(tab: Tab) {
     view row(id) {
       <BlockFace id={id}/>
       <span class="tools">
+        <Tool verb="Edit" id={id} icon={icons.pencil} on.click={editors.open(:edit_block(id))}/>
         <Tool
           verb="Delete"
           id={id}
@@ -45,6 +47,7 @@ pub view Shelf() {
         view row(id) {
           <BlockFace id={id}/>
           <span class="tools">
+            <Tool verb="Edit" id={id} icon={icons.pencil} on.click={editors.open(:edit_block(id))}/>
             if not workspace.layout.tabs.is_empty() {
               <Tool verb="Put back" id={id} icon={icons.plus} on.click={put_back(id)}/>
             }
@@ -65,7 +68,7 @@ pub view Shelf() {
 
 fn put_back(id: BlockId) {
   tab = stage.first_open_tab() else return
-  workspace.change_layout(it => it.place(id, tab, before: it.blocks_on(tab).first()))
+  workspace.change_layout(it => it.place_on_top(id, tab))
 }
 
 view Tool(verb: Str, id: BlockId, icon: icons.Drawing, on.click) {

@@ -9,11 +9,12 @@ import ../state/recorder
 import ../state/stage
 import ../state/workspace
 import ./block_list { BlockList }
+import ./pane_menu { PaneMenu }
 import ./recording { BlockButtons }
 import ./route { Route }
 
 pub view VirtualDesktop() {
-  desktop = workspace.workload.desktop
+  (desktop, names) = (workspace.workload.desktop, workspace.layout.frame.pane_names())
 
   <div
     class="monitor"
@@ -22,13 +23,15 @@ pub view VirtualDesktop() {
     style.--height={desktop.height}
   >
     <div id="desktop" class.playing={playback.play.running} style.--row-height={row_height}>
-      for pane, area in workspace.areas key pane { <Pane pane={pane} area={area}/> }
+      for pane, area in workspace.areas key pane {
+        <Pane pane={pane} name={names[pane]} area={area}/>
+      }
       <Route moves={if recorder.is_recording { recorder.moves } else { playback.moves_shown }}/>
     </div>
   </div>
 }
 
-view Pane(pane: Size, area: Area) {
+view Pane(pane: Size, name: Str, area: Area) {
   live pane_tabs = workspace.layout.tabs_in(pane)
 
   <section
@@ -45,7 +48,7 @@ view Pane(pane: Size, area: Area) {
       if stage.open_tab(pane) is some(open) {
         <tabs.Tabs
           id="tabs-{pane}"
-          aria-label="Tabs"
+          aria-label="{name} pane’s tabs"
           items={@pane_tabs}
           selected={open}
           on.select={stage.show_tab(value.id)}
@@ -55,6 +58,7 @@ view Pane(pane: Size, area: Area) {
           }
         </tabs.Tabs>
       }
+      if not recorder.is_recording { <PaneMenu pane={pane} name={name}/> }
     </header>
     if stage.open_tab(pane) is some(open) {
       <tabs.Panel
@@ -68,7 +72,7 @@ view Pane(pane: Size, area: Area) {
         }
       </tabs.Panel>
     } else {
-      <p class="hint">"This pane has no tabs."</p>
+      <p class="hint">"This pane is empty. Add a tab from its menu."</p>
     }
   </section>
 }

@@ -1,5 +1,5 @@
 import test_tabs { css, open_tab }
-import ../pages { effort_shown, open_small }
+import ../pages { click_each, effort_shown, open_small }
 
 with test_tabs
 
@@ -7,7 +7,7 @@ test "a recording keeps the blocks that were clicked, and not the tabs that were
   tab = open_small()
   tab.click("Record a call")
   expect tab.is_disabled("Save call")
-  for target in ["More", "Main", "Use Name", "Use Save", "Use Name"] { tab.click(target) }
+  click_each(tab, ["More", "Main", "Use Name", "Use Save", "Use Name"])
   tab.type("Name of the call", " Quick ")
   tab.type("Times a day", "20")
   tab.click("Save call")
@@ -33,10 +33,7 @@ test "a call isn't saved until it says how common it is" {
 
 test "an impossible call can be mended by removing a step" {
   tab = open_small()
-  for target in ["Delete Save", "Edit this call", "Remove step 3", "Save call"] {
-    tab.click(target)
-  }
-
+  click_each(tab, ["Delete Save", "Edit this call", "Remove step 3", "Save call"])
   expect tab.texts(css(".step-name")) == ["1 Name", "2 Balance"]
   expect tab.texts(css(".impossible .call-name")) == ["Note"]
   expect tab.value("Times a day for Check") == "100"
@@ -55,7 +52,7 @@ test "steps can be put in another order" {
 
 test "a recording that's canceled changes nothing, and Undo is off meanwhile" {
   tab = open_small()
-  for target in ["Delete History", "Edit this call", "Use Notes"] { tab.click(target) }
+  click_each(tab, ["Delete History", "Edit this call", "Use Notes"])
   tab.press("ctrl+z")
   tab.click("Cancel")
   expect tab.count(css(".step")) == 3 and tab.is_visible("Put back History")
@@ -65,7 +62,7 @@ test "a recording that's canceled changes nothing, and Undo is off meanwhile" {
 
 test "a block that another browser tab discards drops out of the recording" {
   tab = open_small()
-  for target in ["Record a call", "Use History", "Use Save"] { tab.click(target) }
+  click_each(tab, ["Record a call", "Use History", "Use Save"])
   other = open_tab("/")
   other.click("Delete History")
   other.click("Discard History")

@@ -1,0 +1,52 @@
+// Draws whichever dialog is open.
+import widgets/dialog
+import ../state/editors
+import ../state/stage
+import ../state/workspace
+import ./block_form { BlockForm }
+
+pub view Dialogs() {
+  editor = editors.current else return
+
+  match editor {
+    :new_block(tab) => <BlockForm id={none} first_tab={tab}/>
+    :edit_block(id) => <BlockForm id={id} first_tab={workspace.layout.tab_of(id)}/>
+    :new_tab(pane) => <NameForm title="New tab" on.save={add_tab(value, pane)}/>
+    :rename_tab(tab) => <NameForm
+      title="Rename tab"
+      first_name={tab.name}
+      on.save={workspace.change_layout(it => it.rename_tab(tab.id, value))}
+    />
+  }
+}
+
+fn add_tab(name: Str, pane: Size) {
+  workspace.change_layout(it => _ = it.add_tab(name, pane))
+  if workspace.layout.tabs.last() is some(added) { stage.show_tab(added.id) }
+}
+
+pub view FormDialog(title: Str, can_save: Bool = true, children: view(), on.save) {
+  fn save() {
+    on.save()
+    editors.close()
+  }
+
+  <dialog.Dialog aria-label={title} on.close={editors.close()}>
+    <form on.submit={save()}>
+      <h2>{title}</h2>
+      children()
+      <footer>
+        <button type="button" on.click={editors.close()}>"Cancel"</button>
+        <button class="primary" disabled={not can_save}>"Done"</button>
+      </footer>
+    </form>
+  </dialog.Dialog>
+}
+
+view NameForm(title: Str, first_name: Str = "", on.save: Text) {
+  var name: Text = first_name
+
+  <FormDialog title={title} can_save={not @name.is_blank()} on.save={on.save(@name.trim())}>
+    <label>"Title" <input maxlength="40" autofocus value={edit @name}/></label>
+  </FormDialog>
+}

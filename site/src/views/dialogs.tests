@@ -1,0 +1,73 @@
+import test_tabs { css, open_tab }
+import ../pages { blocks_in, click_each, open_small, tabs_in }
+
+with test_tabs
+
+test "a new block goes on a new tab" {
+  tab = open_small()
+  click_each(tab, ["Right pane’s menu", "Add a tab…"])
+  tab.type("Title", "Extras")
+  click_each(tab, ["Done", "Right pane’s menu", "Add a block here…"])
+  tab.type("Label", "  ")
+  expect tab.is_disabled("Done")
+  tab.type("Label", "Script")
+  tab.click(css("dialog button", text: "Notes"))
+  expect tab.value("Height") == "3"
+  tab.click("Done")
+  expect tabs_in(tab, 1) == ["Actions", "Extras"] and blocks_in(tab, 1) == ["Script"]
+}
+
+test "a block that's edited stays in its place, and the calls are replayed" {
+  tab = open_small()
+  tab.click("Edit History")
+  tab.type("Label", "Past calls")
+  tab.type("Height", "7")
+  tab.click("Done")
+  expect blocks_in(tab, 0) == ["Name", "Past calls", "Notes"] and tab.is_visible("10 rows scrolled")
+}
+
+test "the dialog moves a block to another tab, or out of the layout" {
+  tab = open_small()
+  tab.click("Edit Name")
+  tab.type("Tab", "Right pane: Actions")
+  click_each(tab, ["Done", "Edit Save"])
+  tab.type("Tab", "Not in this layout")
+  tab.click("Done")
+  expect blocks_in(tab, 1) == ["Name"] and tab.count(css(".impossible")) == 2
+}
+
+test "a form that's left half filled changes nothing" {
+  tab = open_small()
+  tab.click("Edit Name")
+  tab.type("Label", "Nickname")
+  tab.press("escape")
+  expect tab.is_disabled("Undo")
+  tab.click("Edit Name")
+  expect tab.value("Label") == "Name"
+}
+
+test "moving a tab changes what's open when a call begins" {
+  tab = open_small()
+  click_each(tab, ["More", "Left pane’s menu", "Put this tab first"])
+  expect tabs_in(tab, 0) == ["More", "Main"] and tab.is_visible("210 tab changes")
+  click_each(tab, ["Left pane’s menu", "Move it to the right pane"])
+  expect tabs_in(tab, 1) == ["Actions", "More"] and blocks_in(tab, 1) == ["Balance"]
+}
+
+test "a tab can be renamed, and deleting it sends its blocks to the shelf" {
+  tab = open_small()
+  click_each(tab, ["Right pane’s menu", "Rename this tab…"])
+  tab.type("Title", "Buttons")
+  tab.press("enter")
+  expect tabs_in(tab, 1) == ["Buttons"]
+  click_each(tab, ["Right pane’s menu", "Delete this tab"])
+  expect tabs_in(tab, 1).is_empty() and tab.texts(css("#shelf .block-name")) == ["Save"]
+}
+
+test "a dialog closes if another browser tab changes the project" {
+  tab = open_small()
+  tab.click("Edit History")
+  expect tab.is_visible("Done")
+  click_each(open_tab("/"), ["Delete History", "Discard History"])
+  expect not tab.is_visible("Done")
+}
