@@ -13,6 +13,7 @@ import ./views/effort_panel { EffortPanel }
 import ./views/recording { RecordingForm }
 import ./views/step_strip { StepStrip }
 import ./views/suggestion_list { SuggestionList }
+import ./views/toolbar { Toolbar }
 
 view Page() {
   <div
@@ -41,6 +42,7 @@ view Page() {
     <main class="arranger">
       <div class="calls" inert={recorder.is_recording}><CallList/><Shelf/></div>
       <div class="bench">
+        <Toolbar/>
         <VirtualDesktop/>
         if recorder.is_recording { <RecordingForm/> } else { <StepStrip/> }
       </div>

@@ -53,6 +53,20 @@ pub type Percent = Int where 0 <= it <= 100
 // Where the dividers are. They're shares of the desktop, so that a layout fits any size of it.
 pub data Splits { left: Percent = 50, right: Percent = 67, top: Percent = 50 }
 
+pub table Split | label: Str {
+  left  | "First column’s width"
+  right | "Second column’s width"
+  top   | "Top pane’s height"
+}
+
+pub fn Splits.moved(self, split: Split, to: Percent) -> Splits {
+  match split {
+    :left => Splits { ..self, left: to }
+    :right => Splits { ..self, right: to }
+    :top => Splits { ..self, top: to }
+  }
+}
+
 pub data Point { x: Int, y: Int }
 
 // The straight-line distance, to the nearest pixel.
@@ -83,6 +97,26 @@ pub fn Frame.areas(self, splits: Splits, desktop: Desktop) -> List<Area> {
   }
 
   areas
+}
+
+// A line between panes, and the split that moves it.
+pub data Seam { key split: Split, line: Area }
+
+pub fn Frame.seams(self, splits: Splits, desktop: Desktop) -> List<Seam> {
+  edges = @column_edges(splits, desktop)
+  var seams = List<Seam>()
+  for column in 1..@columns {
+    line = Area { x: edges[column], y: 0, width: 0, height: desktop.height }
+    seams.push(Seam { split: if column == 1 { :left } else { :right }, line })
+  }
+
+  lower = @areas(splits, desktop).filter(area => area.y > 0)
+  if lower.first() is some(first) {
+    line = Area { ..first, width: lower.sum(area => area.width), height: 0 }
+    seams.push(Seam { split: :top, line })
+  }
+
+  seams
 }
 
 // Each divider stops where it leaves room for the columns on both sides of it.

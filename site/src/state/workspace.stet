@@ -3,6 +3,7 @@ import storage
 import extra/undo
 import ../rules/blocks { Block, BlockId }
 import ../rules/effort { Score }
+import ../rules/frames { Splits }
 import ../rules/layouts { Layout }
 import ../rules/projects { Project, read_project }
 import ../rules/sample { sample_project }
@@ -12,6 +13,9 @@ var history = undo.History<Project>.new(max_steps: 200)
 
 // What the layout scored before the latest change, if that rearranged it.
 pub var earlier_score: Score? = none
+
+// Where the dividers are while one is being dragged.
+var trial_splits: Splits? = none
 
 live store = storage.slot(
   "project",
@@ -23,7 +27,7 @@ live store = storage.slot(
 pub live project = @store.value
 pub live workload = @project.workload
 pub live layout_name = @project.layouts[@project.current].name
-pub live layout = @project.layouts[@project.current].layout
+pub live layout = with_splits(@project.layouts[@project.current].layout, @trial_splits)
 pub live areas = @layout.frame.areas(@layout.splits, @workload.desktop)
 pub live screen = Screen(@layout, @workload.blocks, @workload.desktop)
 pub live score = @workload.score(@layout)
@@ -46,6 +50,18 @@ pub fn change_layout(make_change: fn(edit Layout), joins_last: Bool = false) {
   before: Score? = if joins_last { copy @earlier_score } else { copy @score }
   change(it => make_change(edit it.layouts[it.current].layout), joins_last: joins_last)
   @earlier_score = before
+}
+
+fn with_splits(take saved: Layout, splits: Splits?) -> Layout {
+  if splits is some(trial) { saved.set_splits(trial) }
+  saved
+}
+
+pub fn try_splits(splits: Splits?) { @trial_splits = splits }
+
+pub fn keep_splits() {
+  splits = replace(edit @trial_splits, none) else return
+  change_layout(it => it.set_splits(splits))
 }
 
 pub fn undo_change() {

@@ -9,6 +9,7 @@ import ../state/recorder
 import ../state/stage
 import ../state/workspace
 import ./block_list { BlockList }
+import ./dividers { Dividers }
 import ./pane_menu { PaneMenu }
 import ./recording { BlockButtons }
 import ./route { Route }
@@ -26,6 +27,7 @@ pub view VirtualDesktop() {
       for pane, area in workspace.areas key pane {
         <Pane pane={pane} name={names[pane]} area={area}/>
       }
+      if not recorder.is_recording { <Dividers/> }
       <Route moves={if recorder.is_recording { recorder.moves } else { playback.moves_shown }}/>
     </div>
   </div>

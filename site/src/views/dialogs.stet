@@ -4,6 +4,7 @@ import ../state/editors
 import ../state/stage
 import ../state/workspace
 import ./block_form { BlockForm }
+import ./costs_form { CostsForm }
 
 pub view Dialogs() {
   editor = editors.current else return
@@ -11,6 +12,7 @@ pub view Dialogs() {
   match editor {
     :new_block(tab) => <BlockForm id={none} first_tab={tab}/>
     :edit_block(id) => <BlockForm id={id} first_tab={workspace.layout.tab_of(id)}/>
+    :costs => <CostsForm/>
     :new_tab(pane) => <NameForm title="New tab" on.save={add_tab(value, pane)}/>
     :rename_tab(tab) => <NameForm
       title="Rename tab"

@@ -2,7 +2,9 @@
 import icons { Icon }
 import ../rules/effort { Part }
 import ../rules/wording { amount_text, time_text }
+import ../state/editors
 import ../state/workspace
+import ./controls { IconButton }
 import ./figures { EffortBar, part_icon }
 
 pub view EffortPanel() {
@@ -10,7 +12,10 @@ pub view EffortPanel() {
   (calls, impossible) = (score.calls_a_day(), score.impossible_calls())
 
   <section class="panel">
-    <header><h2>"Effort in an agent’s day"</h2></header>
+    <header>
+      <h2>"Effort in an agent’s day"</h2>
+      <IconButton label="Change the weights" icon={icons.sliders_horizontal} on.click={editors.open(:costs)}/>
+    </header>
     <div>
       <p class="spread"><strong id="effort">{time_text(score.effort)}</strong><Trend/></p>
       if calls > 0 {
