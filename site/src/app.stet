@@ -1,4 +1,5 @@
 import icons { Icon }
+import widgets/toasts
 import widgets/tooltips
 import ./state/moving
 import ./state/recorder
@@ -49,6 +50,7 @@ view Page() {
       <div class="results" inert={recorder.is_recording}><EffortPanel/><SuggestionList/></div>
     </main>
     <Dialogs/>
+    <toasts.ToastList/>
     <tooltips.Tooltips/>
   </div>
 }

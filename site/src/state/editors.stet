@@ -9,6 +9,7 @@ pub type Editor =
   | edit_block(BlockId)
   | new_tab(pane: Size)
   | rename_tab(Tab)
+  | rename_layout
   | costs
 
 pub var current: Editor? = none

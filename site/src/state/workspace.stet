@@ -52,6 +52,9 @@ pub fn change_layout(make_change: fn(edit Layout), joins_last: Bool = false) {
   @earlier_score = before
 }
 
+// Looking at another layout isn't a step for Undo.
+pub fn open_layout(at: Size) { save(Project { ..@project, current: at }) }
+
 fn with_splits(take saved: Layout, splits: Splits?) -> Layout {
   if splits is some(trial) { saved.set_splits(trial) }
   saved

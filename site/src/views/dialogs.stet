@@ -13,6 +13,7 @@ pub view Dialogs() {
     :new_block(tab) => <BlockForm id={none} first_tab={tab}/>
     :edit_block(id) => <BlockForm id={id} first_tab={workspace.layout.tab_of(id)}/>
     :costs => <CostsForm/>
+    :rename_layout => <NameForm title="Rename layout" first_name={workspace.layout_name} on.save={workspace.change(it => it.rename_layout(value))}/>
     :new_tab(pane) => <NameForm title="New tab" on.save={add_tab(value, pane)}/>
     :rename_tab(tab) => <NameForm
       title="Rename tab"

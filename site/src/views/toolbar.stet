@@ -7,9 +7,11 @@ import ../state/editors
 import ../state/recorder
 import ../state/stage
 import ../state/workspace
+import ./layout_menu { LayoutMenu }
 
 pub view Toolbar() {
   <div class="bar" inert={recorder.is_recording}>
+    <LayoutMenu/>
     <DesktopMenu/>
     <FrameMenu/>
     <button on.click={editors.open(:new_block(stage.first_open_tab()))}>

@@ -1,0 +1,2 @@
+#layout-name { max-width: 11rem; overflow: hidden; text-overflow: ellipsis; white-space: nowrap; }
+.duplicate { margin-inline-end: auto; }
