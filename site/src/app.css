@@ -13,6 +13,9 @@
 h1 { display: flex; align-items: center; gap: 0.5rem; margin: 0; font-size: 1.05rem; }
 h1 :global(svg) { width: 1.4rem; height: 1.4rem; color: var(--primary-text); }
 .actions { display: flex; gap: 0.25rem; margin-inline-start: auto; }
+.top-bar :global([role="tablist"]) { align-self: stretch; margin: 0; border: 0; box-shadow: none; }
+.top-bar :global([role="tab"]) { height: auto; }
+.section { display: block; margin: 0; padding: 0; overflow-y: auto; }
 
 .arranger {
   display: grid;

@@ -1,12 +1,16 @@
+// Arranges a call agent's screen, and counts what typical calls take on it.
 import icons { Icon }
+import widgets/tabs
 import widgets/toasts
 import widgets/tooltips
 import ./state/moving
+import ./state/playback
 import ./state/recorder
 import ./state/workspace
 import ./views/block_list { Shelf }
 import ./views/call_list { CallList }
 import ./views/commands
+import ./views/comparison { Comparison }
 import ./views/controls { IconButton }
 import ./views/desktop { VirtualDesktop }
 import ./views/dialogs { Dialogs }
@@ -16,6 +20,23 @@ import ./views/step_strip { StepStrip }
 import ./views/suggestion_list { SuggestionList }
 import ./views/toolbar { Toolbar }
 
+table Section | label: Str {
+  arrange     | "Arrange"
+  compare     | "Compare and export"
+}
+
+var section = Section.arrange
+
+fn show(chosen: Section) {
+  playback.stop()
+  @section = chosen
+}
+
+fn arrange(layout: Size) {
+  workspace.open_layout(layout)
+  show(:arrange)
+}
+
 view Page() {
   <div
     class="app"
@@ -23,34 +44,40 @@ view Page() {
     on.pointermove={moving.follow_pointer(event.client_x, event.client_y)}
     on.pointerup={moving.release_pointer()}
   >
-    <header class="top-bar">
-      <h1><Icon name={icons.panels_top_left}/>"Screen Arranger"</h1>
-      <div class="actions" inert={recorder.is_recording}>
-        <IconButton
-          label="Undo"
-          icon={icons.undo_2}
-          disabled={not workspace.can_undo}
-          on.click={workspace.undo_change()}
-        />
-        <IconButton
-          label="Redo"
-          icon={icons.redo_2}
-          disabled={not workspace.can_redo}
-          on.click={workspace.redo_change()}
-        />
-      </div>
-    </header>
-    <main class="arranger">
-      <div class="calls" inert={recorder.is_recording}><CallList/><Shelf/></div>
-      <div class="bench">
-        <Toolbar/>
-        <VirtualDesktop/>
-        if recorder.is_recording { <RecordingForm/> } else { <StepStrip/> }
-      </div>
-      <div class="results" inert={recorder.is_recording}><EffortPanel/><SuggestionList/></div>
-    </main>
+    <TopBar/>
+    <tabs.Panel id="sections" class="section">
+      match @section {
+        :arrange => <Arranger/>
+        :compare => <Comparison on.open={arrange(value)}/>
+      }
+    </tabs.Panel>
     <Dialogs/>
     <toasts.ToastList/>
     <tooltips.Tooltips/>
   </div>
+}
+
+view TopBar() {
+  <header class="top-bar" inert={recorder.is_recording}>
+    <h1><Icon name={icons.panels_top_left}/>"Screen Arranger"</h1>
+    <tabs.Tabs id="sections" aria-label="Sections" items={Section.all} selected={@section} on.select={show(value)}>
+      view label(choice) { {choice.label} }
+    </tabs.Tabs>
+    <div class="actions">
+      <IconButton label="Undo" icon={icons.undo_2} disabled={not workspace.can_undo} on.click={workspace.undo_change()}/>
+      <IconButton label="Redo" icon={icons.redo_2} disabled={not workspace.can_redo} on.click={workspace.redo_change()}/>
+    </div>
+  </header>
+}
+
+view Arranger() {
+  <main class="arranger">
+    <div class="calls" inert={recorder.is_recording}><CallList/><Shelf/></div>
+    <div class="bench">
+      <Toolbar/>
+      <VirtualDesktop/>
+      if recorder.is_recording { <RecordingForm/> } else { <StepStrip/> }
+    </div>
+    <div class="results" inert={recorder.is_recording}><EffortPanel/><SuggestionList/></div>
+  </main>
 }

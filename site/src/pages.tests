@@ -3,7 +3,7 @@ import json
 import test_tabs { BrowserTab, css, open_blank_tab }
 import ./rules/blocks { Block }
 import ./rules/effort { Call }
-import ./rules/fixtures { small_layout, small_workload }
+import ./rules/fixtures { rearranged, small_layout, small_workload }
 import ./rules/projects { NamedLayout, Project }
 
 pub fn open_project(project: Project) -> BrowserTab {
@@ -21,6 +21,16 @@ pub fn small_project() -> Project {
     workload: small_workload(),
     layouts: [NamedLayout { name: "Small", layout: small_layout() }],
   }
+}
+
+// "Better" has Balance under Save, so "Check" takes 241 + 322 + 40 pixels and no tab change.
+// "Broken" lacks Balance.
+pub fn three_layouts() -> Project {
+  var project = small_project()
+  project.add_layout("Broken", small_layout())
+  project.layouts[1].layout.delete(4)
+  project.add_layout("Better", rearranged([(4, 3)]))
+  Project { ..project, current: 0 }
 }
 
 // A hundred blocks, and thirty calls of twenty steps.

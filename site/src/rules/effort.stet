@@ -1,5 +1,5 @@
 // Adds up what a day of calls takes on a layout.
-import ./blocks { BlockId, Blocks }
+import ./blocks { Block, BlockId, Blocks }
 import ./frames { Desktop }
 import ./layouts { Layout }
 import ./replay { Move, needs_tab_change, replay }
@@ -62,6 +62,8 @@ pub data Workload {
   desktop: Desktop = :svga,
   costs: Costs = Costs {},
 }
+
+pub fn Workload.block(self, id: BlockId) -> Block { @blocks.get(id) else panic("no block has this id") }
 
 pub fn Workload.uses_a_day(self, block: BlockId) -> Int {
   @calls.sum(call => call.per_day * call.steps.count(step => step == block))

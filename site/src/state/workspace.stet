@@ -35,7 +35,7 @@ pub live deleted_blocks = @workload.blocks.keys().filter(id => not @layout.has(i
 pub live can_undo = @history.can_undo()
 pub live can_redo = @history.can_redo()
 
-pub fn block(id: BlockId) -> Block { @workload.blocks.get(id) else panic("no block has this id") }
+pub fn block(id: BlockId) -> Block { @workload.block(id) }
 
 // Saves a change as a step for Undo, or with `joins_last`, as more of the step before.
 pub fn change(make_change: fn(edit Project), joins_last: Bool = false) {

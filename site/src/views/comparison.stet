@@ -1,0 +1,87 @@
+// The saved layouts, side by side.
+import icons { Icon }
+import ../rules/effort { Score, best }
+import ../rules/layouts { Layout }
+import ../rules/sketch { fill, sketch }
+import ../rules/wording { time_text }
+import ../state/workspace
+import ./comparison_tables { CallTable, TotalsTable }
+import ./figures { EffortBar }
+
+pub view Comparison(on.open: Size) {
+  live scores = workspace.project.layouts.map(saved => workspace.workload.score(saved.layout))
+  live winner: Size? = if workspace.workload.calls.is_empty() { none } else { best(@scores) }
+
+  <main class="flow">
+    <header>
+      <hgroup>
+        <h2>"Which layout takes the least?"</h2>
+        <p id="verdict">{verdict(@scores, @winner)}</p>
+      </hgroup>
+    </header>
+    <ul class="layout-cards">
+      for at, saved in workspace.project.layouts key at {
+        <li class="card" class.best={at == @winner}>
+          <Thumbnail layout={saved.layout}/>
+          <h3>{saved.name}</h3>
+          <Standing
+            score={@scores[at]}
+            best_score={@winner.map(it => @scores[it])}
+            is_best={at == @winner}
+          />
+          <EffortBar tally={@scores[at].daily} full={@scores.map(it => it.effort).max() else 0}/>
+          <div class="spread">
+            <button aria-label="Arrange {saved.name}" on.click={on.open(at)}>"Arrange"</button>
+          </div>
+        </li>
+      }
+    </ul>
+    <section><h3>"In a day"</h3><TotalsTable scores={@scores}/></section>
+    <section><h3>"Call by call"</h3><CallTable scores={@scores}/></section>
+  </main>
+}
+
+fn verdict(scores: [Score], winner: Size?) -> Text {
+  layouts = workspace.project.layouts
+  if workspace.workload.calls.is_empty() {
+    return "Record a call, and each layout will get a score."
+  }
+
+  at = winner else return "No layout can take every call, so none is the best."
+  if layouts.size == 1 {
+    return "There’s only one layout so far. Use “Try a copy” to make another."
+  }
+
+  time = time_text(scores[at].effort)
+  "“{layouts[at].name}” takes every call with the least effort: {time} a day for each agent."
+}
+
+view Standing(score: Score, best_score: Score?, is_best: Bool) {
+  <p class="spread">
+    <strong>{time_text(score.effort)}</strong>
+    if score.impossible_calls() > 0 {
+      <span class="badge danger">{score.impossible_calls().with_noun("impossible call")}</span>
+    } else if is_best {
+      <span class="badge success"><Icon name={icons.trophy}/>"Best"</span>
+    } else if best_score is some(least) {
+      extra = score.effort - least.effort
+      <span class="badge">
+        if extra == 0 { "Just as good" } else { "{time_text(extra)} more" }
+      </span>
+    }
+  </p>
+}
+
+view Thumbnail(layout: Layout) {
+  desktop = workspace.workload.desktop
+
+  <svg class="thumbnail" viewBox="0 0 {desktop.width} {desktop.height}" aria-hidden="true">
+    for at, shape in sketch(workspace.workload, layout) key at {
+      // Each shape is a picture of its own, which cuts off a label that's too long.
+      <svg x={shape.area.x} y={shape.area.y} width={shape.area.width} height={shape.area.height}>
+        <rect width="100%" height="100%" rx="5" fill={fill(shape.look)}/>
+        <text x="10" y="24">{shape.label}</text>
+      </svg>
+    }
+  </svg>
+}
