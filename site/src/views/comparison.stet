@@ -6,6 +6,7 @@ import ../rules/sketch { fill, sketch }
 import ../rules/wording { time_text }
 import ../state/workspace
 import ./comparison_tables { CallTable, TotalsTable }
+import ./export_menu { ExportMenu, download_report }
 import ./figures { EffortBar }
 
 pub view Comparison(on.open: Size) {
@@ -18,6 +19,11 @@ pub view Comparison(on.open: Size) {
         <h2>"Which layout takes the least?"</h2>
         <p id="verdict">{verdict(@scores, @winner)}</p>
       </hgroup>
+      if @winner is some(at) {
+        <button class="primary" on.click={download_report(workspace.project.layouts[at])}>
+          <Icon name={icons.download}/>"Export the best"
+        </button>
+      }
     </header>
     <ul class="layout-cards">
       for at, saved in workspace.project.layouts key at {
@@ -32,6 +38,7 @@ pub view Comparison(on.open: Size) {
           <EffortBar tally={@scores[at].daily} full={@scores.map(it => it.effort).max() else 0}/>
           <div class="spread">
             <button aria-label="Arrange {saved.name}" on.click={on.open(at)}>"Arrange"</button>
+            <ExportMenu saved={saved}/>
           </div>
         </li>
       }
