@@ -1,5 +1,6 @@
 // Arranges a call agent's screen, and counts what typical calls take on it.
 import icons { Icon }
+import widgets/dialog
 import widgets/tabs
 import widgets/toasts
 import widgets/tooltips
@@ -15,6 +16,7 @@ import ./views/controls { IconButton }
 import ./views/desktop { VirtualDesktop }
 import ./views/dialogs { Dialogs }
 import ./views/effort_panel { EffortPanel }
+import ./views/project_menu { ProjectMenu }
 import ./views/recording { RecordingForm }
 import ./views/step_strip { StepStrip }
 import ./views/suggestion_list { SuggestionList }
@@ -52,6 +54,7 @@ view Page() {
       }
     </tabs.Panel>
     <Dialogs/>
+    <dialog.ConfirmDialog/>
     <toasts.ToastList/>
     <tooltips.Tooltips/>
   </div>
@@ -66,6 +69,7 @@ view TopBar() {
     <div class="actions">
       <IconButton label="Undo" icon={icons.undo_2} disabled={not workspace.can_undo} on.click={workspace.undo_change()}/>
       <IconButton label="Redo" icon={icons.redo_2} disabled={not workspace.can_redo} on.click={workspace.redo_change()}/>
+      <ProjectMenu/>
     </div>
   </header>
 }
@@ -74,6 +78,9 @@ view Arranger() {
   <main class="arranger">
     <div class="calls" inert={recorder.is_recording}><CallList/><Shelf/></div>
     <div class="bench">
+      if workspace.is_unreadable {
+        <p class="alert warning">"Your saved project couldn’t be read, so this is the sample."</p>
+      }
       <Toolbar/>
       <VirtualDesktop/>
       if recorder.is_recording { <RecordingForm/> } else { <StepStrip/> }
