@@ -23,7 +23,7 @@
 .panel h2 { margin: 0; font-size: 0.95rem; }
 .panel p { margin: 0; }
 .note { color: var(--muted-foreground); font-size: 0.8rem; font-weight: 400; }
-.counts { display: inline-flex; flex-wrap: wrap; gap: 0 0.6rem; }
+.counts { display: inline-flex; flex-wrap: wrap; gap: 0 0.6rem; vertical-align: middle; }
 .spread { display: flex; align-items: center; justify-content: space-between; gap: 0.5rem; }
 .tiles { display: grid; grid-template-columns: minmax(0, 1fr); gap: 0.4rem; margin: 0; padding: 0; list-style: none; }
 

@@ -4,6 +4,7 @@ import widgets/dialog
 import widgets/tabs
 import widgets/toasts
 import widgets/tooltips
+import ./state/editors
 import ./state/moving
 import ./state/playback
 import ./state/recorder
@@ -63,13 +64,32 @@ view Page() {
 view TopBar() {
   <header class="top-bar" inert={recorder.is_recording}>
     <h1><Icon name={icons.panels_top_left}/>"Screen Arranger"</h1>
-    <tabs.Tabs id="sections" aria-label="Sections" items={Section.all} selected={@section} on.select={show(value)}>
+    <tabs.Tabs
+      id="sections"
+      aria-label="Sections"
+      items={Section.all}
+      selected={@section}
+      on.select={show(value)}
+    >
       view label(choice) { {choice.label} }
     </tabs.Tabs>
     <div class="actions">
-      <IconButton label="Undo" icon={icons.undo_2} disabled={not workspace.can_undo} on.click={workspace.undo_change()}/>
-      <IconButton label="Redo" icon={icons.redo_2} disabled={not workspace.can_redo} on.click={workspace.redo_change()}/>
+      <IconButton
+        label="Undo"
+        icon={icons.undo_2}
+        disabled={not workspace.can_undo}
+        on.click={workspace.undo_change()}
+      />
+      <IconButton
+        label="Redo"
+        icon={icons.redo_2}
+        disabled={not workspace.can_redo}
+        on.click={workspace.redo_change()}
+      />
       <ProjectMenu/>
+      <button class="ghost" on.click={editors.open(:help)}>
+        <Icon name={icons.info}/>"How it works"
+      </button>
     </div>
   </header>
 }

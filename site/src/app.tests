@@ -1,4 +1,4 @@
-import test_tabs { open_tab }
+import test_tabs { css, open_tab }
 import ./pages { blocks_in, open_small, tabs_in }
 
 with test_tabs
@@ -12,4 +12,22 @@ test "each pane shows the blocks of its open tab" {
   expect blocks_in(tab, 0) == ["Name", "History", "Notes"]
   tab.click("More")
   expect blocks_in(tab, 0) == ["Balance"] and blocks_in(tab, 1) == ["Save"]
+}
+
+test "the help opens and closes" {
+  tab = open_small()
+  tab.click("How it works")
+  expect tab.is_visible("What’s counted")
+  tab.click("Close")
+  expect not tab.is_visible("What’s counted")
+}
+
+test "both sections fit a phone" {
+  tab = open_tab("/")
+  tab.resize(390, 800)
+  for name in ["Arrange", "Compare and export"] {
+    tab.click(name)
+    expect not tab.overflows_horizontally(css("html"))
+    expect not tab.overflows_horizontally(css(".section"))
+  }
 }

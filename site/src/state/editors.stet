@@ -11,6 +11,7 @@ pub type Editor =
   | rename_tab(Tab)
   | rename_layout
   | costs
+  | help
 
 pub var current: Editor? = none
 

@@ -46,6 +46,11 @@
 .blocks > :global(li:is(:hover, :focus-within)) .tools,
 .tray .tools { opacity: 1; }
 
+/* A finger can't hover, and mustn't hit a button that it can't see. */
+@media (hover: none) and (pointer: coarse) {
+  .tools { opacity: 1; }
+}
+
 .tools button {
   display: grid;
   place-items: center;
@@ -71,5 +76,12 @@
 
 .tray > :global(*) { grid-area: 1 / 1; }
 .tray .note { align-self: center; padding-inline: 1rem; text-align: center; }
-.tray :global(.face) { max-height: calc(34 * var(--px)); padding-right: 5.6rem; }
+
+.tray :global(.face) {
+  flex-direction: row;
+  align-items: center;
+  max-height: calc(34 * var(--px));
+  padding: 0 3.7rem 0 0.5rem;
+}
+
 .tray :global(.example) { display: none; }

@@ -5,7 +5,7 @@ import ../state/workspace
 
 type Action = undo | redo
 
-const commands = [
+pub const all = [
   shortcuts.Command { id: Action.undo, label: "Undo", keys: "mod+z" },
   shortcuts.Command { id: Action.redo, label: "Redo", keys: "mod+shift+z" },
 ]
@@ -14,7 +14,7 @@ var listener = shortcuts.Listener()
 
 pub fn press(key: KeyEvent) {
   if recorder.is_recording { return }
-  match @listener.press(key, commands) else return {
+  match @listener.press(key, all) else return {
     :undo => workspace.undo_change()
     :redo => workspace.redo_change()
   }

@@ -1,13 +1,13 @@
 // The saved layouts, side by side.
 import icons { Icon }
-import ../rules/effort { Score, best }
+import ../rules/effort { Part, Score, best }
 import ../rules/layouts { Layout }
 import ../rules/sketch { fill, sketch }
 import ../rules/wording { time_text }
 import ../state/workspace
 import ./comparison_tables { CallTable, TotalsTable }
 import ./export_menu { ExportMenu, download_report }
-import ./figures { EffortBar }
+import ./figures { Count, EffortBar }
 
 pub view Comparison(on.open: Size) {
   live scores = workspace.project.layouts.map(saved => workspace.workload.score(saved.layout))
@@ -43,6 +43,9 @@ pub view Comparison(on.open: Size) {
         </li>
       }
     </ul>
+    <p class="counts">
+      for part in Part.all { <Count part={part} text={part.label}/> }
+    </p>
     <section><h3>"In a day"</h3><TotalsTable scores={@scores}/></section>
     <section><h3>"Call by call"</h3><CallTable scores={@scores}/></section>
   </main>

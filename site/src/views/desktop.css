@@ -1,6 +1,6 @@
 .monitor {
   container-type: inline-size;
-  width: min(100%, max(30rem, (100dvh - 19.5rem) * var(--width) / var(--height)));
+  width: min(100%, max(30rem, (100dvh - 18.5rem) * var(--width) / var(--height)));
   margin-inline: auto;
   border: 8px solid var(--bezel);
   border-radius: 12px;
@@ -60,6 +60,7 @@
   font-weight: 600;
 }
 
+.pane :global(.floating-panel) { font-size: 0.875rem; }
 .tab-name { overflow: hidden; text-overflow: ellipsis; }
 .tab-name.marked { padding-inline: 0.4em; border-radius: 0.3em; box-shadow: 0 0 0 2px var(--swap); }
 

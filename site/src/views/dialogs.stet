@@ -5,6 +5,7 @@ import ../state/stage
 import ../state/workspace
 import ./block_form { BlockForm }
 import ./costs_form { CostsForm }
+import ./help { Help }
 
 pub view Dialogs() {
   editor = editors.current else return
@@ -12,6 +13,7 @@ pub view Dialogs() {
   match editor {
     :new_block(tab) => <BlockForm id={none} first_tab={tab}/>
     :edit_block(id) => <BlockForm id={id} first_tab={workspace.layout.tab_of(id)}/>
+    :help => <Help/>
     :costs => <CostsForm/>
     :rename_layout => <NameForm title="Rename layout" first_name={workspace.layout_name} on.save={workspace.change(it => it.rename_layout(value))}/>
     :new_tab(pane) => <NameForm title="New tab" on.save={add_tab(value, pane)}/>

@@ -43,7 +43,7 @@ view Heading(call: Call) {
       </button>
     }
     <h2>{call.name}</h2>
-    <IconButton label="Edit this call" icon={icons.pencil} on.click={recorder.start(call)}/>
+    <IconButton label="Edit this call" icon={icons.pencil} on.click={recorder.start(copy call)}/>
     <IconButton
       label="Delete this call"
       icon={icons.trash_2}

@@ -12,6 +12,7 @@ import ./layout_menu { LayoutMenu }
 pub view Toolbar() {
   <div class="bar" inert={recorder.is_recording}>
     <LayoutMenu/>
+    <span class="note">"Drag any block to move it."</span>
     <DesktopMenu/>
     <FrameMenu/>
     <button on.click={editors.open(:new_block(stage.first_open_tab()))}>

@@ -1,0 +1,37 @@
+// Says how to use the page, and exactly what it counts.
+import widgets/dialog
+import widgets/shortcuts
+import ../rules/effort { Part }
+import ../state/editors
+import ./commands
+import ./figures { Count }
+
+table how_counted(part: Part) -> Str {
+  :tabs => "One for each step whose block isn’t on the tab that its pane has open."
+  :scrolling => "The fewest rows that bring the block into view. A tab stays where it was scrolled to."
+  :pointer => "A straight line to the middle of the block, by way of its tab if that’s shut."
+}
+
+pub view Help() {
+  <dialog.Dialog class="help" aria-label="How it works" on.close={editors.close()}>
+    <h2>"How it works"</h2>
+    <ol>
+      <li><b>"Arrange. "</b>"Drag a block to another place, or onto a tab’s title."</li>
+      <li><b>"Record. "</b>"Click through each typical call, and say how common it is."</li>
+      <li><b>"Improve. "</b>"After each edit, the calls are replayed and every swap is tried."</li>
+      <li><b>"Compare. "</b>"Keep each idea as a copy, and export the best."</li>
+    </ol>
+    <h3>"What’s counted"</h3>
+    <p>"A call begins with each pane at the top of its first tab, and the pointer in the middle of the desktop."</p>
+    <dl class="counted">
+      for part in Part.all {
+        <dt><Count part={part} text={part.label}/></dt>
+        <dd>{how_counted(part)}</dd>
+      }
+    </dl>
+    <h3>"Keys"</h3>
+    <p>"To move a block, tab to its handle, press Space, use the arrows, and press Space again."</p>
+    <shortcuts.Sheet commands={commands.all}/>
+    <footer><button class="primary" on.click={editors.close()}>"Close"</button></footer>
+  </dialog.Dialog>
+}
