@@ -1,5 +1,6 @@
 import test_tabs { css, open_tab }
 import ./pages { blocks_in, open_small, tabs_in }
+import ./rules/projects { read_project }
 
 with test_tabs
 
@@ -29,5 +30,15 @@ test "both sections fit a phone" {
     tab.click(name)
     expect not tab.overflows_horizontally(css("html"))
     expect not tab.overflows_horizontally(css(".section"))
+  }
+}
+
+test "random use of two browser tabs never panics, or saves what can't be read" {
+  set_time_limit(120s)
+  (one, other) = (open_small(), open_tab("/"))
+  for _ in 0..6 {
+    one.run_random_steps(30)
+    other.run_random_steps(10)
+    expect read_project(one.stored(:local, "project") else "") is not none
   }
 }

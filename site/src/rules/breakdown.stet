@@ -7,7 +7,15 @@ import ./layouts { Layout }
 pub fn breakdown(workload: Workload, layout: Layout) -> List<List<Text>> {
   score = workload.score(layout)
   var rows: List<List<Text>> = [
-    ["Call", "Times a day", "Tab changes", "Rows scrolled", "Pointer travel (px)", "Seconds", "Note"],
+    [
+      "Call",
+      "Times a day",
+      "Tab changes",
+      "Rows scrolled",
+      "Pointer travel (px)",
+      "Seconds",
+      "Note",
+    ],
   ]
   for at, call in workload.calls {
     rows.push(match score.outcomes[at].tally {

@@ -63,7 +63,9 @@ pub data Workload {
   costs: Costs = Costs {},
 }
 
-pub fn Workload.block(self, id: BlockId) -> Block { @blocks.get(id) else panic("no block has this id") }
+pub fn Workload.block(self, id: BlockId) -> Block {
+  @blocks.get(id) else panic("no block has this id")
+}
 
 pub fn Workload.uses_a_day(self, block: BlockId) -> Int {
   @calls.sum(call => call.per_day * call.steps.count(step => step == block))

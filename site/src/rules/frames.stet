@@ -54,9 +54,9 @@ pub type Percent = Int where 0 <= it <= 100
 pub data Splits { left: Percent = 50, right: Percent = 67, top: Percent = 50 }
 
 pub table Split | label: Str {
-  left  | "First column’s width"
-  right | "Second column’s width"
-  top   | "Top pane’s height"
+  left          | "First column’s width"
+  right         | "Second column’s width"
+  top           | "Top pane’s height"
 }
 
 pub fn Splits.moved(self, split: Split, to: Percent) -> Splits {

@@ -45,7 +45,12 @@ fn summary(workload: Workload, score: Score) -> Html {
   }
 
   left_out = score.impossible_calls().with_noun("impossible call")
-  warning: Html = if score.impossible_calls() == 0 { "" } else { "<p><mark>This leaves out {left_out}.</mark></p>" }
+  warning: Html = if score.impossible_calls() == 0 {
+    ""
+  } else {
+    "<p><mark>This leaves out {left_out}.</mark></p>"
+  }
+
   "<h2>{time_text(score.effort)} of effort in an agent’s day</h2>{warning}<section>{parts}</section>"
 }
 
@@ -53,7 +58,10 @@ fn breakdown_table(rows: [List<Text>]) -> Html {
   var lines = List<Html>()
   for at, row in rows {
     var cells = List<Html>()
-    for cell in row { cells.push(if at == 0 { "<th>{cell}</th>" } else { "<td>{cell}</td>" }) }
+    for cell in row {
+      cells.push(if at == 0 { "<th>{cell}</th>" } else { "<td>{cell}</td>" })
+    }
+
     lines.push("<tr>{cells}</tr>")
   }
 

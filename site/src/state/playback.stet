@@ -29,7 +29,10 @@ task stop_at_edit {
   stop()
 }
 
-pub fn choose(id: CallId?) { @chosen = id }
+pub fn choose(id: CallId?) {
+  @chosen = id
+  if id is not none { stage.show_first_tabs() }
+}
 
 pub fn stop() {
   play.stop()

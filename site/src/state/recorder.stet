@@ -47,6 +47,5 @@ pub fn finish(name: Str, per_day: PerDay) {
   call = Call { id, name, per_day, steps: @steps.map(step => step.block) }
   workspace.change(it => it.save_call(call))
   @is_recording = false
-  stage.show_first_tabs()
   playback.choose(id)
 }

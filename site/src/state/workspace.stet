@@ -80,11 +80,11 @@ pub fn redo_change() {
 
 fn save(changed: Project) {
   @store.set(changed)
-  @earlier_score = none
+  (@earlier_score, @trial_splits) = (none, none)
 }
 
 // Undo mustn't erase what was done in another browser tab.
 fn forget_history() {
   @history.clear()
-  @earlier_score = none
+  (@earlier_score, @trial_splits) = (none, none)
 }

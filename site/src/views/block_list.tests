@@ -1,4 +1,4 @@
-import test_tabs { BrowserTab, css, open_tab, wait }
+import test_tabs { BrowserTab, browser_only, css, open_tab, wait }
 import ../pages { blocks_in, effort_shown, open_small }
 
 with test_tabs
@@ -85,4 +85,11 @@ test "Undo can't erase another browser tab's work" {
   tab.click("Delete History")
   open_tab("/").click("Delete Notes")
   expect blocks_in(tab, 0) == ["Name"] and tab.is_disabled("Undo")
+}
+
+test "a double click doesn't delete the block that slides up into its place" {
+  tab = open_small()
+  browser_only()
+  tab.double_click("Delete Name")
+  expect blocks_in(tab, 0) == ["History", "Notes"]
 }

@@ -14,8 +14,15 @@ pub view CostsForm() {
     <p class="muted">
       "The three counts are added up as time, in milliseconds. These begin as rough guesses, so raise any that’s slow on your desktops."
     </p>
-    <label>"A tab change" <input inputmode="numeric" required value={edit @costs.tab_change}/></label>
-    <label>"A row of scrolling" <input inputmode="numeric" required value={edit @costs.row_scrolled}/></label>
-    <label>"1,000 pixels of pointer travel" <input inputmode="numeric" required value={edit @costs.thousand_pixels}/></label>
+    <label>
+      "A tab change" <input inputmode="numeric" required value={edit @costs.tab_change}/>
+    </label>
+    <label>
+      "A row of scrolling" <input inputmode="numeric" required value={edit @costs.row_scrolled}/>
+    </label>
+    <label>
+      "1,000 pixels of pointer travel"
+      <input inputmode="numeric" required value={edit @costs.thousand_pixels}/>
+    </label>
   </FormDialog>
 }

@@ -15,7 +15,11 @@ pub view Dialogs() {
     :edit_block(id) => <BlockForm id={id} first_tab={workspace.layout.tab_of(id)}/>
     :help => <Help/>
     :costs => <CostsForm/>
-    :rename_layout => <NameForm title="Rename layout" first_name={workspace.layout_name} on.save={workspace.change(it => it.rename_layout(value))}/>
+    :rename_layout => <NameForm
+      title="Rename layout"
+      first_name={workspace.layout_name}
+      on.save={workspace.change(it => it.rename_layout(value))}
+    />
     :new_tab(pane) => <NameForm title="New tab" on.save={add_tab(value, pane)}/>
     :rename_tab(tab) => <NameForm
       title="Rename tab"

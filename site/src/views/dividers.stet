@@ -24,7 +24,9 @@ view SeamDivider(seam: Seam) {
   fn follow(distance: Int) {
     if distance == 0 { return workspace.try_splits(none) }
     percent = 100.0 * (F64(@grabbed_at) + F64(distance) / @scale) / F64(@whole)
-    workspace.try_splits(workspace.layout.splits.moved(seam.split, percent.round().to_int_clamped(0, 100)))
+    workspace.try_splits(
+      workspace.layout.splits.moved(seam.split, percent.round().to_int_clamped(0, 100))
+    )
   }
 
   <Divider

@@ -14,7 +14,11 @@ pub view EffortPanel() {
   <section class="panel">
     <header>
       <h2>"Effort in an agent’s day"</h2>
-      <IconButton label="Change the weights" icon={icons.sliders_horizontal} on.click={editors.open(:costs)}/>
+      <IconButton
+        label="Change the weights"
+        icon={icons.sliders_horizontal}
+        on.click={editors.open(:costs)}
+      />
     </header>
     <div>
       <p class="spread"><strong id="effort">{time_text(score.effort)}</strong><Trend/></p>

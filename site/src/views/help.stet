@@ -7,9 +7,9 @@ import ./commands
 import ./figures { Count }
 
 table how_counted(part: Part) -> Str {
-  :tabs => "One for each step whose block isn’t on the tab that its pane has open."
+  :tabs      => "One for each step whose block isn’t on the tab that its pane has open."
   :scrolling => "The fewest rows that bring the block into view. A tab stays where it was scrolled to."
-  :pointer => "A straight line to the middle of the block, by way of its tab if that’s shut."
+  :pointer   => "A straight line to the middle of the block, by way of its tab if that’s shut."
 }
 
 pub view Help() {
@@ -22,7 +22,9 @@ pub view Help() {
       <li><b>"Compare. "</b>"Keep each idea as a copy, and export the best."</li>
     </ol>
     <h3>"What’s counted"</h3>
-    <p>"A call begins with each pane at the top of its first tab, and the pointer in the middle of the desktop."</p>
+    <p>
+      "A call begins with each pane at the top of its first tab, and the pointer in the middle of the desktop."
+    </p>
     <dl class="counted">
       for part in Part.all {
         <dt><Count part={part} text={part.label}/></dt>

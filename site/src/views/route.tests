@@ -59,3 +59,10 @@ test "an edit stops a replay, and an impossible call can't be played" {
   expect tab.count(css("#agent-pointer")) == 0 and tab.is_disabled("Replay")
   expect tab.texts(css(".step:has(.danger) .step-name")) == ["3 Save"]
 }
+
+test "choosing a call shows the screen as that call finds it" {
+  tab = open_small()
+  tab.click("More")
+  tab.click("Note")
+  expect blocks_in(tab, 0) == ["Name", "History", "Notes"]
+}

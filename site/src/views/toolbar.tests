@@ -50,3 +50,14 @@ test "each weight applies to its own count" {
   tab.click("Done")
   expect tab.texts(css(".parts b")) == ["10.0 s", "20.0 s", "0.0 s"]
 }
+
+test "a drag leaves nothing behind if Undo takes its divider away" {
+  tab = open_small()
+  click_each(tab, ["Panes", "Three columns"])
+  tab.point_at("Second column’s width", 3.0, 200.0)
+  tab.pointer_down()
+  tab.point_at(css("#desktop"), 560.0, 200.0)
+  tab.press("ctrl+z")
+  tab.pointer_up()
+  expect effort_shown(tab) == "3 min 51 s" and tab.is_disabled("Undo")
+}
