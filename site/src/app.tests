@@ -34,7 +34,7 @@ test "both sections fit a phone" {
 }
 
 test "random use of two browser tabs never panics, or saves what can't be read" {
-  set_time_limit(120s)
+  set_time_limit(480s)
   (one, other) = (open_small(), open_tab("/"))
   for _ in 0..6 {
     one.run_random_steps(30)

@@ -48,6 +48,8 @@ pub fn note_scroll(tab: TabId, pixels: F64) {
   @top_rows[tab] = rows.round().to_int() else 0
 }
 
+pub fn forget_scroll(tab: TabId) { @top_rows[tab] = 0 }
+
 pub fn top_row(tab: TabId) -> Int { @top_rows.get(tab) else 0 }
 
 // Whether a move's block is now drawn where the move ends.

@@ -71,13 +71,12 @@ fn put_back(id: BlockId) {
   workspace.change_layout(it => it.place_on_top(id, tab))
 }
 
-// The second half of a double click would land on the next block's button.
 view Tool(verb: Str, id: BlockId, icon: icons.Drawing, on.click) {
   <button
     class="plain"
     aria-label="{verb} {workspace.block(id).name}"
     data-tip={verb}
-    on.click={if event.click_count <= 1 { on.click() }}
+    on.click={on.click()}
   >
     <Icon name={icon}/>
   </button>

@@ -83,7 +83,7 @@ view Rows(tab: Tab, room: Int, is_open: Bool) {
   live rows = workspace.layout.blocks_on(tab.id).sum(id => Int(workspace.block(id).rows))
   live rows_below = @rows - room - stage.top_row(tab.id)
 
-  task start_at_top { stage.note_scroll(tab.id, 0.0) }
+  task start_at_top { stage.forget_scroll(tab.id) }
 
   <div
     id="rows-{tab.id}"

@@ -60,11 +60,10 @@ view SuggestionTile(suggestion: Suggestion) {
         if change != 0 { <Count part={part} text={signed(change)}/> }
       }
     </span>
-    // The second half of a double click would land on the next suggestion.
     <button
       class="small"
       aria-label="Swap {one} with {other}"
-      on.click={if event.click_count <= 1 { advice.apply(suggestion.swap) }}
+      on.click={advice.apply(suggestion.swap)}
     >
       "Swap"
     </button>

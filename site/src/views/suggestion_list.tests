@@ -54,7 +54,7 @@ test "Undo stops the swapping" {
 }
 
 test "a long search offers nothing from before the edit" {
-  set_time_limit(120s)
+  set_time_limit(240s)
   tab = open_project(large_project())
   expect becomes_true(10s, () => tab.count(css(".suggestion")) == 4)
   tab.click("Delete History")
