@@ -100,12 +100,16 @@ pub fn Score.change_from(self, other: Score) -> Effort? {
 
 fn Outcome.daily(self, part: Part) -> Int { (@tally?.amount(part) else 0) * @per_day }
 
+spec fn has_exact_tab_changes(outcome: Outcome, screen: Screen, call: Call) -> Bool {
+  if outcome.tally is some(counted) and screen.locate(call.steps) is some(spots) {
+    counted.tab_changes == range_list(0, spots.size).count(step => needs_tab_change(spots, step))
+  }
+}
+
 fn outcome_of(screen: Screen, call: Call) -> Outcome {
   claim result.call == call.id and result.per_day == call.per_day
   claim (result.tally is none) == call.steps.any(block => not screen.spots.has(block))
-  claim if result.tally is some(counted) and screen.locate(call.steps) is some(spots) {
-    counted.tab_changes == range_list(0, spots.size).count(step => needs_tab_change(spots, step))
-  }
+  claim has_exact_tab_changes(result, screen, call)
 
   tally = replay(screen, call.steps).map(moves => Tally.of(moves))
   Outcome { call: call.id, per_day: call.per_day, tally }
@@ -117,6 +121,15 @@ pub fn Workload.score(self, layout: Layout) -> Score {
   claim every i, call in @calls {
     (result.outcomes[i].tally is none) == call.steps.any(block => not layout.has(block))
   }
+
+  // Each call's tab changes are exact, and count once for each time that it comes in a day.
+  claim every i, call in @calls {
+    result.outcomes[i].per_day == call.per_day
+      and has_exact_tab_changes(result.outcomes[i], Screen(layout, @blocks, @desktop), call)
+  }
+
+  claim result.daily.tab_changes
+    == result.outcomes.sum(outcome => (outcome.tally?.tab_changes else 0) * outcome.per_day)
 
   screen = Screen(layout, @blocks, @desktop)
   outcomes = @calls.map(call => outcome_of(screen, call))
