@@ -1,4 +1,4 @@
-import test_tabs { BrowserTab, browser_only, css, open_tab, wait }
+import test_tabs { BrowserTab, css, open_tab, wait }
 import ../pages { blocks_in, effort_shown, open_small }
 
 with test_tabs
@@ -89,7 +89,7 @@ test "Undo can't erase another browser tab's work" {
 
 test "a double click doesn't delete the block that slides up into its place" {
   tab = open_small()
-  browser_only()
+  tab.point_at("Delete Name", 5.0, 5.0)
   tab.double_click("Delete Name")
   expect blocks_in(tab, 0) == ["History", "Notes"]
 }
