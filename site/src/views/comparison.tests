@@ -23,6 +23,7 @@ test "the tables have each layout's totals, and each call's time" {
     "Better | 0 | 20 | 67,230 | 0 | 1 min 45 s",
   ]
   expect tab.texts(css(".call-time")) == ["2.2 s", "Impossible", "0.9 s", "1.4 s", "1.4 s", "1.4 s"]
+  expect tab.texts(css(".call-time.success")) == ["0.9 s", "1.4 s", "1.4 s", "1.4 s"]
 }
 
 test "no layout is the best if none can take every call, or if there are no calls" {
@@ -42,4 +43,11 @@ test "a layout or a call can go while it's being compared" {
   expect tab.texts(css(".call-time")) == ["1.4 s", "1.4 s"]
   click_each(tab, ["Undo", "Undo"])
   expect tab.texts(css(".call-time")) == ["2.2 s", "1.4 s"]
+}
+
+test "each thumbnail is of its own layout" {
+  tab = open_project(three_layouts())
+  tab.click("Compare and export")
+  labels = [1, 2, 3].map(card => tab.texts(css(".card:nth-child({card}) text")))
+  expect labels.map(shown => shown.has("Balance")) == [false, false, true]
 }

@@ -41,3 +41,10 @@ test "a project with no calls takes no effort" {
   tab = open_project(Project.blank())
   expect effort_shown(tab) == "0.0 s" and tab.count(css("#average")) == 0
 }
+
+test "each call's bar is drawn against the longest call" {
+  tab = open_small()
+  whole = tab.bounding_box(css(".call:first-child .effort-bar")).width
+  stretches = tab.bounding_boxes(css(".call .effort-bar [data-part=pointer]"))
+  expect stretches.map(box => (100.0 * box.width / whole).round()) == [45.0, 48.0]
+}

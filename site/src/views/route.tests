@@ -37,6 +37,9 @@ test "at each step, the block is drawn just where the replay counted it to be" {
     scale = desktop.width / 640.0
     expect (face.x + face.width / 2.0 - desktop.x - x * scale).abs() < 1.0
     expect (face.y + face.height / 2.0 - desktop.y - y * scale).abs() < 1.0
+    pin = tab.bounding_boxes(css(".pin"))[step]
+    expect (pin.x + pin.width / 2.0 - desktop.x - x * scale).abs() < 1.0
+    expect (pin.y + pin.height / 2.0 - desktop.y - y * scale).abs() < 1.0
   }
 }
 

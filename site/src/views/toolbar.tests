@@ -61,3 +61,11 @@ test "a drag leaves nothing behind if Undo takes its divider away" {
   tab.pointer_up()
   expect effort_shown(tab) == "3 min 51 s" and tab.is_disabled("Undo")
 }
+
+test "the second of three columns is resized without the first" {
+  tab = open_small()
+  click_each(tab, ["Panes", "Three columns"])
+  for _ in 0..2 { tab.press_in("Second column’s width", "right") }
+  dividers = ["First column’s width", "Second column’s width"]
+  expect dividers.map(name => tab.attribute(name, "aria-valuenow")) == ["211", "480"]
+}
