@@ -15,7 +15,7 @@ pub fn report(workload: Workload, name: Str, layout: Layout) -> Html {
     <!doctype html>
     <html lang="en"><head><meta charset="utf-8"><title>{name}</title>{style}</head><body>
     <h1>{name}</h1>
-    <p>An agent’s screen for a {desktop.label()} desktop, as it looks when a call begins.</p>
+    <p>An agent’s screen of {desktop.label()} pixels, as it looks when a call begins.</p>
     <svg viewBox="0 0 {desktop.width} {desktop.height}">{sketch(workload, layout).map(drawn)}</svg>
     {summary(workload, workload.score(layout))}
     {breakdown_table(breakdown(workload, layout))}

@@ -11,5 +11,6 @@
   table { width: 100%; border-collapse: collapse; }
   th, td { padding: 0.4rem 0.5rem; border-bottom: 1px solid #d5d9e3; text-align: right; }
   tr > :first-child, tr > :last-child { text-align: left; }
+  td:last-child { min-width: 5.5rem; }
   tr:last-child { font-weight: 700; }
 </style>
