@@ -36,9 +36,9 @@ Some of the proofs assume that scoring doesn't panic, as it would for a layout w
 |-|-|-|
 | Calls follow their blocks | Each step is replayed on the tab and in the pane where the layout now has its block. | The block's place within its tab, and that a drag puts it where it was dropped. |
 | A call that needs a deleted block is impossible | A call is impossible just when the layout lacks one of its blocks. Moving or swapping blocks or tabs, or changing the set of panes, loses no block. | Naming the missing blocks. |
-| Tab changes are exact | A step counts one just when its tab differs from the last one used in its pane, or else from that pane's first. The day's count is the sum of each call's, times how common it is. | |
+| Tab changes are exact | A step counts one just when its tab differs from the last one used in its pane, or else from that pane's first. The day's count is the sum of each call's, times how common it is. | Finding which tab is a pane's first. |
 | A swap is suggested only if it lowers the weighted effort | Replaying the calls after a suggested swap gives a lower effort, by just the saving that it states, and makes no call impossible. If any swap that was tried helps, one is suggested. | That every pair is tried, that the largest savings come first, and that none is left over from before an edit. |
-| The best layout can take every call | It has no impossible call, and no other such layout takes less effort. There's a best whenever some layout can take every call. | That it's the one that's exported. |
+| The best layout can take every call | It has no impossible call, and no other such layout takes less effort. There's a best whenever some layout can take every call. | Counting a layout's impossible calls, and that the best is the one that's exported. |
 | A layout is well formed | No block is in it twice, or on a tab or in a pane that has gone. That covers one read from a file. | That the panes fill the desktop without overlapping. |
 
 The counts of scrolling and pointer travel, and turning counts into time, are only tested. They're compared with figures worked out by hand, and scrolling with a slow model too.
