@@ -1,6 +1,6 @@
 import test_tabs { css, open_tab }
-import ./pages { blocks_in, open_small, tabs_in }
-import ./rules/projects { read_project }
+import ./pages { blocks_in, click_each, open_project, open_small, tabs_in }
+import ./rules/projects { Project, read_project }
 
 with test_tabs
 
@@ -41,4 +41,15 @@ test "random use of two browser tabs never panics, or saves what can't be read" 
     other.run_random_steps(10)
     expect read_project(one.stored(:local, "project") else "") is not none
   }
+}
+
+test "an empty project leads from its first block to its first call" {
+  tab = open_project(Project.blank())
+  expect tab.is_disabled("Record a call")
+  tab.click("New block on Actions")
+  tab.type("Label", "Hang up")
+  click_each(tab, ["Done", "Record a call", "Use Hang up", "Save call"])
+
+  // The pointer goes from (400, 300) to (600, 60).
+  expect blocks_in(tab, 1) == ["Hang up"] and tab.is_visible("3,120 px of travel")
 }

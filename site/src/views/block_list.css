@@ -31,6 +31,19 @@
   opacity: 0;
 }
 
+.invitation {
+  position: absolute;
+  inset: var(--row) 0 0;
+  display: grid;
+  place-content: center;
+  justify-items: center;
+  gap: 0.6em;
+  overflow: hidden;
+  text-align: center;
+}
+
+.invitation button { z-index: 1; }
+
 .tools {
   position: absolute;
   top: calc(6 * var(--px));

@@ -10,6 +10,14 @@ import ../state/workspace
 import ./block_face { BlockFace }
 
 pub view BlockList(tab: Tab) {
+  if workspace.layout.blocks_on(tab.id).is_empty() and moving.board.planned is none {
+    <div class="invitation muted">
+      "Drag a block to this tab, or make one."
+      <button aria-label="New block on {tab.name}" on.click={editors.open(:new_block(tab.id))}>
+        <Icon name={icons.plus}/>"New block"
+      </button>
+    </div>
+  }
   <sortable.Column
     class="blocks"
     board={moving.board}

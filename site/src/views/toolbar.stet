@@ -53,7 +53,7 @@ fn choose_frame(frame: Frame) {
   workspace.change_layout(it => {
     it.set_frame(frame)
     for pane in 0..frame.panes {
-      if it.first_tab(pane) is none { _ = it.add_tab("New tab", pane) }
+      if it.first_tab(pane) is none { _ = it.add_tab("Untitled", pane) }
     }
   })
 }

@@ -8,7 +8,7 @@ test "fewer panes mean more tab changes, and a new pane gets a tab" {
   click_each(tab, ["Panes", "One pane"])
   expect tabs_in(tab, 0) == ["Main", "More", "Actions"] and tab.is_visible("210 tab changes")
   click_each(tab, ["Panes", "Top and bottom"])
-  expect tabs_in(tab, 1) == ["New tab"]
+  expect tabs_in(tab, 1) == ["Untitled"]
 }
 
 test "a taller desktop needs no scrolling" {
