@@ -82,7 +82,12 @@ pub data Outcome { key call: CallId, per_day: PerDay, tally: Tally? }
 // `daily` and `effort` leave out the calls that are impossible.
 pub data Score { outcomes: List<Outcome>, daily: Tally, effort: Effort }
 
-pub fn Score.impossible_calls(self) -> Int { @outcomes.count(outcome => outcome.tally is none) }
+pub fn Score.impossible_calls(self) -> Int {
+  claim result == @outcomes.size - @outcomes.count(outcome => outcome.tally is not none)
+  claim (result == 0) == every outcome in @outcomes { outcome.tally is not none }
+
+  @outcomes.count(outcome => outcome.tally is none)
+}
 
 // How many calls a day the totals cover.
 pub fn Score.calls_a_day(self) -> Int {

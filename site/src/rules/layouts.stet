@@ -42,9 +42,17 @@ pub fn Layout.has(self, block: BlockId) -> Bool {
   @placements.any(placement => placement.block == block)
 }
 
-pub fn Layout.tab(self, id: TabId) -> Tab? { @tabs.first_where(tab => tab.id == id) }
+pub fn Layout.tab(self, id: TabId) -> Tab? {
+  claim (result is none) == @tabs.all(tab => tab.id != id)
+  claim every tab in @tabs { tab.id != id or result == tab }
+
+  @tabs.first_where(tab => tab.id == id)
+}
 
 pub fn Layout.tab_of(self, block: BlockId) -> TabId? {
+  claim (result is not none) == @has(block)
+  claim every placement in @placements { placement.block != block or result == placement.tab }
+
   @placements.first_where(placement => placement.block == block)?.tab
 }
 
@@ -52,6 +60,14 @@ pub fn Layout.tabs_in(self, pane: Int) -> List<Tab> { @tabs.filter(tab => tab.pa
 
 // The tab that's open in this pane when a call begins.
 pub fn Layout.first_tab(self, pane: Int) -> TabId? {
+  // It's the one that has no other to its left, and is the first that the page draws.
+  claim (result is none) == @tabs.all(tab => tab.pane != pane)
+  claim every at, tab in @tabs {
+    (result == tab.id) == (tab.pane == pane and @tabs[..at].all(other => other.pane != pane))
+  }
+
+  claim result == @tabs_in(pane).first()?.id
+
   @tabs.first_where(tab => tab.pane == pane)?.id
 }
 
