@@ -75,10 +75,35 @@ pub fn Layout.blocks_on(self, tab: TabId) -> List<BlockId> {
   @placements.filter(placement => placement.tab == tab).map(placement => placement.block)
 }
 
+spec fn Layout.has_panes_of(self, other: Layout) -> Bool {
+  @frame == other.frame and @splits == other.splits
+}
+
+spec fn Layout.is_just_above(self, block: BlockId, below: BlockId) -> Bool {
+  @tab_of(block) == @tab_of(below) and any at in 1..@placements.size {
+    @placements[at - 1].block == block and @placements[at].block == below
+  }
+}
+
 // Puts a block on a tab, just above the block `before`, or else at the bottom.
 pub fn Layout.place(edit self, block: BlockId, tab: TabId, before: BlockId? = none) {
   claim every other: BlockId { other == block or @has(other) == old @has(other) }
   claim if old @has(block) or @tabs.any(it => it.id == tab) { @has(block) }
+
+  // It lands just where it was put, unless that tab has gone.
+  claim if @tab(tab) is none { self == old self } else { @tab_of(block) == tab }
+  claim if @tab(tab) is not none {
+    if before is some(below) and below != block and old @tab_of(below) == tab {
+      @is_just_above(block, below)
+    } else {
+      @blocks_on(tab).last() == block
+    }
+  }
+
+  // The other blocks keep their tabs and their order.
+  claim @placements.filter(it => it.block != block)
+    == (old @placements).filter(it => it.block != block)
+  claim @tabs == old @tabs and @has_panes_of(old self)
 
   if not @tabs.any(it => it.id == tab) { return }
   @delete(block)
@@ -88,11 +113,21 @@ pub fn Layout.place(edit self, block: BlockId, tab: TabId, before: BlockId? = no
 
 // The top of a tab is where a block that has just arrived can be seen.
 pub fn Layout.place_on_top(edit self, block: BlockId, tab: TabId) {
-  @place(block, tab, before: @blocks_on(tab).first_where(other => other != block))
+  claim if @tab(tab) is none { self == old self } else { @blocks_on(tab).first() == block }
+  claim @placements.filter(it => it.block != block)
+    == (old @placements).filter(it => it.block != block)
+  claim @tabs == old @tabs and @has_panes_of(old self)
+
+  if @tab(tab) is none { return }
+  @delete(block)
+  top = @placements.find_where(it => it.tab == tab) else @placements.size
+  @placements.insert(top, Placement { block, tab })
 }
 
 pub fn Layout.delete(edit self, block: BlockId) {
   claim every other: BlockId { @has(other) == (other != block and old @has(other)) }
+  claim @placements == (old @placements).filter(it => it.block != block)
+  claim @tabs == old @tabs and @has_panes_of(old self)
 
   @placements.retain(placement => placement.block != block)
 }
@@ -148,8 +183,41 @@ pub fn Layout.is_affected(self, tab: TabId, swap: Swap) -> Bool {
   }
 }
 
+// Whether a swap names two different blocks that this layout has, or two of its tabs.
+pub spec fn Layout.can_make(self, swap: Swap) -> Bool {
+  match swap {
+    :blocks(one, other) => one != other and @has(one) and @has(other)
+    :tabs(one, other) => one != other and @tab(one) is not none and @tab(other) is not none
+  }
+}
+
+spec fn traded(id: Int, one: Int, other: Int) -> Int {
+  if id == one { other } else if id == other { one } else { id }
+}
+
 pub fn Layout.swapped(self, swap: Swap) -> Layout {
   claim every block: BlockId { result.has(block) == @has(block) }
+  claim result.has_panes_of(self)
+  claim if not @can_make(swap) { result == self }
+
+  // Each of two blocks gets the other's tab and position, and no third one moves.
+  claim if @can_make(swap) and swap is :blocks(one, other) {
+    result.tabs == @tabs
+      and result.placements.size == @placements.size
+      and every at, was in @placements {
+        result.placements[at].block == traded(was.block, one, other)
+          and result.placements[at].tab == was.tab
+      }
+  }
+
+  // Each of two tabs gets the other's pane and position, and keeps its own name and blocks.
+  claim if @can_make(swap) and swap is :tabs(one, other) {
+    result.placements == @placements and result.tabs.size == @tabs.size and every at, was in @tabs {
+      result.tabs[at].id == traded(was.id, one, other)
+        and result.tabs[at].pane == was.pane
+        and result.tab(was.id)?.name == was.name
+    }
+  }
 
   var layout = copy self
   match swap {
