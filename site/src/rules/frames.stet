@@ -82,7 +82,31 @@ pub fn Area.center(self) -> Point { Point { x: @x + @width / 2, y: @y + @height 
 // How many rows of blocks a pane of this size shows at once.
 pub fn Area.visible_rows(self) -> Int { @height / row_height - 1 }
 
+// A pane lies inside the desktop, and has room for its tabs and for a row of blocks.
+pub spec fn Area.is_pane_of(self, desktop: Desktop) -> Bool {
+  0 <= @x
+    and @x + @width <= desktop.width
+    and 0 <= @y
+    and @y + @height <= desktop.height
+    and @width >= min_pane_width
+    and @height >= 2 * row_height
+}
+
+spec fn Area.covers(self, pixel: Point) -> Bool {
+  @x <= pixel.x < @x + @width and @y <= pixel.y < @y + @height
+}
+
 pub fn Frame.areas(self, splits: Splits, desktop: Desktop) -> List<Area> {
+  claim never panics
+  claim result.size == @panes and every area in result { area.is_pane_of(desktop) }
+
+  // Each pixel of the desktop is in just one pane.
+  claim every pixel: Point {
+    if 0 <= pixel.x < desktop.width and 0 <= pixel.y < desktop.height {
+      result.count(area => area.covers(pixel)) == 1
+    }
+  }
+
   edges = @column_edges(splits, desktop)
   top = top_height(splits, desktop)
   var areas = List<Area>()

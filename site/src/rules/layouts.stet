@@ -134,6 +134,8 @@ pub fn Layout.delete(edit self, block: BlockId) {
 
 pub fn Layout.add_tab(edit self, name: Str, pane: Size) -> TabId {
   require pane < @frame.panes
+  claim @tabs == old @tabs + [Tab { id: result, name, pane }]
+  claim @placements == old @placements and @has_panes_of(old self)
 
   id = (@tabs.map(tab => tab.id).max() else 0) + 1
   @tabs.push(Tab { id, name, pane })
@@ -141,6 +143,9 @@ pub fn Layout.add_tab(edit self, name: Str, pane: Size) -> TabId {
 }
 
 pub fn Layout.rename_tab(edit self, id: TabId, name: Str) {
+  claim @tabs == (old @tabs).map(tab => if tab.id == id { Tab { ..tab, name } } else { tab })
+  claim @placements == old @placements and @has_panes_of(old self)
+
   at = @tabs.find_where(tab => tab.id == id) else return
   @tabs[at].name = name
 }
@@ -148,29 +153,45 @@ pub fn Layout.rename_tab(edit self, id: TabId, name: Str) {
 // Makes a tab the first of a pane's, or else the last. Its blocks go with it.
 pub fn Layout.move_tab(edit self, id: TabId, pane: Size, is_first: Bool = false) {
   require pane < @frame.panes
-  claim @placements == old @placements
+  claim @placements == old @placements and @has_panes_of(old self)
+  claim @tabs.filter(tab => tab.id != id) == (old @tabs).filter(tab => tab.id != id)
+  claim match old @tab(id) {
+    some(was) => (if is_first { @tabs.first() } else { @tabs.last() }) == Tab { ..was, pane }
+    none => self == old self
+  }
 
   at = @tabs.find_where(tab => tab.id == id) else return
   moved = Tab { ..@tabs.remove(at), pane }
+  prove @tabs.filter(tab => tab.id != id) == (old @tabs).filter(tab => tab.id != id)
   @tabs.insert(if is_first { 0 } else { @tabs.size }, moved)
 }
 
 // Deletes the tab's blocks too.
 pub fn Layout.delete_tab(edit self, id: TabId) {
+  claim @placements == (old @placements).filter(it => it.tab != id)
+  claim @tabs == (old @tabs).filter(tab => tab.id != id) and @has_panes_of(old self)
+
   @placements.retain(placement => placement.tab != id)
   @tabs.retain(tab => tab.id != id)
 }
 
 // The tabs of any pane that the new frame lacks move to its last pane.
 pub fn Layout.set_frame(edit self, frame: Frame) {
-  claim @placements == old @placements
+  claim @placements == old @placements and @frame == frame
+  claim @tabs.size == old @tabs.size and every at, was in old @tabs {
+    @tabs[at] == if was.pane < frame.panes { was } else { Tab { ..was, pane: frame.panes - 1 } }
+  }
 
   if frame.columns != @frame.columns { @splits = even_splits(frame) }
   @frame = frame
   @tabs = @tabs.map(tab => Tab { ..tab, pane: min(tab.pane, frame.panes - 1) })
 }
 
-pub fn Layout.set_splits(edit self, splits: Splits) { @splits = splits }
+pub fn Layout.set_splits(edit self, splits: Splits) {
+  claim self == Layout { ..old self, splits }
+
+  @splits = splits
+}
 
 // Two blocks trade places, or two tabs do, along with their blocks.
 pub type Swap = blocks(BlockId, BlockId) | tabs(TabId, TabId)
