@@ -1,6 +1,6 @@
 // A layout says which pane each tab is in, and which tab each block is on.
 import json { Json }
-import ./blocks { BlockId }
+import ./blocks { BlockId, Blocks }
 import ./frames { Frame, Splits }
 
 pub type TabId = Int
@@ -40,6 +40,10 @@ fn even_splits(frame: Frame) -> Splits {
 
 pub fn Layout.has(self, block: BlockId) -> Bool {
   @placements.any(placement => placement.block == block)
+}
+
+pub fn Layout.has_only(self, known: Blocks) -> Bool {
+  @placements.all(placement => known.has(placement.block))
 }
 
 pub fn Layout.tab(self, id: TabId) -> Tab? {

@@ -1,8 +1,8 @@
 // Works out where a layout puts each block on a desktop. The replay and the drawing both go by
 // this.
-import ./blocks { BlockId, BlockRows, Blocks }
+import ./blocks { BlockId, BlockRows, Blocks, max_block_rows }
 import ./frames { Area, Desktop, Point, row_height }
-import ./layouts { Layout, Tab, TabId }
+import ./layouts { Layout, Placement, Tab, TabId }
 
 const max_tab_width = 112
 
@@ -28,14 +28,34 @@ pub fn tab_width(area: Area, tab_count: Size) -> Int {
   min(max_tab_width, (area.width - pane_menu_width) / max(tab_count, 1))
 }
 
+// A pane's tabs stand side by side from its left edge, in the layout's order.
+spec fn is_middle_of_title(point: Point, layout: Layout, id: TabId, area: Area) -> Bool {
+  every at, tab in layout.tabs {
+    width = tab_width(area, layout.tabs.count(it => it.pane == tab.pane))
+    left_edge = area.x + layout.tabs[..at].count(it => it.pane == tab.pane) * width
+    tab.id != id or (point.x == left_edge + width / 2 and point.y == area.y + row_height / 2)
+  }
+}
+
 fn tab_center(layout: Layout, tab: Tab, area: Area) -> Point {
+  proved require layout.tab(tab.id) == tab
+  claim is_middle_of_title(result, layout, tab.id, area)
+
   at = layout.tabs.find_where(it => it.id == tab.id) else panic("the tab isn't in this layout")
   to_its_left = layout.tabs[..at].count(it => it.pane == tab.pane)
   width = tab_width(area, layout.tabs.count(it => it.pane == tab.pane))
   Point { x: area.x + to_its_left * width + width / 2, y: area.y + row_height / 2 }
 }
 
+// How many rows these placements take up on one tab.
+spec fn rows_on(tab: TabId, placements: [Placement], blocks: Blocks) -> Int {
+  placements.sum(it => if it.tab == tab { Int(blocks.get(it.block)?.rows else 0) } else { 0 })
+}
+
 pub fn Screen.new(layout: Layout, blocks: Blocks, desktop: Desktop) -> Screen {
+  require layout.has_only(blocks)
+  claim never panics
+
   // It has just the layout's blocks, each on the tab and in the pane that the layout says.
   claim every block: BlockId { result.spots.has(block) == layout.has(block) }
   claim every block, spot in result.spots {
@@ -45,9 +65,30 @@ pub fn Screen.new(layout: Layout, blocks: Blocks, desktop: Desktop) -> Screen {
       and spot.is_on_first_tab == (layout.first_tab(spot.pane) == spot.tab)
   }
 
+  // A block is as tall as it's meant to be, and begins where those above it on its tab end.
+  claim every at, placement in layout.placements {
+    result.spots.get(placement.block) is some(spot)
+      and spot.rows == blocks.get(placement.block)?.rows
+      and spot.first_row == rows_on(placement.tab, layout.placements[..at], blocks)
+  }
+
+  // Its pane and its tab's title are where the frame puts them.
+  claim every _, spot in result.spots {
+    layout.frame.areas(layout.splits, desktop).get(spot.pane) == spot.area
+      and is_middle_of_title(spot.tab_center, layout, spot.tab, spot.area)
+  }
+
+  claim 2 * result.start.x == desktop.width and 2 * result.start.y == desktop.height
+
   areas = layout.frame.areas(layout.splits, desktop)
   var spots = Map<BlockId, Spot>(), rows_used = Map<TabId, Int>()
-  for placement in layout.placements {
+  for at, placement in layout.placements {
+    invariant every id: TabId {
+      (rows_used.get(id) else 0) == rows_on(id, layout.placements[..at], blocks)
+    }
+
+    invariant every _, used in rows_used { 0 <= used <= at * max_block_rows }
+
     tab = layout.tab(placement.tab) else panic("a block is on a tab that has gone")
     rows = blocks.get(placement.block)?.rows else panic("a layout has an unknown block")
     first_row = rows_used.get(tab.id) else 0
