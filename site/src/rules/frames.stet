@@ -71,6 +71,11 @@ pub data Point { x: Int, y: Int }
 
 // The straight-line distance, to the nearest pixel.
 pub fn Point.distance_to(self, other: Point) -> Int {
+  // The true distance is within half a pixel of the result. Both sides are doubled and squared.
+  spec squared = (other.x - @x) * (other.x - @x) + (other.y - @y) * (other.y - @y)
+  claim result >= 0 and 4 * squared < (2 * result + 1) * (2 * result + 1)
+  claim result == 0 or (2 * result - 1) * (2 * result - 1) <= 4 * squared
+
   (across, down) = (other.x - @x, other.y - @y)
   ((4 * (across * across + down * down)).isqrt() + 1) / 2
 }
