@@ -69,8 +69,19 @@ pub fn Splits.moved(self, split: Split, to: Percent) -> Splits {
 
 pub data Point { x: Int, y: Int }
 
+// No desktop is wider or taller than this.
+pub const max_length = Desktop.all.map(it => max(it.width, it.height)).max() else 0
+
+pub fn Point.is_in_range(self) -> Bool {
+  -max_length <= @x <= max_length and -max_length <= @y <= max_length
+}
+
 // The straight-line distance, to the nearest pixel.
 pub fn Point.distance_to(self, other: Point) -> Int {
+  require @is_in_range() and other.is_in_range()
+  claim never panics
+  claim result <= 3 * max_length
+
   // The true distance is within half a pixel of the result. Both sides are doubled and squared.
   spec squared = (other.x - @x) * (other.x - @x) + (other.y - @y) * (other.y - @y)
   claim result >= 0 and 4 * squared < (2 * result + 1) * (2 * result + 1)
@@ -97,7 +108,7 @@ pub spec fn Area.is_pane_of(self, desktop: Desktop) -> Bool {
     and @height >= 2 * row_height
 }
 
-spec fn Area.covers(self, pixel: Point) -> Bool {
+pub spec fn Area.covers(self, pixel: Point) -> Bool {
   @x <= pixel.x < @x + @width and @y <= pixel.y < @y + @height
 }
 

@@ -2,18 +2,22 @@
 import ./blocks { BlockId }
 import ./frames { Point, row_height }
 import ./layouts { TabId }
-import ./screens { Screen, Spot }
+import ./screens { Screen, Spot, max_first_row }
 
 // What it takes to reach one block. `tab_click` is where its tab is clicked, if that's needed, and
 // `top_row` is the row that the tab is scrolled to afterward.
-pub data Move {
-  spot: Spot,
-  tab_click: Point?,
-  rows_scrolled: Int,
-  top_row: Int,
-  target: Point,
-  travel: Int,
+pub type Move {
+  pub readonly spot: Spot,
+  pub readonly tab_click: Point?,
+  pub readonly rows_scrolled: Int,
+  pub readonly top_row: Int,
+  pub readonly target: Point,
+  pub readonly travel: Int,
 }
+  // The pointer never ends outside the block's pane, or on its tabs.
+  claim @spot.area.covers(@target) and @target.y > @spot.area.y + row_height
+  // No tab is scrolled above its top, and no step gives any effort back.
+  claim 0 <= @top_row <= max_first_row and @rows_scrolled >= 0 and @travel >= 0
 
 // A pane shows the tab that was last used in it, or else its first. A step changes tabs just when
 // its block is on some other one.
@@ -35,6 +39,8 @@ spec fn last_tab_used(spots: [Spot], before_step: Int, pane: Size) -> TabId? {
 
 // A tab begins at its top, and stays where it was last scrolled to.
 spec fn top_row_after(moves: [Move], tab: TabId) -> Int {
+  claim 0 <= result <= max_first_row
+
   latest = moves.last() else return 0
   if latest.spot.tab == tab { latest.top_row } else { top_row_after(moves[..moves.size - 1], tab) }
 }
@@ -79,6 +85,7 @@ pub spec fn has_exact_motion(moves: [Move], start: Point) -> Bool {
 
 // Returns a move for each step, or none if the call is impossible.
 pub fn replay(screen: Screen, steps: [BlockId]) -> List<Move>? {
+  claim never panics
   claim (result is none) == steps.any(block => not screen.spots.has(block))
   claim if result is some(moves) {
     moves.size == steps.size
@@ -95,6 +102,7 @@ pub fn replay(screen: Screen, steps: [BlockId]) -> List<Move>? {
 }
 
 fn walk(start: Point, spots: [Spot]) -> List<Move> {
+  proved require start.is_in_range()
   claim result.size == spots.size
   claim every i, move in result { move.spot == spots[i] }
   claim every i, move in result { (move.tab_click is not none) == needs_tab_change(spots, i) }
@@ -108,6 +116,7 @@ fn walk(start: Point, spots: [Spot]) -> List<Move> {
     invariant every tab: TabId { (top_rows.get(tab) else 0) == top_row_after(moves, tab) }
     invariant moves.size == step
       and pointer == if step == 0 { start } else { moves[step - 1].target }
+    invariant pointer.is_in_range()
     invariant has_exact_motion(moves, start)
 
     is_open = open_tabs.get(spot.pane).map(tab => tab == spot.tab) else spot.is_on_first_tab
@@ -123,6 +132,7 @@ fn walk(start: Point, spots: [Spot]) -> List<Move> {
 
 // The pointer goes by way of the tab if that's shut, to the middle of what shows of the block.
 fn reach(spot: Spot, pointer: Point, is_open: Bool, old_top_row: Int) -> Move {
+  proved require pointer.is_in_range() and 0 <= old_top_row <= max_first_row
   claim result.spot == spot and (result.tab_click is none) == is_open
   claim has_exact_scrolling(result, old_top_row)
   claim has_exact_travel(result, pointer)

@@ -9,20 +9,27 @@ const max_tab_width = 112
 // The end of each strip of tabs is left free for the pane's menu.
 const pane_menu_width = 32
 
+// No list has room for enough blocks to pass this.
+pub const max_first_row = max_block_rows * (1 << 56)
+
 // Where one block is. `first_row` counts from the top of its tab, and `area` is its whole pane's.
-pub data Spot {
-  block: BlockId,
-  pane: Size,
-  tab: TabId,
-  is_on_first_tab: Bool,
-  tab_center: Point,
-  area: Area,
-  first_row: Int,
-  rows: BlockRows,
+pub type Spot {
+  pub readonly block: BlockId,
+  pub readonly pane: Size,
+  pub readonly tab: TabId,
+  pub readonly is_on_first_tab: Bool,
+  pub readonly tab_center: Point,
+  pub readonly area: Area,
+  pub readonly first_row: Int,
+  pub readonly rows: BlockRows,
 }
+  claim any desktop: Desktop { @area.is_pane_of(desktop) }
+  claim @area.covers(@tab_center)
+  claim 0 <= @first_row <= max_first_row
 
 // `start` is where the pointer is when a call begins.
-pub data Screen { start: Point, spots: Map<BlockId, Spot> }
+pub type Screen { pub readonly start: Point, pub readonly spots: Map<BlockId, Spot> }
+  claim @start.is_in_range()
 
 pub fn tab_width(area: Area, tab_count: Size) -> Int {
   min(max_tab_width, (area.width - pane_menu_width) / max(tab_count, 1))
@@ -40,6 +47,7 @@ spec fn is_middle_of_title(point: Point, layout: Layout, id: TabId, area: Area) 
 fn tab_center(layout: Layout, tab: Tab, area: Area) -> Point {
   proved require layout.tab(tab.id) == tab
   claim is_middle_of_title(result, layout, tab.id, area)
+  claim if any desktop: Desktop { area.is_pane_of(desktop) } { area.covers(result) }
 
   at = layout.tabs.find_where(it => it.id == tab.id) else panic("the tab isn't in this layout")
   to_its_left = layout.tabs[..at].count(it => it.pane == tab.pane)
