@@ -51,7 +51,15 @@ pub fn Tally.effort_in(self, part: Part, costs: Costs) -> Effort {
   }
 }
 
+// A millisecond is 1,000 of effort, and travel is priced by the thousand pixels.
+spec fn time_taken(tally: Tally, costs: Costs) -> Int {
+  1000 * (tally.tab_changes * costs.tab_change + tally.rows_scrolled * costs.row_scrolled)
+    + tally.travel * costs.thousand_pixels
+}
+
 pub fn Tally.effort(self, costs: Costs) -> Effort {
+  claim result == time_taken(self, costs)
+
   @effort_in(:tabs, costs) + @effort_in(:scrolling, costs) + @effort_in(:pointer, costs)
 }
 
@@ -111,21 +119,64 @@ spec fn has_exact_tab_changes(outcome: Outcome, screen: Screen, call: Call) -> B
   }
 }
 
+// `replay` claims what each step takes. A call takes the sum of its steps.
+spec fn adds_up_its_steps(outcome: Outcome, screen: Screen, call: Call) -> Bool {
+  if outcome.tally is some(counted) {
+    replay(screen, call.steps) is some(moves)
+      and counted.rows_scrolled == moves.sum(move => move.rows_scrolled)
+      and counted.travel == moves.sum(move => move.travel)
+  }
+}
+
+spec fn time_a_day(outcome: Outcome, costs: Costs) -> Int {
+  tally = outcome.tally else return 0
+  outcome.per_day * time_taken(tally, costs)
+}
+
+fn whole_day(outcomes: [Outcome]) -> Tally {
+  Tally {
+    tab_changes: outcomes.sum(outcome => outcome.daily(:tabs)),
+    rows_scrolled: outcomes.sum(outcome => outcome.daily(:scrolling)),
+    travel: outcomes.sum(outcome => outcome.daily(:pointer)),
+  }
+}
+
+// Pricing the day's counts comes to the same as pricing each call.
+proof fn pricing_adds_up(outcomes: [Outcome], costs: Costs) {
+  spec tab_changes = outcomes.sum(it => (it.tally?.tab_changes else 0) * it.per_day)
+  spec rows = outcomes.sum(it => (it.tally?.rows_scrolled else 0) * it.per_day)
+  spec travel = outcomes.sum(it => (it.tally?.travel else 0) * it.per_day)
+  claim outcomes.sum(it => time_a_day(it, costs))
+    == 1000 * (tab_changes * costs.tab_change + rows * costs.row_scrolled)
+      + travel * costs.thousand_pixels
+
+  if outcomes.size > 0 { pricing_adds_up(outcomes[..outcomes.size - 1], costs) }
+}
+
 fn outcome_of(screen: Screen, call: Call) -> Outcome {
   claim result.call == call.id and result.per_day == call.per_day
   claim (result.tally is none) == call.steps.any(block => not screen.spots.has(block))
   claim has_exact_tab_changes(result, screen, call)
+  claim adds_up_its_steps(result, screen, call)
 
   tally = replay(screen, call.steps).map(moves => Tally.of(moves))
   Outcome { call: call.id, per_day: call.per_day, tally }
 }
 
 pub fn Workload.score(self, layout: Layout) -> Score {
+  require layout.has_only(@blocks)
+
+  // Nothing can go wrong, other than a total that's too large for an Int.
+  claim never panics except [prelude.Slice.sum, Outcome.daily, Tally.effort_in, Tally.effort]
+
   // A call is impossible just when it needs a block that the layout doesn't have.
   claim result.outcomes.size == @calls.size
   claim every i, call in @calls {
     (result.outcomes[i].tally is none) == call.steps.any(block => not layout.has(block))
   }
+
+  claim result.impossible_calls()
+    == @calls.count(call => call.steps.any(block => not layout.has(block)))
 
   // Each call's tab changes are exact, and count once for each time that it comes in a day.
   claim every i, call in @calls {
@@ -136,14 +187,23 @@ pub fn Workload.score(self, layout: Layout) -> Score {
   claim result.daily.tab_changes
     == result.outcomes.sum(outcome => (outcome.tally?.tab_changes else 0) * outcome.per_day)
 
-  screen = Screen(layout, @blocks, @desktop)
-  outcomes = @calls.map(call => outcome_of(screen, call))
-  daily = Tally {
-    tab_changes: outcomes.sum(outcome => outcome.daily(:tabs)),
-    rows_scrolled: outcomes.sum(outcome => outcome.daily(:scrolling)),
-    travel: outcomes.sum(outcome => outcome.daily(:pointer)),
+  // The same goes for its scrolling and its pointer travel.
+  claim every i, call in @calls {
+    adds_up_its_steps(result.outcomes[i], Screen(layout, @blocks, @desktop), call)
   }
 
+  claim result.daily.rows_scrolled
+    == result.outcomes.sum(outcome => (outcome.tally?.rows_scrolled else 0) * outcome.per_day)
+  claim result.daily.travel
+    == result.outcomes.sum(outcome => (outcome.tally?.travel else 0) * outcome.per_day)
+
+  // The effort is the time that all three take in each possible call, times how common it is.
+  claim result.effort == result.outcomes.sum(outcome => time_a_day(outcome, @costs))
+
+  screen = Screen(layout, @blocks, @desktop)
+  outcomes = @calls.map(call => outcome_of(screen, call))
+  daily = whole_day(outcomes)
+  proof pricing_adds_up(outcomes, @costs)
   Score { outcomes, daily, effort: daily.effort(@costs) }
 }
 

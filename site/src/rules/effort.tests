@@ -1,4 +1,5 @@
 import ./fixtures { rearranged, small_layout, small_workload }
+import ./frames { Splits }
 
 test "each call counts as often as it comes" {
   score = small_workload().score(small_layout())
@@ -26,4 +27,23 @@ test "the best layout is the first of the cheapest that can take every call" {
   scores = layouts.map(layout => small_workload().score(layout))
   expect best(scores) == 2
   expect best(scores[..1]) is none and best([]) is none
+}
+
+// The one panic that isn't ruled out is a total's overflow, and scrolling can add the most to it.
+test "the totals have room for 1,000 blocks and 10,000 steps" {
+  set_time_limit(120s)
+  var layout = Layout(:stacked), blocks: Blocks = Map()
+  layout.set_splits(Splits { top: 0 })
+  tab = layout.add_tab("All", 0)
+  for id in 0..1000 {
+    blocks[id] = Block { name: "Tall", kind: :notes, rows: 8 }
+    layout.place(id, tab)
+  }
+
+  // Each step scrolls from one end to the other.
+  steps = List.filled_by(10_000, step => if step % 2 == 0 { 999 } else { 0 })
+  calls = [Call { id: 1, name: "Longest", per_day: 9999, steps }]
+  costs = Costs { tab_change: 10_000, row_scrolled: 10_000, thousand_pixels: 10_000 }
+  expect Workload { blocks, calls, costs }.score(layout).effort
+    == 9999 * (10_000 * 999 * 8 * 10_000_000 + 240 * 10_000)
 }
