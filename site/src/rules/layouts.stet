@@ -200,6 +200,13 @@ pub fn Layout.set_splits(edit self, splits: Splits) {
 // Two blocks trade places, or two tabs do, along with their blocks.
 pub type Swap = blocks(BlockId, BlockId) | tabs(TabId, TabId)
 
+pub spec fn Swap.flipped(self) -> Swap {
+  match self {
+    :blocks(one, other) => :blocks(other, one)
+    :tabs(one, other) => :tabs(other, one)
+  }
+}
+
 // Whether a swap moves this tab, or a block that's on it.
 pub fn Layout.is_affected(self, tab: TabId, swap: Swap) -> Bool {
   match swap {
@@ -221,7 +228,9 @@ spec fn traded(id: Int, one: Int, other: Int) -> Int {
 }
 
 pub fn Layout.swapped(self, swap: Swap) -> Layout {
+  claim never panics
   claim every block: BlockId { result.has(block) == @has(block) }
+  claim every known: Blocks { result.has_only(known) == @has_only(known) }
   claim result.has_panes_of(self)
   claim if not @can_make(swap) { result == self }
 
@@ -251,6 +260,11 @@ pub fn Layout.swapped(self, swap: Swap) -> Layout {
   }
 
   layout
+}
+
+// So a search needs to try each pair only one way round.
+pub proof fn order_in_swap_is_ignored(layout: Layout, swap: Swap) {
+  claim layout.swapped(swap.flipped()) == layout.swapped(swap)
 }
 
 fn Layout.swap_blocks(edit self, one: BlockId, other: BlockId) {

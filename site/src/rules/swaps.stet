@@ -1,19 +1,62 @@
 // Finds the swaps that would help, by trying each one and replaying every call.
 import ./effort { Effort, Score, Workload }
-import ./layouts { Layout, Swap }
+import ./layouts { Layout, Swap, order_in_swap_is_ignored }
 
 // `score` is the layout's after the swap, and `saving` is how much less effort a day then takes.
 pub data Suggestion { swap: Swap, score: Score, saving: Effort }
 
+// Replaying the calls after the swap gives a lower effort, by just the saving that's stated.
+spec fn saves_as_stated(workload: Workload, layout: Layout, found: Suggestion) -> Bool {
+  opaque
+
+  require layout.has_only(workload.blocks)
+  claim if result { found.saving > 0 }
+
+  workload.score(layout) returns _
+    and workload.score(layout.swapped(found.swap)) returns _
+    and found.score == workload.score(layout.swapped(found.swap))
+    and found.saving == workload.score(layout).effort - found.score.effort
+    and found.saving > 0
+}
+
+spec fn saves_at_most(workload: Workload, layout: Layout, swap: Swap, limit: Int) -> Bool {
+  opaque
+
+  require layout.has_only(workload.blocks)
+
+  if workload.score(layout) returns now {
+    if workload.score(layout.swapped(swap)) returns then { now.effort - then.effort <= limit }
+  }
+}
+
 // Every pair of tabs, and every pair of blocks.
 pub fn candidates(layout: Layout) -> List<Swap> {
-  var swaps = List<Swap>()
-  for at, tab in layout.tabs {
-    for other in layout.tabs[at + 1..] { swaps.push(:tabs(tab.id, other.id)) }
+  claim every swap: Swap {
+    if layout.can_make(swap) { result.has(swap) or result.has(swap.flipped()) }
   }
 
-  for at, one in layout.placements {
-    for other in layout.placements[at + 1..] { swaps.push(:blocks(one.block, other.block)) }
+  pairs(layout.tabs, (one, other) => :tabs(one.id, other.id))
+    + pairs(layout.placements, (one, other) => :blocks(one.block, other.block))
+}
+
+fn pairs<T>(items: [T], swap_of: fn(T, T) -> Swap) -> List<Swap> {
+  claim every i in 0..items.size {
+    every j in i + 1..items.size { result.has(swap_of(items[i], items[j])) }
+  }
+
+  var swaps = List<Swap>()
+  for first in 0..items.size {
+    invariant every i in 0..first {
+      every j in i + 1..items.size { swaps.has(swap_of(items[i], items[j])) }
+    }
+
+    spec earlier = swaps
+    for second in first + 1..items.size {
+      invariant every swap in earlier { swaps.has(swap) }
+      invariant every j in first + 1..second { swaps.has(swap_of(items[first], items[j])) }
+
+      swaps.push(swap_of(items[first], items[second]))
+    }
   }
 
   swaps
@@ -21,17 +64,12 @@ pub fn candidates(layout: Layout) -> List<Swap> {
 
 // Returns those of `swaps` that lower the weighted effort.
 pub fn helpful(workload: Workload, layout: Layout, swaps: [Swap]) -> List<Suggestion> {
-  spec now = workload.score(layout)
-  claim every found in result {
-    found.score == workload.score(layout.swapped(found.swap))
-      and found.score.effort < now.effort
-      and found.saving == now.effort - found.score.effort
-  }
+  require layout.has_only(workload.blocks)
+  claim every found in result { saves_as_stated(workload, layout, found) }
 
   // None that helps is missed.
   claim every swap in swaps {
-    workload.score(layout.swapped(swap)).effort >= now.effort
-      or result.any(found => found.swap == swap)
+    saves_at_most(workload, layout, swap, 0) or result.any(found => found.swap == swap)
   }
 
   // No saving comes from making a call impossible.
@@ -53,11 +91,75 @@ pub fn helpful(workload: Workload, layout: Layout, swaps: [Swap]) -> List<Sugges
   suggestions
 }
 
+// Tries every swap, and returns up to `count` of the best. A large search pauses after placing or
+// visiting about `work_between_pauses` blocks, to let the page respond.
+pub fn best_swaps(
+  workload: Workload,
+  layout: Layout,
+  count: Size,
+  work_between_pauses: Size = 20_000,
+) -> List<Suggestion> {
+  require layout.has_only(workload.blocks) and count > 0 and work_between_pauses > 0
+  claim every offered in result { saves_as_stated(workload, layout, offered) }
+
+  // If any swap at all would help, something is offered, and the first saves at least as much.
+  claim every swap: Swap {
+    saves_at_most(workload, layout, swap, result.first()?.saving else 0)
+  }
+
+  work_per_swap = 1 + layout.placements.size + workload.calls.sum(call => call.steps.size)
+  batch = work_between_pauses.ceil_div(work_per_swap)
+  swaps = candidates(layout)
+  var found = List<Suggestion>(), tried = 0
+  while tried < swaps.size {
+    invariant 0 <= tried <= swaps.size
+    invariant every one in found { saves_as_stated(workload, layout, one) }
+    invariant every at in 0..tried {
+      saves_at_most(workload, layout, swaps[at], 0) or found.any(it => it.swap == swaps[at])
+    }
+
+    if tried > 0 { await sleep(1ms) }
+    end = min(tried + batch, swaps.size)
+    found += helpful(workload, layout, swaps[tried..end])
+    tried = end
+  }
+
+  offered = shortlist(found, count)
+  spec most = offered.first()?.saving else 0
+  prove most >= 0 and every one in found { one.saving <= most }
+  prove every one in found { saves_at_most(workload, layout, one.swap, most) }
+  prove every swap in swaps { saves_at_most(workload, layout, swap, most) }
+  prove every swap: Swap { saves_at_most(workload, layout, swap, most) } by {
+    only_pairs_help(workload, layout, swap, most)
+  }
+
+  offered
+}
+
+proof fn only_pairs_help(workload: Workload, layout: Layout, swap: Swap, limit: Int) {
+  require layout.has_only(workload.blocks) and limit >= 0
+  claim layout.can_make(swap) or saves_at_most(workload, layout, swap, limit)
+  claim saves_at_most(workload, layout, swap.flipped(), limit)
+    == saves_at_most(workload, layout, swap, limit)
+
+  order_in_swap_is_ignored(layout, swap)
+}
+
 // Up to `count` of the largest savings. No block or tab is in two of them, or one badly placed
 // block would fill the whole list.
 pub fn shortlist(suggestions: [Suggestion], count: Size) -> List<Suggestion> {
   claim every kept in result { suggestions.has(kept) }
   claim if count > 0 { result.is_empty() == suggestions.is_empty() }
+  claim result.size <= count
+  claim if result.first() is some(top) {
+    every other in suggestions { other.saving <= top.saving }
+  }
+
+  claim every i, later in result {
+    every earlier in result[..i] {
+      earlier.saving >= later.saving and not overlap(earlier.swap, later.swap)
+    }
+  }
 
   var kept = List<Suggestion>()
   for suggestion in suggestions.sorted_by(it => -it.saving) {

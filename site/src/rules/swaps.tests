@@ -41,3 +41,13 @@ test "the shortlist has the largest savings that share no block" {
   found = List.filled_by(5, at => Suggestion { swap: swaps[at], score, saving: at + 1 })
   expect shortlist(found, 3).map(it => it.swap) == [:blocks(1, 2), :blocks(3, 4), :tabs(1, 2)]
 }
+
+test "pauses don't change what a search offers" (changes: List<(SmallId, SmallTab)>) {
+  (workload, layout) = (small_workload(), rearranged(changes))
+  at_once = shortlist(helpful(workload, layout, candidates(layout)), 13)
+
+  // Each of the 13 swaps is 11 blocks' work.
+  for batch in [1, 2, 6, 12, 13, 14] {
+    expect best_swaps(workload, layout, 13, work_between_pauses: 11 * batch) == at_once
+  }
+}

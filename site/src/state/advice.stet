@@ -1,13 +1,10 @@
 // Searches for helpful swaps after every edit.
 import ../rules/effort { Workload }
 import ../rules/layouts { Layout, Swap }
-import ../rules/swaps { Suggestion, candidates, helpful, shortlist }
+import ../rules/swaps { Suggestion, best_swaps }
 import ./workspace
 
 const suggestions_shown = 4
-
-// A large search pauses after placing or visiting about this many blocks, to let the page respond.
-const work_between_pauses = 20_000
 
 data Search { workload: Workload, layout: Layout, found: List<Suggestion> }
 
@@ -29,16 +26,8 @@ task search {
   restart on workspace.workload, workspace.layout
 
   (workload, layout) = (copy workspace.workload, copy workspace.layout)
-  work_per_swap = 1 + layout.placements.size + workload.calls.sum(call => call.steps.size)
-  swaps = candidates(layout)
-  batch = work_between_pauses.ceil_div(work_per_swap)
-  var found = List<Suggestion>()
-  for from in 0..swaps.size by batch {
-    if from > 0 { await sleep(1ms) }
-    found += helpful(workload, layout, swaps[from..min(from + batch, swaps.size)])
-  }
-
-  @last_search = Search { workload, layout, found: shortlist(found, suggestions_shown) }
+  found = await best_swaps(workload, layout, suggestions_shown)
+  @last_search = Search { workload, layout, found }
 }
 
 pub fn point_at(swap: Swap?) { @pointed_at = swap }
