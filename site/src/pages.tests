@@ -4,7 +4,7 @@ import test_tabs { BrowserTab, css, open_blank_tab }
 import ./rules/blocks { Block }
 import ./rules/effort { Call }
 import ./rules/fixtures { rearranged, small_layout, small_workload }
-import ./rules/projects { NamedLayout, Project }
+import ./rules/projects { Project }
 
 pub fn open_project(project: Project) -> BrowserTab {
   tab = open_blank_tab()
@@ -17,10 +17,12 @@ pub fn open_project(project: Project) -> BrowserTab {
 
 // The screen and the calls that rules/fixtures.tests describes.
 pub fn small_project() -> Project {
-  Project {
-    workload: small_workload(),
-    layouts: [NamedLayout { name: "Small", layout: small_layout() }],
-  }
+  workload = small_workload()
+  var project = Project(workload.blocks, "Small", small_layout())
+  project.set_desktop(workload.desktop)
+  for call in workload.calls { project.save_call(call) }
+
+  project
 }
 
 // "Better" has Balance under Save, so "Check" takes 241 + 322 + 40 pixels and no tab change.
@@ -28,9 +30,10 @@ pub fn small_project() -> Project {
 pub fn three_layouts() -> Project {
   var project = small_project()
   project.add_layout("Broken", small_layout())
-  project.layouts[1].layout.delete(4)
+  project.arrange(it => it.delete(4))
   project.add_layout("Better", rearranged([(4, 3)]))
-  Project { ..project, current: 0 }
+  project.open_layout(0)
+  project
 }
 
 // A hundred blocks, and thirty calls of twenty steps.
@@ -38,7 +41,7 @@ pub fn large_project() -> Project {
   var project = small_project()
   for number in 6..=100 {
     id = project.add_block(Block { name: "Field {number}", kind: :field })
-    project.layouts[0].layout.place(id, 1 + number % 3)
+    project.arrange(it => it.place(id, 1 + number % 3))
   }
 
   for id in 3..=30 {

@@ -11,6 +11,11 @@ pub type PerDay = Int where 1 <= it <= 9999, "Enter a whole number from 1 to 9,9
 // A call names its blocks and not their places, which is how it follows them when they move.
 pub data Call { key id: CallId, name: Text, per_day: PerDay, steps: List<BlockId> }
 
+// A call has at least one step, and each is a known block.
+pub fn Call.is_made_of(self, known: Blocks) -> Bool {
+  not @steps.is_empty() and @steps.all(block => known.has(block))
+}
+
 pub type Cost = Int where 0 <= it <= 10_000, "Enter a whole number from 0 to 10,000."
 
 // How many milliseconds each thing takes. The defaults are rough guesses, for the user to tune.

@@ -1,22 +1,37 @@
 // A project is all that's saved: the blocks, the calls, and each layout that's been tried.
 import json { Json }
-import ./blocks { Block, BlockId }
-import ./effort { Call, CallId, Workload }
+import ./blocks { Block, BlockId, Blocks }
+import ./effort { Call, CallId, Costs, Workload }
+import ./frames { Desktop }
 import ./layouts { Layout, TabId }
 
 pub data NamedLayout { name: Text, layout: Layout }
 
 // `current` is the position of the layout that's being edited.
-pub data Project { workload: Workload, layouts: List<NamedLayout>, current: Size = 0 }
-
-Project is Json
-
-pub fn Project.blank() -> Project {
-  Project {
-    workload: Workload {},
-    layouts: [NamedLayout { name: "First layout", layout: blank_layout() }],
-  }
+pub type Project {
+  pub readonly workload: Workload,
+  pub readonly layouts: List<NamedLayout>,
+  pub readonly current: Size = 0,
 }
+  // Each edit has to keep these, and a project that's read is tested against them.
+  claim @current < @layouts.size
+  claim every saved in @layouts { saved.layout.has_only(@workload.blocks) }
+  claim every call in @workload.calls { call.is_made_of(@workload.blocks) }
+  // allow(slow-guard): a project has tens of calls.
+  claim every i, a in @workload.calls {
+    every j, b in @workload.calls { i == j or a.id != b.id }
+  }
+
+pub Project is Json
+
+// A project that has one layout, and no calls yet.
+pub fn Project.new(blocks: Blocks, name: Str, layout: Layout) -> Project {
+  require layout.has_only(blocks)
+
+  Project { workload: Workload { blocks }, layouts: [NamedLayout { name, layout }] }
+}
+
+pub fn Project.blank() -> Project { Project(Map(), "First layout", blank_layout()) }
 
 pub fn blank_layout() -> Layout {
   var layout = Layout(:two_columns)
@@ -26,18 +41,11 @@ pub fn blank_layout() -> Layout {
 }
 
 // Reads a saved project, which may have been edited by hand.
-pub fn read_project(text: Str) -> Project? {
-  project = try json.try_decode<Project>(text)
-  if project.is_consistent() { project } else { none }
-}
+pub fn read_project(text: Str) -> Project? { json.try_decode<Project>(text) }
 
-fn Project.is_consistent(self) -> Bool {
-  (blocks, calls) = (@workload.blocks, @workload.calls)
-  @current < @layouts.size
-    and Set.of(calls.map(call => call.id)).size == calls.size
-    and calls.all(call => not call.steps.is_empty() and call.steps.all(id => blocks.has(id)))
-    and @layouts.all(saved => saved.layout.placements.all(it => blocks.has(it.block)))
-}
+pub fn Project.set_costs(edit self, costs: Costs) { @workload.costs = costs }
+
+pub fn Project.set_desktop(edit self, desktop: Desktop) { @workload.desktop = desktop }
 
 // A new block is in no layout until it's placed.
 pub fn Project.add_block(edit self, block: Block) -> BlockId {
@@ -74,14 +82,39 @@ pub fn Project.unused_call_id(self) -> CallId {
 
 // Replaces the call that has the same id, if there is one.
 pub fn Project.save_call(edit self, call: Call) {
+  require call.is_made_of(@workload.blocks)
+
   match @workload.calls.find_where(other => other.id == call.id) {
     some(at) => @workload.calls[at] = call
     none => @workload.calls.push(call)
   }
 }
 
+pub fn Project.delete_call(edit self, id: CallId) { @workload.calls.retain(call => call.id != id) }
+
+pub fn Project.open_layout(edit self, at: Size) {
+  require at < @layouts.size
+
+  @current = at
+}
+
+// Edits the current layout. It's a panic to place a block that the project doesn't have.
+pub fn Project.arrange(edit self, make_change: fn(edit Layout)) {
+  var layout = copy @layouts[@current].layout
+  make_change(edit layout)
+  @set_layout(layout)
+}
+
+fn Project.set_layout(edit self, take layout: Layout) {
+  require layout.has_only(@workload.blocks)
+
+  @layouts[@current].layout = layout
+}
+
 // Adds a layout, and makes it the current one.
 pub fn Project.add_layout(edit self, name: Str, layout: Layout) {
+  require layout.has_only(@workload.blocks)
+
   @layouts.push(NamedLayout { name, layout })
   @current = @layouts.size - 1
   @rename_layout(name)

@@ -5,8 +5,14 @@ test "a project reads back as it was saved" {
   expect read_project(json.encode(project)) == project
 }
 
+// What a file may hold, which is a Project's fields without its claims.
+data Unchecked { workload: Workload, layouts: List<NamedLayout>, current: Size = 0 }
+Unchecked is Json
+
 test "a project whose parts don't agree is refused" {
-  var project = sample_project()
+  sample = sample_project()
+  var project = Unchecked { workload: sample.workload, layouts: sample.layouts }
+  expect read_project(json.encode(project)) == sample
   match each(0..5) {
     0 => project.current = 2
     1 => project.workload.calls[1].id = 1
@@ -21,7 +27,7 @@ test "a project whose parts don't agree is refused" {
 test "a block is discarded only if no call or layout has it" {
   var project = Project.blank()
   ids = ["A", "B", "C"].map(name => project.add_block(Block { name, kind: :field }))
-  project.layouts[0].layout.place(ids[0], 1)
+  project.arrange(it => it.place(ids[0], 1))
   project.save_call(Call { id: 1, name: "Call", per_day: 1, steps: [ids[1]] })
   for id in ids { project.discard_block(id) }
   expect project.workload.blocks.values().map(block => block.name) == ["A", "B"]

@@ -1,9 +1,9 @@
 // The project that a first visit opens, which is the help desk of a broadband company.
 import ./blocks { Block }
-import ./effort { Call, PerDay, Workload }
+import ./effort { Call, PerDay }
 import ./frames { Frame, Splits }
 import ./layouts { Layout }
-import ./projects { NamedLayout, Project }
+import ./projects { Project }
 
 table Item | title: Str          | kind: blocks.Kind | rows: blocks.BlockRows | example: Str {
   caller   | "Name"              | :field            | 1                      | "Dana Okafor"
@@ -34,10 +34,12 @@ table Item | title: Str          | kind: blocks.Kind | rows: blocks.BlockRows | 
 
 pub fn sample_project() -> Project {
   all_blocks = Map.of(Item.all, item => (Int(item), item.block()))
-  Project {
-    workload: Workload { blocks: all_blocks, calls: calls() },
-    layouts: [today(), tabless()],
-  }
+  var project = Project(all_blocks, "Today’s screen", today())
+  project.add_layout("Two long lists", tabless())
+  project.open_layout(0)
+  for typical in calls() { project.save_call(typical) }
+
+  project
 }
 
 fn Item.block(self) -> Block {
@@ -62,7 +64,7 @@ fn call(id: Int, name: Str, per_day: PerDay, items: [Item]) -> Call {
   Call { id, name, per_day, steps: items.map(item => Int(item)) }
 }
 
-fn today() -> NamedLayout {
+fn today() -> Layout {
   var layout = Layout(:split_right)
   layout.set_splits(Splits { left: 54, top: 47 })
   fill(edit layout, 0, "Customer", [
@@ -73,15 +75,15 @@ fn today() -> NamedLayout {
   fill(edit layout, 1, "Notes", [:script, :notes])
   fill(edit layout, 2, "Actions", [:transfer, :upgrade, :credit, :pay, :finish])
   fill(edit layout, 2, "Repairs", [:reboot, :engineer])
-  NamedLayout { name: "Today’s screen", layout }
+  layout
 }
 
-fn tabless() -> NamedLayout {
+fn tabless() -> Layout {
   var layout = Layout(:two_columns)
   (details, actions) = (Item.all[..Int(Item.script)], Item.all[Int(Item.script)..])
   fill(edit layout, 0, "Details", details)
   fill(edit layout, 1, "Actions", actions)
-  NamedLayout { name: "Two long lists", layout }
+  layout
 }
 
 fn fill(edit layout: Layout, pane: Size, tab_name: Str, items: [Item]) {

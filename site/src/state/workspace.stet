@@ -49,12 +49,16 @@ pub fn change(make_change: fn(edit Project), joins_last: Bool = false) {
 
 pub fn change_layout(make_change: fn(edit Layout), joins_last: Bool = false) {
   before: Score? = if joins_last { copy @earlier_score } else { copy @score }
-  change(it => make_change(edit it.layouts[it.current].layout), joins_last: joins_last)
+  change(it => it.arrange(make_change), joins_last: joins_last)
   @earlier_score = before
 }
 
 // Looking at another layout isn't a step for Undo.
-pub fn open_layout(at: Size) { save(Project { ..@project, current: at }) }
+pub fn open_layout(at: Size) {
+  var opened = copy @project
+  opened.open_layout(at)
+  save(opened)
+}
 
 fn with_splits(take saved: Layout, splits: Splits?) -> Layout {
   if splits is some(trial) { saved.set_splits(trial) }

@@ -7,7 +7,7 @@ pub view CostsForm() {
 
   fn save() {
     chosen = copy @costs
-    workspace.change(it => it.workload.costs = chosen)
+    workspace.change(it => it.set_costs(chosen))
   }
 
   <FormDialog title="How effort is weighed" on.save={save()}>

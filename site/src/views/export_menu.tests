@@ -1,11 +1,12 @@
 import test_tabs
 import ../pages { click_each, open_project, three_layouts }
+import ../rules/effort { Call }
 
 with test_tabs
 
 test "the report is of the best layout, and not the one that's being edited" {
   var project = three_layouts()
-  project.workload.calls[0].name = "<Check>"
+  project.save_call(Call { ..project.workload.calls[0], name: "<Check>" })
   tab = open_project(project)
   click_each(tab, ["Compare and export", "Export the best"])
   file = tab.downloads()[0]

@@ -47,7 +47,7 @@ view Heading(call: Call) {
     <IconButton
       label="Delete this call"
       icon={icons.trash_2}
-      on.click={workspace.change(it => it.workload.calls.retain(other => other.id != call.id))}
+      on.click={workspace.change(it => it.delete_call(call.id))}
     />
     <IconButton label="Hide the route" icon={icons.x} on.click={playback.choose(none)}/>
   </div>

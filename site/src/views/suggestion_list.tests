@@ -7,7 +7,7 @@ with test_tabs
 // Only tab changes count here, at a second each.
 fn open_counting_tabs() -> BrowserTab {
   var project = small_project()
-  project.workload.costs = Costs { tab_change: 1000, row_scrolled: 0, thousand_pixels: 0 }
+  project.set_costs(Costs { tab_change: 1000, row_scrolled: 0, thousand_pixels: 0 })
   open_project(project)
 }
 

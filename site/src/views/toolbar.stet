@@ -29,7 +29,7 @@ view DesktopMenu() {
     for desktop in Desktop.all {
       <RadioItem
         checked={desktop == workspace.workload.desktop}
-        on.click={workspace.change(it => it.workload.desktop = desktop)}
+        on.click={workspace.change(it => it.set_desktop(desktop))}
       >
         {desktop.label()}
       </RadioItem>
