@@ -43,12 +43,36 @@ pub fn blank_layout() -> Layout {
 // Reads a saved project, which may have been edited by hand.
 pub fn read_project(text: Str) -> Project? { json.try_decode<Project>(text) }
 
-pub fn Project.set_costs(edit self, costs: Costs) { @workload.costs = costs }
+spec fn Project.has_layouts_of(self, other: Project) -> Bool {
+  @layouts == other.layouts and @current == other.current
+}
 
-pub fn Project.set_desktop(edit self, desktop: Desktop) { @workload.desktop = desktop }
+// The layouts that aren't being edited stay as they were saved.
+spec fn Project.has_other_layouts_of(self, other: Project) -> Bool {
+  @current == other.current
+    and @layouts.size == other.layouts.size
+    and every at, saved in @layouts { at == @current or saved == other.layouts[at] }
+}
+
+pub fn Project.set_costs(edit self, costs: Costs) {
+  claim @workload == Workload { ..old @workload, costs } and @has_layouts_of(old self)
+
+  @workload.costs = costs
+}
+
+pub fn Project.set_desktop(edit self, desktop: Desktop) {
+  claim @workload == Workload { ..old @workload, desktop } and @has_layouts_of(old self)
+
+  @workload.desktop = desktop
+}
 
 // A new block is in no layout until it's placed.
 pub fn Project.add_block(edit self, block: Block) -> BlockId {
+  // It never takes the place of a block that calls may be following.
+  claim not (old @workload.blocks).has(result) and @workload.blocks.get(result) == block
+  claim every id, was in old @workload.blocks { @workload.blocks.get(id) == was }
+  claim @workload.calls == old @workload.calls and @has_layouts_of(old self)
+
   id = (@workload.blocks.keys().max() else 0) + 1
   @workload.blocks[id] = block
   id
@@ -56,6 +80,11 @@ pub fn Project.add_block(edit self, block: Block) -> BlockId {
 
 // Replaces a block, or adds one if there's no `id`. `tab` is where it goes in the current layout.
 pub fn Project.save_block(edit self, id: BlockId?, block: Block, tab: TabId?) {
+  claim @workload.calls == old @workload.calls and @has_other_layouts_of(old self)
+  claim every other, was in old @workload.blocks {
+    @workload.blocks.get(other) == if other == id { block } else { was }
+  }
+
   saved = id else @add_block(block)
   @workload.blocks[saved] = block
   edit layout = @layouts[@current].layout
@@ -73,16 +102,24 @@ pub fn Project.is_in_use(self, block: BlockId) -> Bool {
 
 // Forgets a block, unless a call or a layout still has it.
 pub fn Project.discard_block(edit self, block: BlockId) {
+  claim @workload.calls == old @workload.calls and @has_layouts_of(old self)
+  claim @workload.blocks.has(block) == @is_in_use(block)
+  claim every id, was in old @workload.blocks { id == block or @workload.blocks.get(id) == was }
+
   if not @is_in_use(block) { @workload.blocks.retain((id, _) => id != block) }
 }
 
 pub fn Project.unused_call_id(self) -> CallId {
+  claim every call in @workload.calls { call.id != result }
+
   (@workload.calls.map(call => call.id).max() else 0) + 1
 }
 
 // Replaces the call that has the same id, if there is one.
 pub fn Project.save_call(edit self, call: Call) {
   require call.is_made_of(@workload.blocks)
+  claim @workload.calls.has(call) and @has_layouts_of(old self)
+  claim every other in old @workload.calls { other.id == call.id or @workload.calls.has(other) }
 
   match @workload.calls.find_where(other => other.id == call.id) {
     some(at) => @workload.calls[at] = call
@@ -90,16 +127,25 @@ pub fn Project.save_call(edit self, call: Call) {
   }
 }
 
-pub fn Project.delete_call(edit self, id: CallId) { @workload.calls.retain(call => call.id != id) }
+pub fn Project.delete_call(edit self, id: CallId) {
+  claim @workload.calls == (old @workload.calls).filter(call => call.id != id)
+  claim @has_layouts_of(old self)
+
+  @workload.calls.retain(call => call.id != id)
+}
 
 pub fn Project.open_layout(edit self, at: Size) {
   require at < @layouts.size
+  claim @current == at and @layouts == old @layouts and @workload == old @workload
 
   @current = at
 }
 
 // Edits the current layout. It's a panic to place a block that the project doesn't have.
 pub fn Project.arrange(edit self, make_change: fn(edit Layout)) {
+  // No rearranging changes a recorded call, or another layout.
+  claim @workload == old @workload and @has_other_layouts_of(old self)
+
   var layout = copy @layouts[@current].layout
   make_change(edit layout)
   @set_layout(layout)
@@ -114,6 +160,8 @@ fn Project.set_layout(edit self, take layout: Layout) {
 // Adds a layout, and makes it the current one.
 pub fn Project.add_layout(edit self, name: Str, layout: Layout) {
   require layout.has_only(@workload.blocks)
+  claim @layouts[..@current] == old @layouts and @layouts[@current].layout == layout
+  claim @current == @layouts.size - 1 and @workload == old @workload
 
   @layouts.push(NamedLayout { name, layout })
   @current = @layouts.size - 1
@@ -122,6 +170,10 @@ pub fn Project.add_layout(edit self, name: Str, layout: Layout) {
 
 // A name that's taken gets a number, since layouts are compared by their names.
 pub fn Project.rename_layout(edit self, wanted: Str) {
+  claim every at, saved in @layouts { at == @current or saved.name != @layouts[@current].name }
+  claim @layouts[@current].layout == old @layouts[@current].layout
+  claim @workload == old @workload and @has_other_layouts_of(old self)
+
   others = (@layouts[..@current] + @layouts[@current + 1..]).map(saved => saved.name)
   var name: Text = wanted, number = 1
   while others.has(name) {
@@ -134,6 +186,9 @@ pub fn Project.rename_layout(edit self, wanted: Str) {
 
 // The only layout can't be deleted.
 pub fn Project.delete_layout(edit self) {
+  claim old @layouts.size == 1 or @layouts == (old @layouts).without(old @current)
+  claim @workload == old @workload
+
   if @layouts.size == 1 { return }
   _ = @layouts.remove(@current)
   @current = min(@current, @layouts.size - 1)
