@@ -1,8 +1,9 @@
 // The saved layouts, side by side.
 import icons { Icon }
-import ../rules/effort { Part, Score, best }
+import ../rules/effort { Part, Score }
 import ../rules/layouts { Layout }
 import ../rules/sketch { fill, sketch }
+import ../rules/standings { Standings }
 import ../rules/wording { time_text }
 import ../state/workspace
 import ./comparison_tables { CallTable, TotalsTable }
@@ -10,8 +11,9 @@ import ./export_menu { ExportMenu, download_report }
 import ./figures { Count, EffortBar }
 
 pub view Comparison(on.open: Size) {
-  live scores = workspace.project.layouts.map(saved => workspace.workload.score(saved.layout))
-  live winner: Size? = if workspace.workload.calls.is_empty() { none } else { best(@scores) }
+  live compared = Standings.of(workspace.project)
+  live scores = @compared.scores
+  live winner = @compared.winner
 
   <main class="flow">
     <header>
