@@ -32,7 +32,9 @@ task search {
 
 pub fn point_at(swap: Swap?) { @pointed_at = swap }
 
+// While a divider is held, the suggestions are for panes that haven't been saved, and may never be.
 pub fn apply(swap: Swap, joins_last: Bool = false) {
+  if workspace.is_resizing { return }
   workspace.change_layout(it => it = it.swapped(swap), joins_last: joins_last)
 }
 
@@ -50,6 +52,6 @@ pub action apply_all() {
     // Any other change means that the person has taken over.
     expected = copy workspace.project
     await sleep(400ms)
-    if workspace.project != expected { return }
+    if workspace.project != expected or workspace.is_resizing { return }
   }
 }

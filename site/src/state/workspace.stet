@@ -29,6 +29,7 @@ pub live is_unreadable = @store.is_unreadable
 pub live workload = @project.workload
 pub live layout_name = @project.layouts[@project.current].name
 pub live layout = with_splits(@project.layouts[@project.current].layout, @trial_splits)
+pub live is_resizing = @trial_splits is not none
 pub live areas = @layout.frame.areas(@layout.splits, @workload.desktop)
 pub live screen = Screen(@layout, @workload.blocks, @workload.desktop)
 pub live score = @workload.score(@layout)

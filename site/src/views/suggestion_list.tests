@@ -1,6 +1,7 @@
 import test_tabs { BrowserTab, becomes_true, css, wait }
 import ../pages { blocks_in, effort_shown, large_project, open_project, open_small, small_project }
 import ../rules/effort { Costs }
+import ../rules/sample { sample_project }
 
 with test_tabs
 
@@ -60,4 +61,16 @@ test "a long search offers nothing from before the edit" {
   tab.click("Delete History")
   expect tab.is_visible("Trying every swap…") and tab.count(css(".suggestion")) == 0
   expect becomes_true(10s, () => tab.count(css(".suggestion")) == 4)
+}
+
+// A swap that helps with the divider where it's being held may not help where it's saved.
+test "dragging a divider stops the swapping" {
+  tab = open_project(sample_project())
+  tab.click("Keep swapping")
+  tab.point_at("First column’s width", 3.0, 200.0)
+  tab.pointer_down()
+  tab.point_at(css("#desktop"), 100.0, 200.0)
+  saved = tab.stored(:local, "project")
+  wait(2s)
+  expect tab.stored(:local, "project") == saved and tab.is_visible("Keep swapping")
 }
