@@ -21,6 +21,14 @@ var next_step_id = 0
 pub live steps = @clicked.filter(step => workspace.workload.blocks.has(step.block))
 pub live moves: List<Move> = replay(workspace.screen, @steps.map(step => step.block)) else []
 
+// The id of a block or a call that has gone may be given to the next one that's made.
+task forget_what_has_gone {
+  restart on workspace.workload
+
+  @clicked = copy @steps
+  if not workspace.workload.calls.any(call => call.id == @original?.id) { @original = none }
+}
+
 // Begins a new call, or reopens one.
 pub fn start(call: Call?) {
   advice.apply_all.stop()

@@ -1,4 +1,4 @@
-import test_tabs { css, open_tab }
+import test_tabs { BrowserTab, css, open_tab }
 import ../pages { click_each, effort_shown, open_small }
 
 with test_tabs
@@ -68,4 +68,30 @@ test "a block that another browser tab discards drops out of the recording" {
   other.click("Discard History")
   tab.click("Save call")
   expect tab.texts(css(".step-name")) == ["1 Save"] and other.count(css(".call")) == 3
+}
+
+test "a discarded block's step doesn't come back as the block that gets its id" {
+  tab = open_small()
+  add_block(tab, "Old")
+  click_each(tab, ["Record a call", "Use Old", "Use Save"])
+  other = open_tab("/")
+  click_each(other, ["Delete Old", "Discard Old"])
+  add_block(other, "New")
+  tab.click("Save call")
+  expect tab.texts(css(".step-name")) == ["1 Save"]
+}
+
+fn add_block(tab: BrowserTab, name: Str) {
+  tab.click("Add a block")
+  tab.type("Label", name)
+  tab.click("Done")
+}
+
+test "saving a call that was deleted meanwhile doesn't replace the call that got its id" {
+  tab = open_small()
+  click_each(tab, ["Note", "Edit this call"])
+  other = open_tab("/")
+  click_each(other, ["Note", "Delete this call", "Record a call", "Use Name", "Save call"])
+  tab.click("Save call")
+  expect tab.texts(css(".call-name")) == ["Check", "Unnamed call", "Note"]
 }
