@@ -2,6 +2,7 @@
 import json { Json }
 import ./blocks { BlockId, Blocks }
 import ./frames { Frame, Splits }
+import ./ids { unused_id }
 
 pub type TabId = Int
 pub data Tab { key id: TabId, name: Text, pane: Size }
@@ -141,7 +142,7 @@ pub fn Layout.add_tab(edit self, name: Str, pane: Size) -> TabId {
   claim @tabs == old @tabs + [Tab { id: result, name, pane }]
   claim @placements == old @placements and @has_panes_of(old self)
 
-  id = (@tabs.map(tab => tab.id).max() else 0) + 1
+  id = unused_id(@tabs.map(tab => tab.id))
   @tabs.push(Tab { id, name, pane })
   id
 }

@@ -3,6 +3,7 @@ import json { Json }
 import ./blocks { Block, BlockId, Blocks }
 import ./effort { Call, CallId, Costs, Workload }
 import ./frames { Desktop }
+import ./ids { unused_id }
 import ./layouts { Layout, TabId }
 
 pub data NamedLayout { name: Text, layout: Layout }
@@ -73,7 +74,7 @@ pub fn Project.add_block(edit self, block: Block) -> BlockId {
   claim every id, was in old @workload.blocks { @workload.blocks.get(id) == was }
   claim @workload.calls == old @workload.calls and @has_layouts_of(old self)
 
-  id = (@workload.blocks.keys().max() else 0) + 1
+  id = unused_id(@workload.blocks.keys())
   @workload.blocks[id] = block
   id
 }
@@ -112,7 +113,7 @@ pub fn Project.discard_block(edit self, block: BlockId) {
 pub fn Project.unused_call_id(self) -> CallId {
   claim every call in @workload.calls { call.id != result }
 
-  (@workload.calls.map(call => call.id).max() else 0) + 1
+  unused_id(@workload.calls.map(call => call.id))
 }
 
 // Replaces the call that has the same id, if there is one.

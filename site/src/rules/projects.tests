@@ -41,3 +41,21 @@ test "layouts have different names, and the last can't be deleted" {
   for _ in 0..5 { project.delete_layout() }
   expect project == Project.blank()
 }
+
+test "a file that has the largest id can still get a new block, call and tab" {
+  largest = Int.max_value()
+  text = """
+    \{"workload": \{
+      "blocks": [[{largest}, \{"name": "Last", "kind": "field"}]],
+      "calls": [\{"id": {largest}, "name": "Last", "per_day": 1, "steps": [{largest}]}]
+    }, "layouts": [\{"name": "Last", "layout": \{
+      "frame": "single", "splits": \{}, "placements": [],
+      "tabs": [\{"id": {largest}, "name": "Last", "pane": 0}, \{"id": 1, "name": "One", "pane": 0}]
+    }}]}
+    """
+  var project = read_project(text) else panic("the file is valid")
+  expect project.add_block(Block { name: "New", kind: :field }) == 1
+  expect project.unused_call_id() == 1
+  project.arrange(it => _ = it.add_tab("New", 0))
+  expect project.layouts[0].layout.tabs.map(tab => tab.id) == [largest, 1, 2]
+}
