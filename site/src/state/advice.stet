@@ -19,6 +19,12 @@ pub live suggestions: List<Suggestion>? = match @last_search {
   else => none
 }
 
+// The page tests try this after each event.
+tested claim every offered in @suggestions else [] {
+  offered.score == workspace.workload.score(workspace.layout.swapped(offered.swap))
+    and offered.saving == workspace.score.effort - offered.score.effort
+}
+
 // The suggestion to mark on the desktop.
 pub live preview: Swap? = (@suggestions else []).first_where(it => it.swap == @pointed_at)?.swap
 

@@ -1,5 +1,6 @@
 import test_tabs { BrowserTab, css, open_tab, wait }
-import ../pages { blocks_in, effort_shown, open_small }
+import ../pages { blocks_in, effort_shown, open_small, small_project }
+import ../rules/projects { read_project }
 
 with test_tabs
 
@@ -92,4 +93,15 @@ test "a double click doesn't delete the block that slides up into its place" {
   tab.point_at("Delete Name", 5.0, 5.0)
   tab.double_click("Delete Name")
   expect blocks_in(tab, 0) == ["History", "Notes"]
+}
+
+test "a block that Undo takes away in the middle of a drag isn't dropped" {
+  tab = open_small()
+  tab.click("Add a block")
+  tab.type("Label", "Extra")
+  tab.click("Done")
+  carry(tab, "Extra", each(Text("More"), block("Save")))
+  tab.press("ctrl+z")
+  tab.pointer_up()
+  expect read_project(tab.stored(:local, "project") else "") == small_project()
 }

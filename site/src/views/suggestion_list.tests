@@ -63,6 +63,15 @@ test "a long search offers nothing from before the edit" {
   expect becomes_true(10s, () => tab.count(css(".suggestion")) == 4)
 }
 
+test "nor does it offer anything from before a call became more common" {
+  set_time_limit(240s)
+  tab = open_project(large_project())
+  expect becomes_true(10s, () => tab.count(css(".suggestion")) == 4)
+  tab.type("Times a day for Note", "500")
+  tab.press("enter")
+  expect tab.is_visible("Trying every swap…") and tab.count(css(".suggestion")) == 0
+}
+
 // A swap that helps with the divider where it's being held may not help where it's saved.
 test "dragging a divider stops the swapping" {
   tab = open_project(sample_project())
