@@ -1,0 +1,9 @@
+import ./effort { Costs }
+import ./fixtures { small_layout, small_workload }
+
+test "a report gives the weights that it was scored with" {
+  costs = Costs { tab_change: 100, row_scrolled: 1000, thousand_pixels: 0 }
+  text = report(Workload { ..small_workload(), costs }, "Small", small_layout()).text()
+  expect text.contains("A tab change counts as 100 ms, a row of scrolling as 1000 ms")
+  expect text.contains("pointer travel as 0 ms") and text.contains("30.0 s of effort")
+}
