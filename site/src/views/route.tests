@@ -1,5 +1,9 @@
 import test_tabs { BrowserTab, css, wait }
-import ../pages { blocks_in, open_small }
+import ../pages { blocks_in, open_project, open_small }
+import ../rules/frames { Desktop, Frame, Point }
+import ../rules/replay { replay }
+import ../rules/sample { sample_project }
+import ../rules/screens { Screen }
 
 with test_tabs
 
@@ -40,6 +44,37 @@ test "at each step, the block is drawn just where the replay counted it to be" {
     pin = tab.bounding_boxes(css(".pin"))[step]
     expect (pin.x + pin.width / 2.0 - desktop.x - x * scale).abs() < 1.0
     expect (pin.y + pin.height / 2.0 - desktop.y - y * scale).abs() < 1.0
+  }
+}
+
+// Whether a point of the desktop is in the middle of an element, or of its top `rows` rows.
+fn is_drawn_at(tab: BrowserTab, target: Str, point: Point, rows: Int, desktop: Desktop) -> Bool {
+  (whole, box) = (tab.bounding_box(css("#desktop")), tab.bounding_box(css(target)))
+  scale = whole.width / F64(desktop.width)
+  (box.x + box.width / 2.0 - whole.x - F64(point.x) * scale).abs() < 1.0
+    and (box.y - whole.y - F64(point.y - 20 * rows) * scale).abs() < 1.0
+}
+
+test "on other frames and desktops too, tabs and blocks are drawn where they're counted" {
+  set_time_limit(240s)
+  (frame, desktop) = each(
+    (Frame.three_columns, Desktop.vga),
+    (Frame.quarters, Desktop.xga),
+    (Frame.split_left, Desktop.svga),
+  )
+  var project = sample_project()
+  project.set_desktop(desktop)
+  project.arrange(it => it.set_frame(frame))
+  (workload, call) = (project.workload, project.workload.calls[2])
+  screen = Screen(project.layouts[0].layout, workload.blocks, desktop)
+  tab = open_project(project)
+  tab.click(call.name)
+  for step, move in replay(screen, call.steps) else panic("the sample has every block") {
+    tab.click(css(".steps li:nth-child({step + 1}) button"))
+    spot = move.spot
+    row = "li:has([aria-label='Delete {workload.block(spot.block).name}'])"
+    expect is_drawn_at(tab, row, move.target, min(spot.rows, spot.area.visible_rows()), desktop)
+    expect is_drawn_at(tab, "[role=tab]:has(#tab-name-{spot.tab})", spot.tab_center, 1, desktop)
   }
 }
 
