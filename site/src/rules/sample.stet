@@ -37,6 +37,8 @@ pub fn sample_project() -> Project {
   var project = Project(all_blocks, "Today’s screen", today())
   project.add_layout("Two long lists", tabless())
   project.open_layout(0)
+
+  // allow(slow-guard): each call has seven steps to check.
   for typical in calls() { project.save_call(typical) }
 
   project
