@@ -14,7 +14,7 @@ A first visit opens a sample help desk. The Project menu starts an empty one, or
 
 1. **Arrange.** Drag blocks between panes, or onto a tab's title. Drag the lines between panes to resize them, and use a pane's menu for its tabs. Deleted blocks wait on a shelf, and edits can be undone.
 2. **Record a call** by clicking its blocks in order, and say how many times a day it comes. Choose a call to see its route, or to watch it replayed.
-3. **Swap.** Take a suggestion, or let "Keep swapping" take the best until none helps. That isn't always the best layout possible, and it knows nothing of which blocks belong together.
+3. **Swap.** Take a suggestion, or let "Keep swapping" take the best until none helps or you make an edit. That isn't always the best layout possible, and it knows nothing of which blocks belong together.
 4. **Compare and export.** "Try a copy" keeps the layout that you have, to compare with. A layout exports as a report, with its picture, its measurements and its effort, or as a CSV breakdown.
 
 ## What's counted
@@ -30,20 +30,30 @@ The brief leaves these open, so they're this page's choices.
 
 ## The rules, and how they're checked
 
-Some of the proofs assume that scoring doesn't panic, as it would for a layout with an unknown block. That such a project can't be opened or made is only tested.
+The proofs cover the functions in site/src/rules, and stop where the page calls them. `stet prove --list-claims` lists them.
 
 | Rule | Proved | Only tested |
 |-|-|-|
-| Calls follow their blocks | Each step is replayed on the tab and in the pane where the layout now has its block. | The block's place within its tab, and that a drag puts it where it was dropped. |
-| A call that needs a deleted block is impossible | A call is impossible just when the layout lacks one of its blocks. Moving or swapping blocks or tabs, or changing the set of panes, loses no block. | Naming the missing blocks. |
-| Tab changes are exact | A step counts one just when its tab differs from the last one used in its pane, or else from that pane's first. The day's count is the sum of each call's, times how common it is. | Finding which tab is a pane's first. |
-| A swap is suggested only if it lowers the weighted effort | Replaying the calls after a suggested swap gives a lower effort, by just the saving that it states, and makes no call impossible. If any swap that was tried helps, one is suggested. | That every pair is tried, that the largest savings come first, and that none is left over from before an edit. |
-| The best layout can take every call | It has no impossible call, and no other such layout takes less effort. There's a best whenever some layout can take every call. | Counting a layout's impossible calls, and that the best is the one that's exported. |
-| A layout is well formed | No block is in it twice, or on a tab or in a pane that has gone. That covers one read from a file. | That the panes fill the desktop without overlapping. |
+| Calls follow their blocks | Each step is replayed in the pane, on the tab and at the row where the layout now has its block. Rearranging a layout changes no call, and no other layout. | That a recording has the blocks that were clicked. |
+| A call that needs a deleted block is impossible | A call is impossible just when the layout lacks one of its blocks, and the count of such calls is exact. | Naming the missing blocks. |
+| Tab changes are exact | A step counts one just when its tab differs from the last one used in its pane, or else from that pane's leftmost. | |
+| Scrolling and pointer travel are as described above | Each step scrolls the fewest rows from where its tab was left. Its travel is by straight lines, each to the nearest pixel, and ends inside the block's pane. | Just where the dividers fall, and how wide a tab's title is. |
+| Effort is weighted | A call's counts are the sum of its steps'. The day's counts and effort are the sum of each possible call's, times how common it is, and the effort has all three counts at their weights. | Rounding it to show it, and the number of calls in a day. |
+| A swap is suggested only if it lowers the weighted effort | Replaying the calls after a suggested swap gives a lower effort, by just the saving that it states, and makes no call impossible. A search offers nothing only if no swap of two blocks or two tabs helps. No swap saves more than the first that's offered, and the rest are in order. | That none is left over from before an edit, and which ones follow the first. |
+| The best layout can take every call | It has every block that a call needs, and no other such layout takes less effort. There's a best just when there are calls, and some layout can take them all. | That the first of a tie wins, and that the best is the one that's exported. |
+| An edit moves only what it names | A placed block lands on the chosen tab, in the chosen position. Swapped blocks or tabs trade places. Placing, swapping or deleting leaves the other blocks on their tabs and in order. Moving a tab or changing the set of panes loses no block. | That a drag, a menu or a form asks for the right edit, and Undo. |
+| A layout is well formed | No block is in it twice, or on a tab or in a pane that has gone. The panes fill the desktop without overlapping. | |
+| A project is consistent | After every edit, its layouts and calls name only known blocks, each call has a step and an id of its own, and its current layout exists. | That it reads back as it was saved. |
+| Scoring doesn't panic | Any layout of any project can be scored, unless a total overflows 64 bits. The rules above say nothing about a score that does. | That there's room for 1,000 tall blocks and 10,000 steps, at the largest weights and 9,999 times a day. |
 
-The counts of scrolling and pointer travel, and turning counts into time, are only tested. They're compared with figures worked out by hand, and scrolling with a slow model too.
+These are checked at run time:
 
-All that the page draws, saves and exports is only tested. The page tests read back its figures, check that blocks are drawn where the replay counts them to be, and try interrupted drags, half-filled forms and two browser tabs at once.
+- A project that's read, from a file or from the browser, is refused unless it's consistent and its layouts are well formed.
+- A layout or a call that the page hands to a project is checked each time for unknown blocks. So is a layout that it hands to the scoring. A failure is a panic, and that edit isn't saved.
+
+A slow model in rules/model.tests works out all three counts and the effort by itself, dividers and titles included. Scores are compared with it on every frame and desktop size, with generated tabs, blocks, calls and weights, and with figures worked out by hand too.
+
+All that the page draws, saves and exports is only tested. The page tests read back its figures, check that blocks and tabs are drawn where the replay counts them to be, and try interrupted drags, half-filled forms and two browser tabs at once.
 
 ## The code
 
