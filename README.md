@@ -30,7 +30,7 @@ The brief leaves these open, so they're this page's choices.
 
 ## The rules, and how they're checked
 
-The proofs cover the functions in site/src/rules, and stop where the page calls them. `stet prove --list-claims` lists them.
+The proofs cover the functions in site/src/rules, and stop where the page calls them. `stet prove --list-claims` lists them. Those about swaps and the best layout assume that scoring returns, as it does unless a total overflows. The search's pauses rely on Stet's experimental model of a page.
 
 | Rule | Proved | Only tested |
 |-|-|-|
@@ -41,7 +41,7 @@ The proofs cover the functions in site/src/rules, and stop where the page calls 
 | Effort is weighted | A call's counts are the sum of its steps'. The day's counts and effort are the sum of each possible call's, times how common it is, and the effort has all three counts at their weights. | Rounding it to show it, and the number of calls in a day. |
 | A swap is suggested only if it lowers the weighted effort | Replaying the calls after a suggested swap gives a lower effort, by just the saving that it states, and makes no call impossible. A search offers nothing only if no swap of two blocks or two tabs helps. No swap saves more than the first that's offered, and the rest are in order. | That none is left over from before an edit, and which ones follow the first. |
 | The best layout can take every call | It has every block that a call needs, and no other such layout takes less effort. There's a best just when there are calls, and some layout can take them all. | That the first of a tie wins, and that the best is the one that's exported. |
-| An edit moves only what it names | A placed block lands on the chosen tab, in the chosen position. Swapped blocks or tabs trade places. Placing, swapping or deleting leaves the other blocks on their tabs and in order. Moving a tab or changing the set of panes loses no block. | That a drag, a menu or a form asks for the right edit, and Undo. |
+| An edit moves only what it names | A placed block lands on the chosen tab, in the chosen position. Swapped blocks or tabs trade places. Placing, swapping or deleting leaves the other blocks on their tabs and in order. Moving a tab or changing the set of panes loses no block. | That a drag, a menu or a form asks for the right edit, that the project keeps it, and Undo. |
 | A layout is well formed | No block is in it twice, or on a tab or in a pane that has gone. The panes fill the desktop without overlapping. | |
 | A project is consistent | After every edit, its layouts and calls name only known blocks, each call has a step and an id of its own, and its current layout exists. | That it reads back as it was saved. |
 | Scoring doesn't panic | Any layout of any project can be scored, unless a total overflows 64 bits. The rules above say nothing about a score that does. | That there's room for 1,000 tall blocks and 10,000 steps, at the largest weights and 9,999 times a day. |
