@@ -33,3 +33,18 @@ test "both exports say which calls are impossible" {
   click_each(tab, ["Export Broken", "Report, as a web page"])
   expect tab.downloads()[1].text().contains("This leaves out 1 impossible call.")
 }
+
+// Excel needs a byte-order mark to read UTF-8, and takes a bare 3-1 for a date.
+test "a spreadsheet shows the calls' names as they were typed" {
+  var project = three_layouts()
+  for at, name in ["Can’t pay", "3-1"] {
+    project.save_call(Call { ..project.workload.calls[at], name })
+  }
+
+  tab = open_project(project)
+  click_each(tab, ["Compare and export", "Export Small", "Breakdown, as a spreadsheet"])
+  file = tab.downloads()[0]
+  expect file.body.starts_with("\u{feff}Call,")
+  expect file.text().lines()[1..3]
+    == ["Can’t pay,100,1,0,643,2.16,Each time", "'3-1,10,0,2,693,1.44,Each time"]
+}
