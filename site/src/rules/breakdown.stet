@@ -47,8 +47,9 @@ fn seconds(effort: Effort) -> Text {
 }
 
 pub fn breakdown_csv(workload: Workload, layout: Layout) -> Text {
-  var writer = csv.Writer.for_people(',')
+  var writer = csv.Writer.for_people(',', columns: [:words])
   for row in breakdown(workload, layout) { writer.write_row(row) }
 
-  writer.take_text()
+  // Without this mark, Excel doesn't read the file as UTF-8.
+  "\u{feff}{writer.take_text()}"
 }

@@ -46,5 +46,5 @@ test "a spreadsheet shows the calls' names as they were typed" {
   file = tab.downloads()[0]
   expect file.body.starts_with("\u{feff}Call,")
   expect file.text().lines()[1..3]
-    == ["Can’t pay,100,1,0,643,2.16,Each time", "'3-1,10,0,2,693,1.44,Each time"]
+    == ["Can’t pay,100,1,0,643,2.16,Each time", `"'3-1","10","0","2","693","1.44","Each time"`]
 }
