@@ -69,3 +69,9 @@ test "the second of three columns is resized without the first" {
   dividers = ["First column’s width", "Second column’s width"]
   expect dividers.map(name => tab.attribute(name, "aria-valuenow")) == ["211", "480"]
 }
+
+test "splitting the left column leaves the right one's tabs where they are" {
+  tab = open_small()
+  click_each(tab, ["Panes", "Split on the left"])
+  expect tabs_in(tab, 1) == ["Untitled"] and tabs_in(tab, 2) == ["Actions"]
+}
