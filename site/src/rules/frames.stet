@@ -48,6 +48,16 @@ pub fn Frame.pane_names(self) -> List<Text> {
   }
 }
 
+// A pane is on the same side as one in another frame, and has its name if any pane here does.
+pub spec fn Frame.is_where_it_was(self, pane: Size, other: Frame, other_pane: Size) -> Bool {
+  @pane_names().get(pane) is some(name)
+    and other.pane_names().get(other_pane) is some(was)
+    and is_on_the_right(name) == is_on_the_right(was)
+    and (name == was or not @pane_names().has(was))
+}
+
+spec fn is_on_the_right(name: Str) -> Bool { name is "Right" | "Top right" | "Bottom right" }
+
 pub type Percent = Int where 0 <= it <= 100
 
 // Where the dividers are. They're shares of the desktop, so that a layout fits any size of it.

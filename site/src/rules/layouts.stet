@@ -183,8 +183,15 @@ pub fn Layout.delete_tab(edit self, id: TabId) {
 // The tabs of any pane that the new frame lacks move to its last pane.
 pub fn Layout.set_frame(edit self, frame: Frame) {
   claim @placements == old @placements and @frame == frame
-  claim @tabs.size == old @tabs.size and every at, was in old @tabs {
-    @tabs[at] == if was.pane < frame.panes { was } else { Tab { ..was, pane: frame.panes - 1 } }
+  claim @tabs.size == old @tabs.size
+    and every at, was in old @tabs { @tabs[at].id == was.id and @tabs[at].name == was.name }
+
+  // Splitting a column, or joining its panes, moves no tab to another column.
+  claim if frame.columns == old @frame.columns {
+    @splits == old @splits
+      and every at, was in old @tabs { frame.is_where_it_was(@tabs[at].pane, old @frame, was.pane) }
+  } else {
+    every at, was in old @tabs { @tabs[at].pane == min(was.pane, frame.panes - 1) }
   }
 
   if frame.columns != @frame.columns { @splits = even_splits(frame) }
