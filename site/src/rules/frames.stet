@@ -58,6 +58,22 @@ pub spec fn Frame.is_where_it_was(self, pane: Size, other: Frame, other_pane: Si
 
 spec fn is_on_the_right(name: Str) -> Bool { name is "Right" | "Top right" | "Bottom right" }
 
+// The pane that takes over the tabs of one in another frame. If both have two columns, the tabs
+// keep to their side. Otherwise the panes are paired off in order, and the last gets any left over.
+pub fn Frame.pane_in_place_of(self, other: Frame, pane: Size) -> Size {
+  require pane < other.panes
+  claim result < @panes
+  claim if @columns == other.columns { @is_where_it_was(result, other, pane) }
+
+  if @columns != 2 or other.columns != 2 { return min(pane, @panes - 1) }
+  if pane < other.left_panes() { return min(pane, @left_panes() - 1) }
+  min(@left_panes() + pane - other.left_panes(), @panes - 1)
+}
+
+fn Frame.left_panes(self) -> Size {
+  if is_split(self, 0) { 2 } else { 1 }
+}
+
 pub type Percent = Int where 0 <= it <= 100
 
 // Where the dividers are. They're shares of the desktop, so that a layout fits any size of it.

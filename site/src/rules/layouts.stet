@@ -180,7 +180,6 @@ pub fn Layout.delete_tab(edit self, id: TabId) {
   @tabs.retain(tab => tab.id != id)
 }
 
-// The tabs of any pane that the new frame lacks move to its last pane.
 pub fn Layout.set_frame(edit self, frame: Frame) {
   claim @placements == old @placements and @frame == frame
   claim @tabs.size == old @tabs.size
@@ -195,8 +194,8 @@ pub fn Layout.set_frame(edit self, frame: Frame) {
   }
 
   if frame.columns != @frame.columns { @splits = even_splits(frame) }
+  @tabs = @tabs.map(tab => Tab { ..tab, pane: frame.pane_in_place_of(@frame, tab.pane) })
   @frame = frame
-  @tabs = @tabs.map(tab => Tab { ..tab, pane: min(tab.pane, frame.panes - 1) })
 }
 
 pub fn Layout.set_splits(edit self, splits: Splits) {
