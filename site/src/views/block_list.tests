@@ -105,3 +105,12 @@ test "a block that Undo takes away in the middle of a drag isn't dropped" {
   tab.pointer_up()
   expect read_project(tab.stored(:local, "project") else "") == small_project()
 }
+
+test "a move by the keys is kept, though the mouse is on a tab's title" {
+  tab = open_small()
+  tab.press_in("Move Name", "space")
+  tab.press("down")
+  tab.point_at("Main", 20.0, 10.0)
+  tab.press("space")
+  expect blocks_in(tab, 0) == ["History", "Name", "Notes"]
+}
