@@ -1,6 +1,6 @@
 import test_tabs { css, open_tab }
-import ./pages { blocks_in, click_each, open_project, open_small, tabs_in }
-import ./rules/projects { Project, read_project }
+import ./pages { blocks_in, click_each, open_project, open_small, saved_project, tabs_in }
+import ./rules/projects { Project }
 
 with test_tabs
 
@@ -39,7 +39,7 @@ test "random use of two browser tabs never panics, or saves what can't be read" 
   for _ in 0..6 {
     one.run_random_steps(30)
     other.run_random_steps(10)
-    expect read_project(one.stored(:local, "project") else "") is not none
+    expect saved_project(one) is not none
   }
 }
 

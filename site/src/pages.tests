@@ -4,7 +4,7 @@ import test_tabs { BrowserTab, css, open_blank_tab }
 import ./rules/blocks { Block }
 import ./rules/effort { Call }
 import ./rules/fixtures { rearranged, small_layout, small_workload }
-import ./rules/projects { Project }
+import ./rules/projects { Project, read_project }
 
 pub fn open_project(project: Project) -> BrowserTab {
   tab = open_blank_tab()
@@ -14,6 +14,8 @@ pub fn open_project(project: Project) -> BrowserTab {
   tab.reload()
   tab
 }
+
+pub fn saved_project(tab: BrowserTab) -> Project? { read_project(try tab.stored(:local, "project")) }
 
 // The screen and the calls that rules/fixtures.tests describes.
 pub fn small_project() -> Project {

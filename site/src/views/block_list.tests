@@ -1,6 +1,5 @@
 import test_tabs { BrowserTab, css, open_tab, wait }
-import ../pages { blocks_in, effort_shown, open_small, small_project }
-import ../rules/projects { read_project }
+import ../pages { blocks_in, effort_shown, open_small, saved_project, small_project }
 
 with test_tabs
 
@@ -103,7 +102,7 @@ test "a block that Undo takes away in the middle of a drag isn't dropped" {
   carry(tab, "Extra", each(Text("More"), block("Save")))
   tab.press("ctrl+z")
   tab.pointer_up()
-  expect read_project(tab.stored(:local, "project") else "") == small_project()
+  expect saved_project(tab) == small_project()
 }
 
 test "a move by the keys is kept, though the mouse is on a tab's title" {
@@ -113,4 +112,21 @@ test "a move by the keys is kept, though the mouse is on a tab's title" {
   tab.point_at("Main", 20.0, 10.0)
   tab.press("space")
   expect blocks_in(tab, 0) == ["History", "Name", "Notes"]
+}
+
+test "a lifted block lands where the keys or a click put it, wherever the mouse has been" {
+  set_time_limit(240s)
+  tab = open_small()
+  for (title, clicked_tab) in [("Main", 1), ("More", 2), ("Actions", 3)] {
+    for is_clicked in [true, false] {
+      tab.click("Main")
+      tab.press_in("Move History", "space")
+      tab.press("right")
+      tab.point_at(title, 20.0, 10.0)
+      if is_clicked { tab.click(title) } else { tab.press("space") }
+      landed = saved_project(tab)?.layouts.first()?.layout.tab_of(2)
+      expect landed == if is_clicked { clicked_tab } else { 2 }
+      tab.click("Undo")
+    }
+  }
 }

@@ -1,5 +1,5 @@
 import test_tabs { BrowserTab, becomes_true, css, wait }
-import ../pages { blocks_in, effort_shown, large_project, open_project, open_small, small_project }
+import ../pages { blocks_in, effort_shown, large_project, open_project, open_small, saved_project, small_project }
 import ../rules/effort { Costs }
 import ../rules/sample { sample_project }
 
@@ -79,7 +79,7 @@ test "dragging a divider stops the swapping" {
   tab.point_at("First column’s width", 3.0, 200.0)
   tab.pointer_down()
   tab.point_at(css("#desktop"), 100.0, 200.0)
-  saved = tab.stored(:local, "project")
+  saved = saved_project(tab)
   wait(2s)
-  expect tab.stored(:local, "project") == saved and tab.is_visible("Keep swapping")
+  expect saved_project(tab) == saved and tab.is_visible("Keep swapping")
 }
