@@ -18,10 +18,13 @@ pub live board =
 // The block that's being held over a tab's title, and that tab.
 var over_tab: (BlockId, TabId)? = none
 
+// Whether the pointer is dragging that block. If it's only hovering, the keys may put it down.
+var is_dragged = false
+
 pub fn list_of(tab: TabId) -> Size { @tab_order.find(tab) else panic("no tab has this id") }
 
 fn drop(move: sortable.Move<BlockId>) {
-  if @over_tab is not none { return }
+  if @over_tab is not none and @is_dragged { return }
   tab = @tab_order.get(move.to.list) else return workspace.change_layout(it => it.delete(move.id))
   workspace.change_layout(it => it.place(move.id, tab, before: move.before))
   stage.show_tab(tab)
@@ -38,7 +41,7 @@ pub fn tab_opened_by_keys() -> TabId? {
 // titles hear nothing themselves.
 pub fn follow_pointer(x: F64, y: F64) {
   move = copy (@board.planned else return)
-  @over_tab = none
+  (@over_tab, @is_dragged) = (none, @board.is_pressed)
   for tab in @tab_order {
     box = page.rect("[role=tab]:has(#tab-name-{tab})") else continue
     if box.x <= x < box.x + box.width and box.y <= y < box.y + box.height {
