@@ -1,5 +1,7 @@
 import test_tabs { BrowserTab, becomes_true, css, wait }
-import ../pages { blocks_in, effort_shown, large_project, open_project, open_small, saved_project, small_project }
+import ../pages {
+  blocks_in, effort_shown, large_project, open_project, open_small, saved_project, small_project,
+}
 import ../rules/effort { Costs }
 import ../rules/sample { sample_project }
 
@@ -79,6 +81,15 @@ test "dragging a divider stops the swapping" {
   tab.point_at("First column’s width", 3.0, 200.0)
   tab.pointer_down()
   tab.point_at(css("#desktop"), 100.0, 200.0)
+  saved = saved_project(tab)
+  wait(2s)
+  expect saved_project(tab) == saved and tab.is_visible("Keep swapping")
+}
+
+test "picking up a block stops the swapping" {
+  tab = open_project(sample_project())
+  tab.click("Keep swapping")
+  tab.press_in("Move Name", "space")
   saved = saved_project(tab)
   wait(2s)
   expect saved_project(tab) == saved and tab.is_visible("Keep swapping")
