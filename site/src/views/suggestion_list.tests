@@ -94,3 +94,21 @@ test "picking up a block stops the swapping" {
   wait(2s)
   expect saved_project(tab) == saved and tab.is_visible("Keep swapping")
 }
+
+test "nothing is swapped once an edit of any kind has begun" {
+  set_time_limit(240s)
+  tab = open_project(sample_project())
+  tab.click("Keep swapping")
+  match each("Add a block", "Change the weights", "Record a call", "Move Name", "a drag") {
+    "a drag" => {
+      tab.point_at("Move Name", 5.0, 5.0)
+      tab.pointer_down()
+      tab.point_at(css("#desktop"), 100.0, 200.0)
+    }
+    control => tab.click(control)
+  }
+
+  saved = saved_project(tab)
+  wait(1s)
+  expect saved != sample_project() and saved_project(tab) == saved
+}
