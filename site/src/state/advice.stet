@@ -2,6 +2,7 @@
 import ../rules/effort { Workload }
 import ../rules/layouts { Layout, Swap }
 import ../rules/swaps { Suggestion, best_swaps }
+import ./moving
 import ./workspace
 
 const suggestions_shown = 4
@@ -55,9 +56,10 @@ pub action apply_all() {
       has_swapped = true
     }
 
-    // Any other change means that the person has taken over.
+    // Any other change, or the start of one, means that the person has taken over.
     expected = copy workspace.project
     await sleep(400ms)
-    if workspace.project != expected or workspace.is_resizing { return }
+    if workspace.project != expected { return }
+    if workspace.is_resizing or moving.board.planned is not none { return }
   }
 }
