@@ -17,6 +17,11 @@ pub fn open_project(project: Project) -> BrowserTab {
 
 pub fn saved_project(tab: BrowserTab) -> Project? { read_project(try tab.stored(:local, "project")) }
 
+// Saves a project as another browser tab would, while this one is frozen and hears nothing.
+pub fn save_unheard(tab: BrowserTab, project: Project) {
+  tab.store(:local, "project", json.encode(project), is_heard: false)
+}
+
 // The screen and the calls that rules/fixtures.tests describes.
 pub fn small_project() -> Project {
   workload = small_workload()
