@@ -1,5 +1,5 @@
-import test_tabs { css }
-import ../pages { open_small, save_unheard, saved_project, three_layouts }
+import test_tabs { css, wait }
+import ../pages { click_each, open_small, save_unheard, saved_project, three_layouts }
 
 with test_tabs
 
@@ -11,4 +11,30 @@ test "an edit in a browser tab that has fallen behind keeps the layouts that wer
   tab.click("Delete History")
   expect saved_project(tab)?.layouts.size == 3
     and tab.texts(css("#shelf .block-name")) == ["History"]
+}
+
+test "nothing is saved over a project that the page hasn't shown, and the page says so" {
+  set_time_limit(240s)
+  tab = open_small()
+  click_each(tab, ["Try a copy", "Delete History", "Undo"])
+  save_unheard(tab, three_layouts())
+  clicks = each(
+    "Undo",
+    "Redo",
+    "Try a copy",
+    "Keep swapping",
+    "Delete this call",
+    "Layout: Idea/Small",
+    "Layout: Idea/Delete this layout",
+    "Panes/One pane",
+    "Project/Load the sample…/Replace",
+    "Record a call/Use Name/Save call",
+  )
+  click_each(tab, clicks.split('/').list())
+  wait(1s)
+  expect saved_project(tab) == three_layouts() and tab.is_disabled("Undo")
+  expect tab.screen().contains("Another browser tab has changed the project")
+
+  // A recording that wasn't saved is still there to save.
+  expect tab.is_visible("Recording") == clicks.ends_with("Save call")
 }
