@@ -40,8 +40,8 @@ task search {
 pub fn point_at(swap: Swap?) { @pointed_at = swap }
 
 // While a divider is held, the suggestions are for panes that haven't been saved, and may never be.
-pub fn apply(swap: Swap, joins_last: Bool = false) {
-  if workspace.is_resizing { return }
+pub fn apply(swap: Swap, joins_last: Bool = false) -> ignorable Bool {
+  if workspace.is_resizing { return false }
   workspace.change_layout(it => it = it.swapped(swap), joins_last: joins_last)
 }
 
@@ -52,7 +52,8 @@ pub action apply_all() {
   var has_swapped = false
   loop {
     if copy @suggestions is some(found) {
-      apply(found.first()?.swap else return, joins_last: has_swapped)
+      best = found.first() else return
+      if not apply(best.swap, joins_last: has_swapped) { return }
       has_swapped = true
     }
 

@@ -53,7 +53,7 @@ pub fn finish(name: Str, per_day: PerDay) {
   if @steps.is_empty() { return }
   id = @original?.id else workspace.project.unused_call_id()
   call = Call { id, name, per_day, steps: @steps.map(step => step.block) }
-  workspace.change(it => it.save_call(call))
+  if not workspace.change(it => it.save_call(call)) { return }
   @is_recording = false
   playback.choose(id)
 }

@@ -1,6 +1,7 @@
 // The project, which is saved in the browser, and what follows from it.
 import storage
 import extra/undo
+import widgets/toasts
 import ../rules/blocks { Block, BlockId }
 import ../rules/effort { Score }
 import ../rules/frames { Splits }
@@ -39,19 +40,21 @@ pub live can_redo = @history.can_redo()
 
 pub fn block(id: BlockId) -> Block { @workload.block(id) }
 
-// Saves a change as a step for Undo, or with `joins_last`, as more of the step before.
-pub fn change(make_change: fn(edit Project), joins_last: Bool = false) {
+// Saves a change as a step for Undo, or with `joins_last`, as more of the step before. Returns
+// false if `save` refuses it.
+pub fn change(make_change: fn(edit Project), joins_last: Bool = false) -> ignorable Bool {
   var changed = copy @project
   make_change(edit changed)
-  if changed == @project { return }
+  if changed == @project { return true }
   if not joins_last { @history.record(@project) }
   save(changed)
 }
 
-pub fn change_layout(make_change: fn(edit Layout), joins_last: Bool = false) {
+pub fn change_layout(make_change: fn(edit Layout), joins_last: Bool = false) -> ignorable Bool {
   before: Score? = if joins_last { copy @earlier_score } else { copy @score }
-  change(it => it.arrange(make_change), joins_last: joins_last)
-  @earlier_score = before
+  is_made = change(it => it.arrange(make_change), joins_last: joins_last)
+  if is_made { @earlier_score = before }
+  is_made
 }
 
 // Looking at another layout isn't a step for Undo.
@@ -83,9 +86,26 @@ pub fn redo_change() {
   if @history.redo(edit later) { save(later) }
 }
 
-fn save(changed: Project) {
-  @store.set(changed)
+// A frozen browser tab misses what the others save. An edit names things as the page showed them,
+// so if that was out of date, the edit is refused and the page catches up.
+fn save(changed: Project) -> ignorable Bool {
+  shown = copy @project
+  is_up_to_date = @store.change(newest => {
+    if newest != shown { return false }
+    newest = copy changed
+    true
+  })
+
   (@earlier_score, @trial_splits) = (none, none)
+  if not is_up_to_date {
+    forget_history()
+    toasts.show(
+      "Another browser tab has changed the project. Please try that again.",
+      kind: :warning,
+    )
+  }
+
+  is_up_to_date
 }
 
 // Undo mustn't erase what was done in another browser tab.

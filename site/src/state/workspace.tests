@@ -38,3 +38,12 @@ test "nothing is saved over a project that the page hasn't shown, and the page s
   // A recording that wasn't saved is still there to save.
   expect tab.is_visible("Recording") == clicks.ends_with("Save call")
 }
+
+test "edits go on while the storage is full, and the first that fits saves them all" {
+  tab = open_small()
+  tab.set_storage_full(true)
+  click_each(tab, ["Try a copy", "Delete this call"])
+  tab.set_storage_full(false)
+  tab.click("Try a copy")
+  expect saved_project(tab)?.layouts.size == 3 and saved_project(tab)?.workload.calls.size == 1
+}

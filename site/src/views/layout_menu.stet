@@ -36,11 +36,12 @@ pub view LayoutMenu() {
 
 fn duplicate() {
   (name, layout) = (copy workspace.layout_name, copy workspace.layout)
-  workspace.change(it => it.add_layout("Idea", layout))
+  if not workspace.change(it => it.add_layout("Idea", layout)) { return }
   toasts.show("You’re editing a copy. “{name}” is kept as it was.")
 }
 
 fn delete() {
-  toasts.show("Deleted “{workspace.layout_name}”. Undo brings it back.")
-  workspace.change(it => it.delete_layout())
+  name = copy workspace.layout_name
+  if not workspace.change(it => it.delete_layout()) { return }
+  toasts.show("Deleted “{name}”. Undo brings it back.")
 }
