@@ -1,5 +1,5 @@
 import test_tabs { BrowserTab, css, open_tab }
-import ../pages { click_each, effort_shown, open_small }
+import ../pages { click_each, effort_shown, open_small, saved_project }
 
 with test_tabs
 
@@ -94,4 +94,20 @@ test "saving a call that was deleted meanwhile doesn't replace the call that got
   click_each(other, ["Note", "Delete this call", "Record a call", "Use Name", "Save call"])
   tab.click("Save call")
   expect tab.texts(css(".call-name")) == ["Check", "Unnamed call", "Note"]
+}
+
+test "a recording's steps don't turn into the blocks of a project that's opened meanwhile" {
+  tab = open_small()
+  tab.click("Edit this call")
+  click_each(open_tab("/"), ["Project", "Load the sample…", "Replace"])
+  expect tab.texts(css(".step-name")).is_empty()
+}
+
+test "saving a call keeps what another browser tab has made of it meanwhile" {
+  tab = open_small()
+  tab.click("Edit this call")
+  click_each(open_tab("/"), ["Edit this call", "Use Notes", "Save call"])
+  click_each(tab, ["Use History", "Save call"])
+  calls = saved_project(tab)?.workload.calls else []
+  expect calls.map(call => call.steps) == [[1, 4, 5, 3], [3, 5], [1, 4, 5, 2]]
 }
