@@ -6,12 +6,11 @@ import ./rules/effort { Call }
 import ./rules/fixtures { rearranged, small_layout, small_workload }
 import ./rules/projects { Project, read_project }
 
-pub fn open_project(project: Project) -> BrowserTab {
-  tab = open_blank_tab()
+pub fn open_project(project: Project, browser: Str = "tab") -> BrowserTab {
+  tab = open_blank_tab(browser: browser)
   tab.resize(1440, 900)
-  tab.visit("/")
   tab.store(:local, "project", json.encode(project))
-  tab.reload()
+  tab.visit("/")
   tab
 }
 

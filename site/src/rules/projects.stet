@@ -116,6 +116,14 @@ pub fn Project.unused_call_id(self) -> CallId {
   unused_id(@workload.calls.map(call => call.id))
 }
 
+// The id to save a recording under. `original` is the call that it began from, as it was then.
+pub fn Project.id_for_recording(self, original: Call?) -> CallId {
+  // It replaces that very call, and never another or a later version of it.
+  claim every call in @workload.calls { (call.id == result) == (call == original) }
+
+  original?.id else @unused_call_id()
+}
+
 // Replaces the call that has the same id, if there is one.
 pub fn Project.save_call(edit self, call: Call) {
   require call.is_made_of(@workload.blocks)

@@ -51,7 +51,7 @@ pub fn cancel() { @is_recording = false }
 
 pub fn finish(name: Str, per_day: PerDay) {
   if @steps.is_empty() { return }
-  id = @original?.id else workspace.project.unused_call_id()
+  id = workspace.project.id_for_recording(@original)
   call = Call { id, name, per_day, steps: @steps.map(step => step.block) }
   if not workspace.change(it => it.save_call(call)) { return }
   @is_recording = false

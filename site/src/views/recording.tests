@@ -1,5 +1,7 @@
 import test_tabs { BrowserTab, css, open_tab }
-import ../pages { click_each, effort_shown, open_small, saved_project }
+import ../pages {
+  click_each, effort_shown, open_project, open_small, save_unheard, saved_project, small_project,
+}
 
 with test_tabs
 
@@ -110,4 +112,53 @@ test "saving a call keeps what another browser tab has made of it meanwhile" {
   click_each(tab, ["Use History", "Save call"])
   calls = saved_project(tab)?.workload.calls else []
   expect calls.map(call => call.steps) == [[1, 4, 5, 3], [3, 5], [1, 4, 5, 2]]
+}
+
+type Interruption = rename_block | replace_block | replace_call | edit_call | replace_project
+
+// Returns what's left of the steps Name, Balance, Save and Old.
+fn interrupt(tab: BrowserTab, how: Interruption) -> List<Text> {
+  match how {
+    :rename_block => {
+      tab.click("Edit Old")
+      tab.type("Label", "Renamed")
+      tab.click("Done")
+      return ["Name", "Balance", "Save", "Renamed"]
+    }
+    :replace_block => {
+      click_each(tab, ["Delete Old", "Discard Old"])
+      add_block(tab, "New")
+      return ["Name", "Balance", "Save"]
+    }
+    :replace_project => {
+      click_each(tab, ["Project", "Load the sample…", "Replace"])
+      return []
+    }
+    :replace_call => click_each(tab, [
+      "Delete this call", "Note", "Delete this call", "Record a call", "Use Notes", "Save call",
+    ])
+    :edit_call => click_each(tab, ["Edit this call", "Use Notes", "Save call"])
+  }
+
+  ["Name", "Balance", "Save", "Old"]
+}
+
+test "whatever a recording misses, it has only the blocks that were clicked, and erases no call" {
+  set_time_limit(240s)
+  tab = open_small()
+  add_block(tab, "Old")
+  click_each(tab, ["Edit this call", "Use Old"])
+
+  // A second browser makes the changes, so that they arrive all at once.
+  other = open_project(saved_project(tab) else panic("it was saved"), browser: "other")
+  left = interrupt(other, Interruption.all[each(0..Interruption.all.size)])
+  theirs = saved_project(other) else panic("it was saved")
+  save_unheard(tab, theirs)
+  tab.click("Save call")
+  expect tab.screen().contains("This recording leaves out") == (left.size < 4)
+
+  click_each(tab, ["Use Name", "Save call"])
+  (calls, edited) = (saved_project(tab)?.workload.calls else [], small_project().workload.calls[0])
+  expect theirs.workload.calls.all(call => calls.has(call) == (call != edited))
+  expect tab.texts(css(".step-name")).map(step => Text(step[2..])) == left + ["Name"]
 }
