@@ -14,7 +14,9 @@ pub fn open_project(project: Project, browser: Str = "tab") -> BrowserTab {
   tab
 }
 
-pub fn saved_project(tab: BrowserTab) -> Project? { read_project(try tab.stored(:local, "project")) }
+pub fn saved_project(tab: BrowserTab) -> Project? {
+  read_project(try tab.stored(:local, "project"))
+}
 
 // Saves a project as another browser tab would, while this one is frozen and hears nothing.
 pub fn save_unheard(tab: BrowserTab, project: Project) {

@@ -12,7 +12,8 @@ pub table Kind | label: Str       | usual_rows: BlockRows {
   button       | "Action button"  | 1
 }
 
-// `example` is only drawn, so that the screen looks like the real one.
-pub data Block { name: Text, kind: Kind, rows: BlockRows = 1, example: Text = "" }
+// `example` is only drawn, so that the screen looks like the real one. `stamp` is a random number
+// that a block gets as it comes into the project, to tell it from others that have had its id.
+pub data Block { name: Text, kind: Kind, rows: BlockRows = 1, example: Text = "", stamp: Int = 0 }
 
 pub type Blocks = Map<BlockId, Block>

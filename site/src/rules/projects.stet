@@ -96,6 +96,17 @@ pub fn Project.save_block(edit self, id: BlockId?, block: Block, tab: TabId?) {
   }
 }
 
+// A project that replaces another has many of the same ids, for different blocks.
+pub fn Project.stamp_blocks(edit self, stamp: Int) {
+  claim every id: BlockId {
+    @workload.blocks.get(id) == (old @workload.blocks).get(id).map(was => Block { ..was, stamp })
+  }
+
+  claim @workload.calls == old @workload.calls and @has_layouts_of(old self)
+
+  for _, edit block in @workload.blocks { block.stamp = stamp }
+}
+
 pub fn Project.is_in_use(self, block: BlockId) -> Bool {
   @workload.calls.any(call => call.steps.has(block))
     or @layouts.any(saved => saved.layout.has(block))
@@ -121,7 +132,7 @@ pub fn Project.id_for_recording(self, original: Call?) -> CallId {
   // It replaces that very call, and never another or a later version of it.
   claim every call in @workload.calls { (call.id == result) == (call == original) }
 
-  original?.id else @unused_call_id()
+  @workload.calls.first_where(call => call == original)?.id else @unused_call_id()
 }
 
 // Replaces the call that has the same id, if there is one.

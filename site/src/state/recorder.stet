@@ -1,5 +1,6 @@
 // The call that's being recorded or edited. Nothing is saved until it's finished.
 import extra/sortable
+import widgets/toasts
 import ../rules/blocks { BlockId }
 import ../rules/effort { Call, PerDay }
 import ../rules/replay { Move, replay }
@@ -8,8 +9,8 @@ import ./playback
 import ./stage
 import ./workspace
 
-// A call may use a block twice, so each step has an id of its own.
-pub data Step { key id: Int, block: BlockId }
+// A call may use a block twice, so each step has an id of its own. `stamp` is its block's.
+pub data Step { key id: Int, block: BlockId, stamp: Int }
 
 pub var is_recording = false
 pub var original: Call? = none
@@ -17,17 +18,12 @@ pub var original: Call? = none
 var clicked: List<Step> = []
 var next_step_id = 0
 
-// Another browser tab can discard a block in the middle of a recording.
-pub live steps = @clicked.filter(step => workspace.workload.blocks.has(step.block))
+// Another browser tab can discard a block in the middle of a recording, and reuse its id.
+pub live steps =
+  @clicked.filter(step => workspace.workload.blocks.get(step.block)?.stamp == step.stamp)
+
+pub live steps_left_out = @clicked.size - @steps.size
 pub live moves: List<Move> = replay(workspace.screen, @steps.map(step => step.block)) else []
-
-// The id of a block or a call that has gone may be given to the next one that's made.
-task forget_what_has_gone {
-  restart on workspace.workload
-
-  @clicked = copy @steps
-  if not workspace.workload.calls.any(call => call.id == @original?.id) { @original = none }
-}
 
 // Begins a new call, or reopens one.
 pub fn start(call: Call?) {
@@ -39,7 +35,7 @@ pub fn start(call: Call?) {
 }
 
 pub fn add_step(block: BlockId) {
-  @clicked.push(Step { id: @next_step_id, block })
+  @clicked.push(Step { id: @next_step_id, block, stamp: workspace.block(block).stamp })
   @next_step_id += 1
 }
 
@@ -56,4 +52,10 @@ pub fn finish(name: Str, per_day: PerDay) {
   if not workspace.change(it => it.save_call(call)) { return }
   @is_recording = false
   playback.choose(id)
+  if @original is some(was) and was.id != id {
+    toasts.show(
+      "Another browser tab changed “{was.name}”, so this was saved as a new call.",
+      kind: :warning,
+    )
+  }
 }

@@ -57,6 +57,13 @@ pub fn change_layout(make_change: fn(edit Layout), joins_last: Bool = false) -> 
   is_made
 }
 
+pub fn new_stamp() -> Int { Random.below(1 << 48) }
+
+pub fn replace_project(take other: Project) {
+  other.stamp_blocks(new_stamp())
+  change(it => it = copy other)
+}
+
 // Looking at another layout isn't a step for Undo.
 pub fn open_layout(at: Size) {
   var opened = copy @project

@@ -53,6 +53,6 @@ fn offer(project: Project, description: Str) {
     accept: "Replace",
     is_destructive: true,
   ) {
-    workspace.change(it => it = project)
+    workspace.replace_project(project)
   }
 }

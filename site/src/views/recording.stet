@@ -49,6 +49,11 @@ pub view RecordingForm() {
       <button type="button" class="ghost" on.click={recorder.cancel()}>"Cancel"</button>
       <button class="primary" disabled={recorder.steps.is_empty()}>"Save call"</button>
     </div>
+    if recorder.steps_left_out > 0 {
+      <p class="alert warning" role="status">
+        "This recording leaves out {recorder.steps_left_out.with_noun("step")} on blocks that another browser tab has removed."
+      </p>
+    }
     if recorder.steps.is_empty() {
       <p class="muted">
         "Click the blocks in the order that an agent uses them. Change tabs and scroll as much as you like, since only the blocks are recorded."
