@@ -162,3 +162,10 @@ test "whatever a recording misses, it has only the blocks that were clicked, and
   expect theirs.workload.calls.all(call => calls.has(call) == (call != edited))
   expect tab.texts(css(".step-name")).map(step => Text(step[2..])) == left + ["Name"]
 }
+
+test "the browser asks before a recording is lost to a reload" {
+  tab = open_small()
+  click_each(tab, ["Record a call", "Use Name"])
+  tab.reload()
+  expect tab.browser_messages() == ["Leave site?"]
+}
