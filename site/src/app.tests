@@ -53,3 +53,22 @@ test "an empty project leads from its first block to its first call" {
   // The pointer goes from (400, 300) to (600, 60).
   expect blocks_in(tab, 1) == ["Hang up"] and tab.is_visible("3,120 px of travel")
 }
+
+test "the browser asks before the page is left, just when some work isn't saved" {
+  set_time_limit(120s)
+  (clicks, is_storage_full, is_asked) = each(
+    ("Edit this call/Remove step 1", false, true),
+    ("Edit this call/Remove step 1/Save call", false, false),
+    ("Record a call/Cancel", false, false),
+    ("Edit Name/Action button", false, true),
+    ("Edit Name/Action button/Done", false, false),
+    ("How it works", false, false),
+    ("Try a copy", false, false),
+    ("Try a copy", true, true),
+  )
+  tab = open_small()
+  tab.set_storage_full(is_storage_full)
+  click_each(tab, clicks.split('/').list())
+  tab.reload()
+  expect tab.browser_messages().has("Leave site?") == is_asked
+}
