@@ -1,5 +1,6 @@
 // Arranges a call agent's screen, and counts what typical calls take on it.
 import icons { Icon }
+import router
 import widgets/dialog
 import widgets/tabs
 import widgets/toasts
@@ -38,6 +39,12 @@ fn show(chosen: Section) {
 fn arrange(layout: Size) {
   workspace.open_layout(layout)
   show(:arrange)
+}
+
+task guard_unsaved_work {
+  run while recorder.is_recording or editors.is_form_open or workspace.is_unsaved
+
+  await router.ask_before_leaving("Leave without saving?")
 }
 
 view Page() {

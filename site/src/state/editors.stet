@@ -15,6 +15,8 @@ pub type Editor =
 
 pub var current: Editor? = none
 
+pub live is_form_open = @current is some(editor) and editor is not :help
+
 // Another browser tab may have taken away the block, the tab or the pane that a dialog is about.
 task close_at_change {
   restart on workspace.project

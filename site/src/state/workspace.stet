@@ -27,6 +27,7 @@ live store = storage.slot(
 
 pub live project = @store.value
 pub live is_unreadable = @store.is_unreadable
+pub live is_unsaved = @store.has_failed
 pub live workload = @project.workload
 pub live layout_name = @project.layouts[@project.current].name
 pub live layout = with_splits(@project.layouts[@project.current].layout, @trial_splits)
