@@ -71,3 +71,12 @@ test "a dialog closes if another browser tab changes the project" {
   click_each(open_tab("/"), ["Delete History", "Discard History"])
   expect not tab.is_visible("Done")
 }
+
+test "a half-filled form outlasts another browser tab's edit of something else" {
+  tab = open_small()
+  tab.click("Add a block")
+  tab.type("Label", "Script")
+  open_tab("/").click("Delete History")
+  tab.click("Done")
+  expect blocks_in(tab, 0) == ["Script", "Name", "Notes"]
+}
