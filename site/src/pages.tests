@@ -18,9 +18,9 @@ pub fn saved_project(tab: BrowserTab) -> Project? {
   read_project(try tab.stored(:local, "project"))
 }
 
-// Saves a project as another browser tab would, while this one is frozen and hears nothing.
-pub fn save_unheard(tab: BrowserTab, project: Project) {
-  tab.store(:local, "project", json.encode(project), is_heard: false)
+// Saves a project as another browser tab would. A tab that's frozen doesn't hear of it.
+pub fn save_elsewhere(tab: BrowserTab, project: Project, is_heard: Bool = true) {
+  tab.store(:local, "project", json.encode(project), is_heard: is_heard)
 }
 
 // The screen and the calls that rules/fixtures.tests describes.

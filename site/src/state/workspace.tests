@@ -1,11 +1,11 @@
 import test_tabs { css, wait }
-import ../pages { click_each, open_small, save_unheard, saved_project, three_layouts }
+import ../pages { click_each, open_small, save_elsewhere, saved_project, three_layouts }
 
 with test_tabs
 
 test "an edit in a browser tab that has fallen behind keeps the layouts that were made meanwhile" {
   tab = open_small()
-  save_unheard(tab, three_layouts())
+  save_elsewhere(tab, three_layouts(), is_heard: false)
   tab.click("Delete History")
   expect saved_project(tab)?.layouts.size == 3
   tab.click("Delete History")
@@ -17,7 +17,7 @@ test "nothing is saved over a project that the page hasn't shown, and the page s
   set_time_limit(240s)
   tab = open_small()
   click_each(tab, ["Try a copy", "Delete History", "Undo"])
-  save_unheard(tab, three_layouts())
+  save_elsewhere(tab, three_layouts(), is_heard: false)
   clicks = each(
     "Undo",
     "Redo",

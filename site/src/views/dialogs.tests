@@ -1,5 +1,6 @@
 import test_tabs { css, open_tab }
-import ../pages { blocks_in, click_each, open_small, tabs_in }
+import ../pages { blocks_in, click_each, open_small, save_elsewhere, small_project, tabs_in }
+import ../rules/blocks { Block }
 
 with test_tabs
 
@@ -79,4 +80,26 @@ test "a half-filled form outlasts another browser tab's edit of something else" 
   open_tab("/").click("Delete History")
   tab.click("Done")
   expect blocks_in(tab, 0) == ["Script", "Name", "Notes"]
+}
+
+test "a block's form closes just when the block, or where it can go, has changed" {
+  set_time_limit(120s)
+  var theirs = small_project()
+  change = each(0..9)
+  match change {
+    0 => theirs.delete_call(1)
+    1 => theirs.set_desktop(:hd)
+    2 => theirs.arrange(it => it.place(1, 3))
+    3 => theirs.save_block(1, Block { name: "Caller", kind: :field }, 1)
+    4 => theirs.save_block(2, Block { name: "Past", kind: :notes }, 1)
+    5 => theirs.arrange(it => it.place(2, 3))
+    6 => theirs.arrange(it => it.delete_tab(2))
+    7 => theirs.arrange(it => it.set_frame(:three_columns))
+    else => theirs.add_layout("Copy", small_project().layouts[0].layout)
+  }
+
+  tab = open_small()
+  tab.click("Edit History")
+  save_elsewhere(tab, theirs)
+  expect tab.is_visible("Done") == (change < 4)
 }

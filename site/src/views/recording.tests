@@ -1,6 +1,6 @@
 import test_tabs { BrowserTab, css, open_tab }
 import ../pages {
-  click_each, effort_shown, open_project, open_small, save_unheard, saved_project, small_project,
+  click_each, effort_shown, open_project, open_small, save_elsewhere, saved_project, small_project,
 }
 
 with test_tabs
@@ -153,7 +153,7 @@ test "whatever a recording misses, it has only the blocks that were clicked, and
   other = open_project(saved_project(tab) else panic("it was saved"), browser: "other")
   left = interrupt(other, Interruption.all[each(0..Interruption.all.size)])
   theirs = saved_project(other) else panic("it was saved")
-  save_unheard(tab, theirs)
+  save_elsewhere(tab, theirs, is_heard: false)
   tab.click("Save call")
   expect tab.screen().contains("This recording leaves out") == (left.size < 4)
 
