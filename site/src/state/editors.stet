@@ -1,5 +1,7 @@
 // Which dialog is open.
-import ../rules/blocks { BlockId }
+import ../rules/blocks { Block, BlockId }
+import ../rules/effort { Costs }
+import ../rules/frames { Frame }
 import ../rules/layouts { Tab, TabId }
 import ./advice
 import ./workspace
@@ -17,16 +19,36 @@ pub var current: Editor? = none
 
 pub live is_form_open = @current is some(editor) and editor is not :help
 
-// Another browser tab may have taken away the block, the tab or the pane that a dialog is about.
-task close_at_change {
+// All that the forms take for granted, or write back as they found it.
+data Basis {
+  layout_name: Text,
+  frame: Frame,
+  tabs: List<Tab>,
+  costs: Costs,
+  block: Block? = none,
+  block_tab: TabId? = none,
+}
+
+var opened_with: Basis? = none
+
+fn basis() -> Basis {
+  (layout, workload) = (workspace.layout, workspace.workload)
+  shared = Basis { layout_name: workspace.layout_name, frame: layout.frame, tabs: layout.tabs, costs: workload.costs }
+  some(:edit_block(id)) = @current else return shared
+  Basis { ..shared, block: workload.blocks.get(id), block_tab: layout.tab_of(id) }
+}
+
+// Another browser tab may have changed the block, the tab or the pane that a dialog is about.
+task close_if_outdated {
   restart on workspace.project
 
-  close()
+  if basis() != @opened_with { close() }
 }
 
 pub fn open(editor: Editor) {
   advice.apply_all.stop()
   @current = editor
+  @opened_with = basis()
 }
 
 pub fn close() { @current = none }
