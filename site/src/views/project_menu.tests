@@ -38,3 +38,16 @@ test "the page says so if it can't save" {
   tab.click("Try a copy")
   expect tab.screen().contains("Your changes couldn't be saved on this device.")
 }
+
+test "a project that can't be read can be saved to a file, even once the sample has been edited" {
+  tab = open_small()
+  tab.click("Project")
+  expect not tab.is_visible("Save the unreadable project")
+  tab.store(:local, "project", "nonsense")
+  tab.reload()
+  stage = each(0..3)
+  if stage >= 1 { tab.click("Try a copy") }
+  if stage >= 2 { tab.reload() }
+  click_each(tab, ["Project", "Save the unreadable project"])
+  expect tab.downloads()[0].text() == "nonsense"
+}
