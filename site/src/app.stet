@@ -106,7 +106,10 @@ view Arranger() {
     <div class="calls" inert={recorder.is_recording}><CallList/><Shelf/></div>
     <div class="bench">
       if workspace.is_unreadable {
-        <p class="alert warning">"Your saved project couldn’t be read, so this is the sample."</p>
+        <div class="alert warning">
+          <p>"Your saved project couldn’t be read, so this is the sample."</p>
+          <p>"The Project menu can save yours to a file."</p>
+        </div>
       }
       <Toolbar/>
       <VirtualDesktop/>

@@ -39,6 +39,15 @@ pub live deleted_blocks = @workload.blocks.keys().filter(id => not @layout.has(i
 pub live can_undo = @history.can_undo()
 pub live can_redo = @history.can_redo()
 
+// A saved project that couldn't be read. The slot moves it to the second key at the next save.
+pub var unreadable_text: Text? = none
+
+task find_unreadable_text {
+  restart on @is_unreadable
+
+  @unreadable_text = Storage.get(:local, if @is_unreadable { "project" } else { "project.unread" })
+}
+
 pub fn block(id: BlockId) -> Block { @workload.block(id) }
 
 // Saves a change as a step for Undo, or with `joins_last`, as more of the step before. Returns

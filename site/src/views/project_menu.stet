@@ -22,6 +22,11 @@ pub view ProjectMenu() {
   <Menu class="ghost">
     view label() { "Project"<Icon name={icons.chevron_down}/> }
     <MenuItem on.click={save_file()}>"Save to a file"</MenuItem>
+    if workspace.unreadable_text is some(text) {
+      <MenuItem on.click={Files.download(File([text], "unreadable-project.json"))}>
+        "Save the unreadable project"
+      </MenuItem>
+    }
     <MenuItem on.click={await offer(Project.blank(), "an empty one")}>
       "Start an empty project…"
     </MenuItem>
