@@ -47,3 +47,9 @@ test "edits go on while the storage is full, and the first that fits saves them 
   tab.click("Try a copy")
   expect saved_project(tab)?.layouts.size == 3 and saved_project(tab)?.workload.calls.size == 1
 }
+
+test "an edit is saved in the one area that outlasts a killed browser" {
+  tab = open_small()
+  tab.click("Try a copy")
+  expect read_project(tab.stored(:unsent, "project") else "")?.layouts.size == 2
+}
