@@ -9,18 +9,19 @@ import ./rules/projects { Project, read_project }
 pub fn open_project(project: Project, browser: Str = "tab") -> BrowserTab {
   tab = open_blank_tab(browser: browser)
   tab.resize(1440, 900)
-  tab.store(:local, "project", json.encode(project))
   tab.visit("/")
+  save_elsewhere(tab, project, is_heard: false)
+  tab.reload()
   tab
 }
 
 pub fn saved_project(tab: BrowserTab) -> Project? {
-  read_project(try tab.stored(:local, "project"))
+  read_project(try tab.stored(:unsent, "project"))
 }
 
 // Saves a project as another browser tab would. A tab that's frozen doesn't hear of it.
 pub fn save_elsewhere(tab: BrowserTab, project: Project, is_heard: Bool = true) {
-  tab.store(:local, "project", json.encode(project), is_heard: is_heard)
+  tab.store(:unsent, "project", json.encode(project), is_heard: is_heard)
 }
 
 // The screen and the calls that rules/fixtures.tests describes.

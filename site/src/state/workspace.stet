@@ -1,4 +1,5 @@
 // The project, which is saved in the browser, and what follows from it.
+import page
 import storage
 import extra/undo
 import widgets/toasts
@@ -18,15 +19,29 @@ pub var earlier_score: Score? = none
 // Where the dividers are while one is being dragged.
 var trial_splits: Splits? = none
 
+// Earlier versions of the page saved in :local. What's there stands in until the first save.
+var inherited_text: Text? = if Storage.get(:unsent, "project") is none {
+  Storage.get(:local, "project")
+} else {
+  none
+}
+
+live inherited = read_project(@inherited_text else "")
+
+// A browser that's killed can lose a minute of saves in any area but this one.
 live store = storage.slot(
   "project",
-  sample_project(),
+  @inherited else sample_project(),
   from_text: read_project,
+  area: :unsent,
   on.outside_change: forget_history(),
 )
 
 pub live project = @store.value
+
 pub live is_unreadable = @store.is_unreadable
+  or (@store.found is none and @inherited_text is not none and @inherited is none)
+
 pub live is_unsaved = @store.has_failed
 pub live workload = @project.workload
 pub live layout_name = @project.layouts[@project.current].name
@@ -39,13 +54,19 @@ pub live deleted_blocks = @workload.blocks.keys().filter(id => not @layout.has(i
 pub live can_undo = @history.can_undo()
 pub live can_redo = @history.can_redo()
 
-// A saved project that couldn't be read. The slot moves it to the second key at the next save.
+// A saved project that couldn't be read.
 pub var unreadable_text: Text? = none
 
 task find_unreadable_text {
   restart on @is_unreadable
 
-  @unreadable_text = Storage.get(:local, if @is_unreadable { "project" } else { "project.unread" })
+  @unreadable_text = unreadable_in(:unsent) else unreadable_in(:local)
+}
+
+// The slot moves such a text to the second key at the next save.
+fn unreadable_in(area: page.StorageArea) -> Text? {
+  if Storage.get(area, "project") is some(text) and read_project(text) is none { return text }
+  Storage.get(area, "project.unread")
 }
 
 pub fn block(id: BlockId) -> Block { @workload.block(id) }

@@ -27,7 +27,7 @@ test "a wrong file or a change of mind leaves the project alone" {
 
 test "the page says so if what it saved can't be read" {
   tab = open_small()
-  tab.store(:local, "project", "nonsense")
+  tab.store(:unsent, "project", "nonsense")
   tab.reload()
   expect tab.is_visible("Your saved project couldn’t be read, so this is the sample.")
 }
@@ -43,7 +43,7 @@ test "a project that can't be read can be saved to a file, even once the sample 
   tab = open_small()
   tab.click("Project")
   expect not tab.is_visible("Save the unreadable project")
-  tab.store(:local, "project", "nonsense")
+  tab.store(:unsent, "project", "nonsense")
   tab.reload()
   stage = each(0..3)
   if stage >= 1 { tab.click("Try a copy") }
