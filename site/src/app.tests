@@ -72,3 +72,10 @@ test "the browser asks before the page is left, just when some work isn't saved"
   tab.reload()
   expect tab.browser_messages().has("Leave site?") == is_asked
 }
+
+test "the help has every tooltip that the keyboard can't reach" {
+  tab = open_small()
+  click_each(tab, ["Delete History", "How it works"])
+  explained = tab.texts(css("dialog :is(dt, b)")).map(term => ":not([data-tip='{term}'])").join("")
+  expect tab.count(css("#trend")) == 1 and tab.count(css("[data-tip]:not(button){explained}")) == 0
+}
