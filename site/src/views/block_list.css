@@ -25,8 +25,11 @@
   min-height: 0;
   margin: 0;
   padding: 0;
+  border: solid var(--card);
+  border-width: calc(6 * var(--px)) calc(8 * var(--px));
   border-radius: 0.3em;
-  background: var(--card);
+  background-color: var(--card);
+  background-size: 50% calc(6.5 * var(--px));
   font-size: inherit;
   opacity: 0;
 }

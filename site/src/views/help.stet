@@ -32,7 +32,7 @@ pub view Help() {
       }
     </dl>
     <p><b>"Times used in a day"</b>" is the figure on a block, such as 91×."</p>
-    <p><b>"From your last edit"</b>" comes the badge beside the effort, such as “4.0 s less”."</p>
+    <p><b>"From your last edit"</b>" is the change beside the effort, such as “4.0 s less”."</p>
     <h3>"Keys"</h3>
     <p>"To move a block, tab to its handle, press Space, use the arrows, and press Space again."</p>
     <shortcuts.Sheet commands={commands.all}/>
