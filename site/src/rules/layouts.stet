@@ -80,7 +80,7 @@ pub fn Layout.blocks_on(self, tab: TabId) -> List<BlockId> {
   @placements.filter(placement => placement.tab == tab).map(placement => placement.block)
 }
 
-spec fn Layout.has_panes_of(self, other: Layout) -> Bool {
+pub spec fn Layout.has_panes_of(self, other: Layout) -> Bool {
   @frame == other.frame and @splits == other.splits
 }
 
@@ -118,7 +118,12 @@ pub fn Layout.place(edit self, block: BlockId, tab: TabId, before: BlockId? = no
 
 // The top of a tab is where a block that has just arrived can be seen.
 pub fn Layout.place_on_top(edit self, block: BlockId, tab: TabId) {
-  claim if @tab(tab) is none { self == old self } else { @blocks_on(tab).first() == block }
+  claim if @tab(tab) is none {
+    self == old self
+  } else {
+    @tab_of(block) == tab and @blocks_on(tab).first() == block
+  }
+
   claim @placements.filter(it => it.block != block)
     == (old @placements).filter(it => it.block != block)
   claim @tabs == old @tabs and @has_panes_of(old self)

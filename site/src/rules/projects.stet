@@ -48,6 +48,15 @@ spec fn Project.has_layouts_of(self, other: Project) -> Bool {
   @layouts == other.layouts and @current == other.current
 }
 
+spec fn Project.differs_only_in_calls(self, other: Project) -> Bool {
+  @workload == Workload { ..other.workload, calls: @workload.calls } and @has_layouts_of(other)
+}
+
+// The calls are the same, and so are the desktop and the weights that they're scored with.
+spec fn Project.has_calls_of(self, other: Project) -> Bool {
+  @workload == Workload { ..other.workload, blocks: @workload.blocks }
+}
+
 // The layouts that aren't being edited stay as they were saved.
 spec fn Project.has_other_layouts_of(self, other: Project) -> Bool {
   @current == other.current
@@ -72,7 +81,7 @@ pub fn Project.add_block(edit self, block: Block) -> BlockId {
   // It never takes the place of a block that calls may be following.
   claim not (old @workload.blocks).has(result) and @workload.blocks.get(result) == block
   claim every id, was in old @workload.blocks { @workload.blocks.get(id) == was }
-  claim @workload.calls == old @workload.calls and @has_layouts_of(old self)
+  claim @has_calls_of(old self) and @has_layouts_of(old self)
 
   id = unused_id(@workload.blocks.keys())
   @workload.blocks[id] = block
@@ -80,20 +89,36 @@ pub fn Project.add_block(edit self, block: Block) -> BlockId {
 }
 
 // Replaces a block, or adds one if there's no `id`. `tab` is where it goes in the current layout.
-pub fn Project.save_block(edit self, id: BlockId?, block: Block, tab: TabId?) {
-  claim @workload.calls == old @workload.calls and @has_other_layouts_of(old self)
+pub fn Project.save_block(edit self, id: BlockId?, block: Block, tab: TabId?) -> ignorable BlockId {
+  claim @has_calls_of(old self) and @has_other_layouts_of(old self)
   claim every other, was in old @workload.blocks {
     @workload.blocks.get(other) == if other == id { block } else { was }
   }
 
+  claim if id is none { not (old @workload.blocks).has(result) } else { result == id }
+  claim @workload.blocks.get(result) == block
+  claim moves_only(result, tab, old @layouts[@current].layout, @layouts[@current].layout)
+
   saved = id else @add_block(block)
   @workload.blocks[saved] = block
   edit layout = @layouts[@current].layout
-  if layout.tab_of(saved) == tab { return }
+  if layout.tab_of(saved) == tab { return saved }
   match tab {
     some(chosen) => layout.place_on_top(saved, chosen)
     none => layout.delete(saved)
   }
+
+  saved
+}
+
+// The block is on `tab`, unless that has gone, and the others keep their tabs and their order.
+spec fn moves_only(block: BlockId, tab: TabId?, was: Layout, now: Layout) -> Bool {
+  if was.tab_of(block) == tab or (tab is some(gone) and was.tab(gone) is none) { return now == was }
+  now.tab_of(block) == tab
+    and now.placements.filter(it => it.block != block)
+      == was.placements.filter(it => it.block != block)
+    and now.tabs == was.tabs
+    and now.has_panes_of(was)
 }
 
 // A project that replaces another has many of the same ids, for different blocks.
@@ -102,7 +127,7 @@ pub fn Project.stamp_blocks(edit self, stamp: Int) {
     @workload.blocks.get(id) == (old @workload.blocks).get(id).map(was => Block { ..was, stamp })
   }
 
-  claim @workload.calls == old @workload.calls and @has_layouts_of(old self)
+  claim @has_calls_of(old self) and @has_layouts_of(old self)
 
   for _, edit block in @workload.blocks { block.stamp = stamp }
 }
@@ -114,7 +139,7 @@ pub fn Project.is_in_use(self, block: BlockId) -> Bool {
 
 // Forgets a block, unless a call or a layout still has it.
 pub fn Project.discard_block(edit self, block: BlockId) {
-  claim @workload.calls == old @workload.calls and @has_layouts_of(old self)
+  claim @has_calls_of(old self) and @has_layouts_of(old self)
   claim @workload.blocks.has(block) == @is_in_use(block)
   claim every id, was in old @workload.blocks { id == block or @workload.blocks.get(id) == was }
 
@@ -138,7 +163,8 @@ pub fn Project.id_for_recording(self, original: Call?) -> CallId {
 // Replaces the call that has the same id, if there is one.
 pub fn Project.save_call(edit self, call: Call) {
   require call.is_made_of(@workload.blocks)
-  claim @workload.calls.has(call) and @has_layouts_of(old self)
+  claim @workload.calls.has(call) and @differs_only_in_calls(old self)
+  claim every kept in @workload.calls { kept == call or (old @workload.calls).has(kept) }
   claim every other in old @workload.calls { other.id == call.id or @workload.calls.has(other) }
 
   match @workload.calls.find_where(other => other.id == call.id) {
@@ -149,7 +175,7 @@ pub fn Project.save_call(edit self, call: Call) {
 
 pub fn Project.delete_call(edit self, id: CallId) {
   claim @workload.calls == (old @workload.calls).filter(call => call.id != id)
-  claim @has_layouts_of(old self)
+  claim @differs_only_in_calls(old self)
 
   @workload.calls.retain(call => call.id != id)
 }
@@ -206,7 +232,12 @@ pub fn Project.rename_layout(edit self, wanted: Str) {
 
 // The only layout can't be deleted.
 pub fn Project.delete_layout(edit self) {
-  claim old @layouts.size == 1 or @layouts == (old @layouts).without(old @current)
+  claim if old @layouts.size == 1 {
+    self == old self
+  } else {
+    @layouts == (old @layouts).without(old @current)
+  }
+
   claim @workload == old @workload
 
   if @layouts.size == 1 { return }

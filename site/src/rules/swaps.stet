@@ -107,6 +107,8 @@ pub fn best_swaps(
     saves_at_most(workload, layout, swap, result.first()?.saving else 0)
   }
 
+  claim every i in 1..result.size { result[i - 1].saving >= result[i].saving }
+
   work_per_swap = 1 + layout.placements.size + workload.calls.sum(call => call.steps.size)
   batch = work_between_pauses.ceil_div(work_per_swap)
   swaps = candidates(layout)

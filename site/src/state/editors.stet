@@ -33,7 +33,13 @@ var opened_with: Basis? = none
 
 fn basis() -> Basis {
   (layout, workload) = (workspace.layout, workspace.workload)
-  shared = Basis { layout_name: workspace.layout_name, frame: layout.frame, tabs: layout.tabs, costs: workload.costs }
+  shared = Basis {
+    layout_name: workspace.layout_name,
+    frame: layout.frame,
+    tabs: layout.tabs,
+    costs: workload.costs,
+  }
+
   some(:edit_block(id)) = @current else return shared
   Basis { ..shared, block: workload.blocks.get(id), block_tab: layout.tab_of(id) }
 }

@@ -6,7 +6,8 @@ import ../state/workspace
 import ./dialogs { FormDialog }
 
 pub view BlockForm(id: BlockId?, first_tab: TabId?) {
-  var block = id.map(known => workspace.block(known)) else Block { name: "", kind: :field, stamp: workspace.new_stamp() }
+  var block = id.map(known => workspace.block(known))
+    else Block { name: "", kind: :field, stamp: workspace.new_stamp() }
   var tab: TabId? = first_tab
 
   fn choose_kind(kind: Kind) {
