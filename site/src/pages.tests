@@ -5,6 +5,7 @@ import ./rules/blocks { Block }
 import ./rules/effort { Call }
 import ./rules/fixtures { rearranged, small_layout, small_workload }
 import ./rules/projects { Project, read_project }
+import ./rules/sample { sample_project }
 
 pub fn open_project(project: Project, browser: Str = "tab") -> BrowserTab {
   tab = open_blank_tab(browser: browser)
@@ -62,6 +63,8 @@ pub fn large_project() -> Project {
 }
 
 pub fn open_small() -> BrowserTab { open_project(small_project()) }
+
+pub fn open_sample() -> BrowserTab { open_project(sample_project()) }
 
 pub fn blocks_in(tab: BrowserTab, pane: Int) -> List<Text> {
   tab.texts(css("#pane-{pane} .block-name"))

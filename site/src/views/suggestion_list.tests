@@ -1,6 +1,7 @@
 import test_tabs { BrowserTab, becomes_true, css, wait }
 import ../pages {
-  blocks_in, effort_shown, large_project, open_project, open_small, saved_project, small_project,
+  blocks_in, click_each, effort_shown, large_project, open_project, open_sample, open_small,
+  saved_project, small_project,
 }
 import ../rules/effort { Costs }
 import ../rules/sample { sample_project }
@@ -76,7 +77,7 @@ test "nor does it offer anything from before a call became more common" {
 
 // A swap that helps with the divider where it's being held may not help where it's saved.
 test "dragging a divider stops the swapping" {
-  tab = open_project(sample_project())
+  tab = open_sample()
   tab.click("Keep swapping")
   tab.point_at("First column’s width", 3.0, 200.0)
   tab.pointer_down()
@@ -87,7 +88,7 @@ test "dragging a divider stops the swapping" {
 }
 
 test "picking up a block stops the swapping" {
-  tab = open_project(sample_project())
+  tab = open_sample()
   tab.click("Keep swapping")
   tab.press_in("Move Name", "space")
   saved = saved_project(tab)
@@ -97,7 +98,7 @@ test "picking up a block stops the swapping" {
 
 test "nothing is swapped once an edit of any kind has begun" {
   set_time_limit(240s)
-  tab = open_project(sample_project())
+  tab = open_sample()
   tab.click("Keep swapping")
   match each("Add a block", "Change the weights", "Record a call", "Move Name", "a drag") {
     "a drag" => {
@@ -111,4 +112,57 @@ test "nothing is swapped once an edit of any kind has begun" {
   saved = saved_project(tab)
   wait(1s)
   expect saved != sample_project() and saved_project(tab) == saved
+}
+
+fn first_offer(tab: BrowserTab) -> Text {
+  _ = becomes_true(10s, () => tab.count(css(".suggestion")) > 0)
+  "{tab.texts(css(".pair"))[0]}: {tab.texts(css(".saving"))[0]}"
+}
+
+// Expects that nothing is offered, and that the panel says only why.
+fn expect_held_back(tab: BrowserTab, missing: Str) {
+  wait(1s)
+  expect tab.count(css(".suggestion")) == 0 and not tab.is_visible("Keep swapping")
+  expect tab.texts(css("#suggestions p")) == [
+    "No swap is offered while a call is impossible, since a swap has to be tried on every call.",
+    "Missing from this layout: {missing}.",
+    "Put back what’s missing, or edit or delete the calls that need it.",
+  ]
+}
+
+test "no swap is offered until the block that calls need is back" {
+  tab = open_sample()
+  tab.click("Delete Call notes")
+  expect effort_shown(tab) == "1 min 12 s" and tab.is_visible("This leaves out 4 impossible calls.")
+  expect_held_back(tab, "Call notes")
+  tab.click("Undo")
+  expect first_offer(tab) == "Account ⇄ Security question: Saves 2 min 21 s a day"
+  expect effort_shown(tab) == "11 min 47 s" and tab.count(css(".suggestion")) == 4
+  expect tab.is_visible("Keep swapping")
+}
+
+test "each missing block is named once, even if no call is possible" {
+  tab = open_sample()
+  click_each(tab, ["Delete Wrap up", "Delete Email"])
+  expect_held_back(tab, "Email, Wrap up")
+}
+
+test "a deleted block that no call needs holds nothing back, and isn't named" {
+  tab = open_sample()
+  tab.click("Delete Marketing consent")
+  expect first_offer(tab) == "Account ⇄ Security question: Saves 2 min 4 s a day"
+  expect effort_shown(tab) == "11 min 25 s"
+  tab.click("Delete Call notes")
+  expect_held_back(tab, "Call notes")
+}
+
+test "a missing block holds back only its own layout, and only while a call needs it" {
+  tab = open_sample()
+  click_each(tab, ["Repairs", "Delete Book engineer"])
+  expect_held_back(tab, "Book engineer")
+  click_each(tab, ["Layout: Today’s screen", "Two long lists"])
+  expect first_offer(tab) == "Contact history ⇄ Book engineer: Saves 2 min 4 s a day"
+  click_each(tab, ["Layout: Two long lists", "Today’s screen", "Moving house", "Delete this call"])
+  expect first_offer(tab) == "Address ⇄ Security question: Saves 2 min 17 s a day"
+  expect effort_shown(tab) == "11 min 10 s"
 }
