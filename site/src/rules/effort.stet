@@ -16,6 +16,12 @@ pub fn Call.is_made_of(self, known: Blocks) -> Bool {
   not @steps.is_empty() and @steps.all(block => known.has(block))
 }
 
+pub spec fn takes_every_call(layout: Layout, calls: [Call]) -> Bool {
+  every call in calls {
+    every block in call.steps { layout.has(block) }
+  }
+}
+
 pub type Cost = Int where 0 <= it <= 10_000, "Enter a whole number from 0 to 10,000."
 
 // How many milliseconds each thing takes. The defaults are rough guesses, for the user to tune.

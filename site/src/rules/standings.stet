@@ -1,16 +1,9 @@
 // Compares a project's layouts.
-import ./effort { Outcome, Call, Score, Tally, best }
-import ./layouts { Layout }
+import ./effort { Outcome, Score, Tally, best, takes_every_call }
 import ./projects { Project }
 
 // Each layout's score, and the position of the best.
 pub data Standings { scores: List<Score>, winner: Size? }
-
-spec fn takes_every_call(layout: Layout, calls: [Call]) -> Bool {
-  every call in calls {
-    every block in call.steps { layout.has(block) }
-  }
-}
 
 pub fn Standings.of(project: Project) -> Standings {
   spec layouts = project.layouts

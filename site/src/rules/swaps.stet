@@ -1,5 +1,5 @@
 // Finds the swaps that would help, by trying each one and replaying every call.
-import ./effort { Effort, Score, Workload }
+import ./effort { Effort, Score, Workload, takes_every_call }
 import ./layouts { Layout, Swap, order_in_swap_is_ignored }
 
 // `score` is the layout's after the swap, and `saving` is how much less effort a day then takes.
@@ -101,6 +101,12 @@ pub fn best_swaps(
 ) -> List<Suggestion> {
   require layout.has_only(workload.blocks) and count > 0 and work_between_pauses > 0
   claim every offered in result { saves_as_stated(workload, layout, offered) }
+
+  // No call is left out of a saving, so none can be made slower unseen.
+  claim result.is_empty() or takes_every_call(layout, workload.calls)
+  claim every offered in result {
+    takes_every_call(layout.swapped(offered.swap), workload.calls)
+  }
 
   // If any swap at all would help, something is offered, and the first saves at least as much.
   claim every swap: Swap {

@@ -51,3 +51,19 @@ test "pauses don't change what a search offers" (changes: List<(SmallId, SmallTa
     expect best_swaps(workload, layout, 13, work_between_pauses: 11 * batch) == at_once
   }
 }
+
+test "a search offers nothing while a block that a call needs is deleted" (
+  changes: List<(SmallId, SmallTab)>,
+  deleted: List<SmallId>,
+) {
+  var layout = rearranged(changes)
+  for block in deleted { layout.delete(block) }
+
+  // History is the one block that no call needs.
+  offered = best_swaps(small_workload(), layout, 13)
+  if deleted.all(block => block == 2) {
+    expect offered == shortlist(helpful(small_workload(), layout, candidates(layout)), 13)
+  } else {
+    expect offered.is_empty()
+  }
+}

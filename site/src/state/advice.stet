@@ -24,6 +24,7 @@ pub live suggestions: List<Suggestion>? = match @last_search {
 tested claim every offered in @suggestions else [] {
   offered.score == workspace.workload.score(workspace.layout.swapped(offered.swap))
     and offered.saving == workspace.score.effort - offered.score.effort
+    and offered.score.impossible_calls() == 0
 }
 
 // The suggestion to mark on the desktop.
