@@ -10,11 +10,10 @@ It's written in Stet, whose pages are experimental. It has only been tried in Ch
 
 ## Questions for the owner
 
-1. **Should swaps be offered while a call is impossible?** They are, and they're judged on the other calls alone. Delete the sample's Call notes, and one that's offered costs 109 s a day more once that block is back in its place. The page could offer none until every call is possible, or count the steps that an impossible call still has.
-2. **Does the agents' desktop go back to its first tabs between calls?** The counts assume so. If it doesn't, they're too low: two of the sample's "Pay a bill" in a row take three tab changes, and are counted as two.
-3. **What are the real weights?** They can decide the winner. The sample's best layout changes if a tab change takes 0.1 s, though not at 0.3 s.
-4. **Should some blocks stay together?** A swap may put any block under any title. Blocks could be pinned.
-5. **Should each browser tab have its own open layout and Undo?** They share one layout, and any change in one of them, even opening a layout, clears Undo in the others. So does a reload, and a deleted layout or call is then gone.
+1. **Does the agents' desktop go back to its first tabs between calls?** The counts assume so. If it doesn't, they're too low: two of the sample's "Pay a bill" in a row take three tab changes, and are counted as two.
+2. **What are the real weights?** They can decide the winner. The sample's best layout changes if a tab change takes 0.1 s, though not at 0.3 s.
+3. **Should some blocks stay together?** A swap may put any block under any title. Blocks could be pinned.
+4. **Should each browser tab have its own open layout and Undo?** They share one layout, and any change in one of them, even opening a layout, clears Undo in the others. So does a reload, and a deleted layout or call is then gone.
 
 ## Using it
 
@@ -22,7 +21,7 @@ A first visit opens a sample help desk. The Project menu starts an empty one, or
 
 1. **Arrange.** Drag blocks between panes, or onto a tab's title. Drag the lines between panes to resize them, and use a pane's menu for its tabs. If you split a column or join its panes, tabs keep to their side. Deleted blocks wait on a shelf, and edits can be undone.
 2. **Record a call** by clicking its blocks in order, and say how many times a day it comes. Choose a call to see its route, or to watch it replayed.
-3. **Swap.** Take a suggestion, or let "Keep swapping" take the best until none helps or you begin an edit. That isn't always the best layout possible, and it knows nothing of which blocks belong together.
+3. **Swap.** Take a suggestion, or let "Keep swapping" take the best until none helps or you begin an edit. That isn't always the best layout possible, and it knows nothing of which blocks belong together. While a call is impossible on the open layout, no swap is offered or made, and the page names the blocks that are missing.
 4. **Compare and export.** "Try a copy" keeps the layout that you have, to compare with. A layout exports as a report, with its picture, its measurements and its effort, or as a CSV breakdown.
 
 ## Saving
@@ -54,11 +53,11 @@ The proofs cover the functions in site/src/rules, and stop where the page calls 
 | Rule | Proved | Only tested |
 |-|-|-|
 | Calls follow their blocks | Each step is replayed in the pane, on the tab and at the row where the layout now has its block. Rearranging a layout changes no call, and no other layout. A recording gets a new id, or that of the very call that it began from. | That a recording has the blocks that were clicked. |
-| A call that needs a deleted block is impossible | A call is impossible just when the layout lacks one of its blocks, and the count of such calls is exact. | Naming the missing blocks. |
+| A call that needs a deleted block is impossible | A call is impossible just when the layout lacks one of its blocks, and the count of such calls is exact. | Naming the blocks that one call is missing. |
 | Tab changes are exact | A step counts one just when its tab differs from the last one used in its pane, or else from that pane's leftmost. | |
 | Scrolling and pointer travel are as described above | Each step scrolls the fewest rows from where its tab was left. Its travel is by straight lines, each to the nearest pixel, and ends inside the block's pane. | Just where the dividers fall, and how wide a tab's title is. |
 | Effort is weighted | A call's counts are the sum of its steps'. The day's counts and effort are the sum of each possible call's, times how common it is, and the effort has all three counts at their weights. | Rounding it to show it, and the number of calls in a day. |
-| A swap is suggested only if it lowers the weighted effort | Replaying the possible calls after a suggested swap gives a lower effort, by just the saving that it states, and makes no call impossible. A search offers nothing only if no swap of two blocks or two tabs helps. No swap saves more than the first that's offered, and the rest are in order. | That none is left over from before an edit, and which ones follow the first. |
+| A swap is suggested only if replaying all the calls shows a lower weighted effort | A swap is suggested only if every call is possible, both before it and after. Replaying them after it gives a lower effort, by just the saving that it states. A search offers nothing only if a call is impossible, or no swap of two blocks or two tabs helps. No swap saves more than the first that's offered, and the rest are in order. The list of missing blocks has just those that a call needs and the layout lacks, once each. | That none is left over from before an edit, which ones follow the first, and that "Keep swapping" makes only those. |
 | The best layout can take every call | It has every block that a call needs, and no other such layout takes less effort. There's a best just when there are calls, and some layout can take them all. | That the first of a tie wins, and that the best is the one that's exported. |
 | An edit moves only what it names | A placed block lands on the chosen tab, in the chosen position. Swapped blocks or tabs trade places. Placing, swapping or deleting leaves the other blocks on their tabs and in order. Moving a tab or changing the set of panes loses no block, and splitting or joining a column moves no tab to the other side. Saving a block moves no other, and saving or deleting a call changes nothing else. | That a drag, a menu or a form asks for the right edit, that the project keeps it, that a pane is where its name says, and Undo. |
 | A layout is well formed | No block is in it twice, or on a tab or in a pane that has gone. The panes fill the desktop without overlapping. | |

@@ -95,6 +95,19 @@ pub fn Workload.missing_names(self, call: Call, layout: Layout) -> List<Text> {
   @blocks.filter((id, _) => call.steps.has(id) and not layout.has(id)).map((_, block) => block.name)
 }
 
+// The blocks that some call needs and the layout lacks.
+pub fn Workload.missing_blocks(self, layout: Layout) -> List<BlockId> {
+  claim every id: BlockId {
+    result.has(id)
+      == (@blocks.has(id) and not layout.has(id) and any call in @calls { call.steps.has(id) })
+  }
+
+  // None is listed twice, however many calls need it.
+  claim every i, later in result { not result[..i].has(later) }
+
+  @blocks.keys().filter(id => not layout.has(id) and @calls.any(call => call.steps.has(id)))
+}
+
 // What one call takes each time, or none if it's impossible.
 pub data Outcome { key call: CallId, per_day: PerDay, tally: Tally? }
 

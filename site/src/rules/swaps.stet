@@ -62,8 +62,8 @@ fn pairs<T>(items: [T], swap_of: fn(T, T) -> Swap) -> List<Swap> {
   swaps
 }
 
-// Returns those of `swaps` that lower the weighted effort.
-pub fn helpful(workload: Workload, layout: Layout, swaps: [Swap]) -> List<Suggestion> {
+// Returns those of `swaps` that lower the weighted effort of the possible calls.
+fn helpful(workload: Workload, layout: Layout, swaps: [Swap]) -> List<Suggestion> {
   require layout.has_only(workload.blocks)
   claim every found in result { saves_as_stated(workload, layout, found) }
 
@@ -108,12 +108,17 @@ pub fn best_swaps(
     takes_every_call(layout.swapped(offered.swap), workload.calls)
   }
 
-  // If any swap at all would help, something is offered, and the first saves at least as much.
-  claim every swap: Swap {
-    saves_at_most(workload, layout, swap, result.first()?.saving else 0)
+  // Once every call is possible, if any swap at all would help, something is offered, and the
+  // first saves at least as much.
+  claim if takes_every_call(layout, workload.calls) {
+    every swap: Swap {
+      saves_at_most(workload, layout, swap, result.first()?.saving else 0)
+    }
   }
 
   claim every i in 1..result.size { result[i - 1].saving >= result[i].saving }
+
+  if workload.score(layout).impossible_calls() > 0 { return [] }
 
   work_per_swap = 1 + layout.placements.size + workload.calls.sum(call => call.steps.size)
   batch = work_between_pauses.ceil_div(work_per_swap)

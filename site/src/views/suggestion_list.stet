@@ -25,6 +25,7 @@ pub view SuggestionList() {
       }
     </header>
     match advice.suggestions {
+      _ if workspace.score.impossible_calls() > 0 => <MissingBlocks/>
       none => <p class="note">"Trying every swap…"</p>
       some(_) if workspace.score.calls_a_day() == 0 => <p class="note">
         "There are no calls to replay."
@@ -40,6 +41,16 @@ pub view SuggestionList() {
       }
     }
   </section>
+}
+
+view MissingBlocks() {
+  names = workspace.workload.missing_blocks(workspace.layout).map(id => workspace.block(id).name)
+
+  <p class="note">
+    "No swap is offered while a call is impossible, since a swap has to be tried on every call."
+  </p>
+  <p class="alert warning">"Missing from this layout: {names.join(", ")}."</p>
+  <p class="note">"Put back what’s missing, or edit or delete the calls that need it."</p>
 }
 
 view SuggestionTile(suggestion: Suggestion) {

@@ -61,9 +61,11 @@ test "a long search offers nothing from before the edit" {
   set_time_limit(240s)
   tab = open_project(large_project())
   expect becomes_true(10s, () => tab.count(css(".suggestion")) == 4)
-  tab.click("Delete History")
+  click_each(tab, ["Panes", "One pane"])
   expect tab.is_visible("Trying every swap…") and tab.count(css(".suggestion")) == 0
   expect becomes_true(10s, () => tab.count(css(".suggestion")) == 4)
+  tab.click("Delete History")
+  expect tab.is_visible("Missing from this layout: History.") and tab.count(css(".suggestion")) == 0
 }
 
 test "nor does it offer anything from before a call became more common" {
