@@ -1,6 +1,11 @@
-import test_tabs { css, open_tab }
-import ../pages { blocks_in, click_each, open_small, save_elsewhere, small_project, tabs_in }
+import test_tabs { BrowserTab, css, open_tab }
+import ../pages {
+  blocks_in, click_each, open_sample, open_small, save_elsewhere, saved_project, small_project,
+  tabs_in,
+}
 import ../rules/blocks { Block }
+import ../rules/effort { Call }
+import ../rules/sample { sample_project }
 
 with test_tabs
 
@@ -102,4 +107,46 @@ test "a block's form closes just when the block, or where it can go, has changed
   tab.click("Edit History")
   save_elsewhere(tab, theirs)
   expect tab.is_visible("Done") == (change < 4)
+}
+
+// The window's corner is on the backdrop of any dialog.
+fn click_outside(tab: BrowserTab) {
+  box = tab.bounding_box(css("dialog"))
+  tab.point_at(css("dialog"), 5.0 - box.x, 5.0 - box.y)
+  tab.pointer_down()
+  tab.pointer_up()
+}
+
+test "a block's form outlasts a click outside it" {
+  tab = open_sample()
+  tab.click("Edit Name")
+  tab.type("Label", "Caller")
+  click_outside(tab)
+  expect tab.is_visible("Done") and tab.value("Label") == "Caller"
+  tab.click("Done")
+  expect blocks_in(tab, 0)[0] == "Caller"
+}
+
+test "a click outside the help closes it" {
+  tab = open_small()
+  tab.click("How it works")
+  expect tab.is_visible("What’s counted")
+  click_outside(tab)
+  expect not tab.is_visible("What’s counted")
+}
+
+test "a new block's form outlasts a refused save, and Done again saves it" {
+  tab = open_sample()
+  tab.click("Add a block")
+  tab.type("Label", "Refund script")
+  var theirs = sample_project()
+  theirs.save_call(Call { ..theirs.workload.calls[0], per_day: 50 })
+  save_elsewhere(tab, theirs, is_heard: false)
+  tab.click("Done")
+  expect tab.screen().contains("Another browser tab has changed the project")
+  expect saved_project(tab) == theirs
+  expect tab.is_visible("Done") and tab.value("Label") == "Refund script"
+  tab.click("Done")
+  expect saved_project(tab)?.workload.blocks.count((_, it) => it.name == "Refund script") == 1
+  expect tab.value("Times a day for Pay a bill") == "50" and not tab.is_visible("Done")
 }
