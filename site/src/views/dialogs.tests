@@ -4,7 +4,8 @@ import ../pages {
   tabs_in,
 }
 import ../rules/blocks { Block }
-import ../rules/effort { Call }
+import ../rules/effort { Call, Costs }
+import ../rules/projects { Project }
 import ../rules/sample { sample_project }
 
 with test_tabs
@@ -88,7 +89,7 @@ test "a half-filled form outlasts another browser tab's edit of something else" 
 }
 
 test "a block's form closes just when the block, or where it can go, has changed" {
-  set_time_limit(120s)
+  set_time_limit(360s)
   var theirs = small_project()
   change = each(0..9)
   match change {
@@ -105,8 +106,13 @@ test "a block's form closes just when the block, or where it can go, has changed
 
   tab = open_small()
   tab.click("Edit History")
-  save_elsewhere(tab, theirs)
-  expect tab.is_visible("Done") == (change < 4)
+  tab.type("Label", "Past calls")
+
+  // A change that's missed comes to light when Done is refused.
+  is_heard = each(true, false)
+  save_elsewhere(tab, theirs, is_heard: is_heard)
+  if not is_heard { tab.click("Done") }
+  expect tab.is_visible("Done") == (change < 4) and saved_project(tab) == theirs
 }
 
 // The window's corner is on the backdrop of any dialog.
@@ -149,4 +155,80 @@ test "a new block's form outlasts a refused save, and Done again saves it" {
   tab.click("Done")
   expect saved_project(tab)?.workload.blocks.count((_, it) => it.name == "Refund script") == 1
   expect tab.value("Times a day for Pay a bill") == "50" and not tab.is_visible("Done")
+}
+
+table Form      | clicks: Str                          | field: Str {
+  new_block     | "Add a block"                        | "Label"
+  edit_block    | "Edit Name"                          | "Label"
+  new_tab       | "Right pane’s menu/Add a tab…"       | "Title"
+  rename_tab    | "Right pane’s menu/Rename this tab…" | "Title"
+  rename_layout | "Layout: Small/Rename this layout…"  | "Title"
+  weights       | "Change the weights"                 | "A tab change"
+}
+
+fn fill_in(tab: BrowserTab, form: Form) {
+  click_each(tab, form.clicks.split('/').list())
+  tab.type(form.field, "77")
+}
+
+// What Done makes of a project, once that form has been filled in.
+fn with_form_saved(take project: Project, form: Form) -> Project {
+  match form {
+    :new_block => project.save_block(none, Block { name: "77", kind: :field }, 1)
+    :edit_block => project.save_block(1, Block { name: "77", kind: :field }, 1)
+    :new_tab => project.arrange(it => _ = it.add_tab("77", 1))
+    :rename_tab => project.arrange(it => it.rename_tab(3, "77"))
+    :rename_layout => project.rename_layout("77")
+    :weights => project.set_costs(Costs { tab_change: 77 })
+  }
+
+  project
+}
+
+test "every form keeps what's typed until it's saved, and then goes on top of the newest project" {
+  set_time_limit(360s)
+  form = Form.all[each(0..Form.all.size)]
+  tab = open_small()
+  fill_in(tab, form)
+  click_outside(tab)
+  expect tab.is_visible("Done") and saved_project(tab) == small_project()
+
+  var theirs = small_project()
+  for call in [1, 2] {
+    theirs.delete_call(call)
+    save_elsewhere(tab, theirs, is_heard: false)
+    tab.click("Done")
+    expect tab.value(form.field) == "77" and saved_project(tab) == theirs
+  }
+
+  tab.click("Done")
+  var saved = saved_project(tab) else panic("it was saved")
+  saved.stamp_blocks(0)
+  expect saved == with_form_saved(theirs, form) and not tab.is_visible("Done")
+}
+
+test "after a click outside a form, Undo's keys do nothing, and Cancel or Escape closes it" {
+  set_time_limit(120s)
+  tab = open_small()
+  tab.click("Delete this call")
+  before = saved_project(tab)
+  fill_in(tab, :edit_block)
+  click_outside(tab)
+  tab.press("ctrl+z")
+  expect tab.is_visible("Done")
+  if each(true, false) { tab.click("Cancel") } else { tab.press("escape") }
+  expect not tab.is_visible("Done") and saved_project(tab) == before
+}
+
+test "a new tab that's refused opens no other in its place" {
+  tab = open_small()
+  click_each(tab, ["Actions", "Right pane’s menu", "Move it to the left pane", "Main"])
+  fill_in(tab, :new_tab)
+  save_elsewhere(
+    tab,
+    with_form_saved(saved_project(tab) else panic("saved"), :edit_block),
+    is_heard: false,
+  )
+  tab.click("Done")
+  expect blocks_in(tab, 0) == ["77", "History", "Notes"]
 }
