@@ -1,6 +1,7 @@
 // The dialog that adds a block, or changes one.
 import ../rules/blocks { Block, BlockId, Kind, max_block_rows }
 import ../rules/layouts { TabId }
+import ../state/editors
 import ../state/stage
 import ../state/workspace
 import ./dialogs { FormDialog }
@@ -17,7 +18,8 @@ pub view BlockForm(id: BlockId?, first_tab: TabId?) {
 
   fn save() {
     (edited, chosen_tab) = (Block { ..@block, name: @block.name.trim() }, @tab)
-    workspace.change(it => it.save_block(id, edited, chosen_tab))
+    if not workspace.change(it => it.save_block(id, edited, chosen_tab)) { return }
+    editors.close()
     if chosen_tab is some(shown) { stage.show_tab(shown) }
   }
 

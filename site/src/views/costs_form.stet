@@ -1,4 +1,5 @@
 // The dialog that says how long each kind of effort takes.
+import ../state/editors
 import ../state/workspace
 import ./dialogs { FormDialog }
 
@@ -7,7 +8,7 @@ pub view CostsForm() {
 
   fn save() {
     chosen = copy @costs
-    workspace.change(it => it.set_costs(chosen))
+    if workspace.change(it => it.set_costs(chosen)) { editors.close() }
   }
 
   <FormDialog title="How effort is weighed" on.save={save()}>

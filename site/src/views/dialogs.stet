@@ -18,30 +18,28 @@ pub view Dialogs() {
     :rename_layout => <NameForm
       title="Rename layout"
       first_name={workspace.layout_name}
-      on.save={workspace.change(it => it.rename_layout(value))}
+      on.save={if workspace.change(it => it.rename_layout(value)) { editors.close() }}
     />
     :new_tab(pane) => <NameForm title="New tab" on.save={add_tab(value, pane)}/>
     :rename_tab(tab) => <NameForm
       title="Rename tab"
       first_name={tab.name}
-      on.save={workspace.change_layout(it => it.rename_tab(tab.id, value))}
+      on.save={if workspace.change_layout(it => it.rename_tab(tab.id, value)) { editors.close() }}
     />
   }
 }
 
 fn add_tab(name: Str, pane: Size) {
-  workspace.change_layout(it => _ = it.add_tab(name, pane))
+  if not workspace.change_layout(it => _ = it.add_tab(name, pane)) { return }
+  editors.close()
   if workspace.layout.tabs.last() is some(added) { stage.show_tab(added.id) }
 }
 
+// A save can be refused, so it's for `on.save` to close the dialog once one has gone through.
 pub view FormDialog(title: Str, can_save: Bool = true, children: view(), on.save) {
-  fn save() {
-    on.save()
-    editors.close()
-  }
-
-  <dialog.Dialog aria-label={title} on.close={editors.close()}>
-    <form on.submit={save()}>
+  // Unlike a Dialog, this ignores a click outside.
+  <dialog.AlertDialog role="dialog" aria-label={title} on.close={editors.close()}>
+    <form on.submit={on.save()}>
       <h2>{title}</h2>
       children()
       <footer>
@@ -49,7 +47,7 @@ pub view FormDialog(title: Str, can_save: Bool = true, children: view(), on.save
         <button class="primary" disabled={not can_save}>"Done"</button>
       </footer>
     </form>
-  </dialog.Dialog>
+  </dialog.AlertDialog>
 }
 
 view NameForm(title: Str, first_name: Str = "", on.save: Text) {
