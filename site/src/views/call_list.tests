@@ -1,5 +1,8 @@
-import test_tabs
-import ../pages { effort_shown, open_sample, save_elsewhere, saved_project }
+import test_tabs { BrowserTab }
+import ../pages {
+  click_each, effort_shown, open_sample, open_small, save_elsewhere, saved_project, small_project,
+}
+import ../rules/effort { Call }
 import ../rules/sample { sample_project }
 
 with test_tabs
@@ -25,4 +28,90 @@ test "a count outlasts a refused save, and Enter again saves it" {
   expect saved_project(tab) == theirs and tab.value("Times a day for Pay a bill") == "60"
   tab.press("enter")
   expect saved_project(tab)?.workload.calls.map(call => Int(call.per_day)) == [60, 31, 14, 9]
+}
+
+const field = "Times a day for Check"
+
+// What can follow the typing. "Check" is the first call, and comes 100 times a day.
+type Sequel =
+  | nothing
+  | enter
+  | leave
+  | type_old_number
+  | changed_elsewhere
+  | refused_enter
+  | refused_leave
+  | refused_then_leave
+  | refused_in_other_section
+
+fn follow_with(tab: BrowserTab, sequel: Sequel) {
+  var theirs = small_project()
+  theirs.save_call(Call { ..theirs.workload.calls[0], per_day: 50 })
+  if sequel.name.starts_with("refused") { save_elsewhere(tab, theirs, is_heard: false) }
+  match sequel {
+    :nothing => {}
+    :enter | :refused_enter => tab.press("enter")
+    :leave | :refused_leave => tab.press("tab")
+    :type_old_number => tab.type(field, "100")
+    :changed_elsewhere => save_elsewhere(tab, theirs)
+    :refused_then_leave => {
+      tab.press("enter")
+      tab.press("tab")
+    }
+    :refused_in_other_section => click_each(tab, ["Compare and export", "Arrange"])
+  }
+}
+
+// Returns the number that's saved.
+fn expect_asked_if_unsaved(tab: BrowserTab) -> Int? {
+  shown = tab.value(field)
+  tab.reload()
+  expect tab.browser_messages().has("Leave site?") == (tab.value(field) != shown)
+  tab.value(field).to_int()
+}
+
+test "a typed count stays in its field, and the browser asks just while that isn't saved" {
+  set_time_limit(360s)
+  sequel = Sequel.all[each(0..Sequel.all.size)]
+  tab = open_small()
+  tab.type(field, "60")
+  follow_with(tab, sequel)
+  expect tab.value(field) == if sequel == :type_old_number { "100" } else { "60" }
+  expect expect_asked_if_unsaved(tab) == match sequel {
+    :enter | :leave | :refused_then_leave => 60
+    :nothing | :type_old_number => 100
+    else => 50
+  }
+}
+
+test "the browser asks about text that isn't a count too, until it's turned down" {
+  set_time_limit(360s)
+  (text, sequel) = (each("", "0", "lots"), each(Sequel.nothing, Sequel.enter, Sequel.leave))
+  tab = open_small()
+  tab.type(field, text)
+  follow_with(tab, sequel)
+  expect tab.value(field) == if sequel == :leave { "100" } else { text }
+  expect expect_asked_if_unsaved(tab) == 100
+}
+
+test "a count that's saved follows Undo and other browser tabs" {
+  tab = open_small()
+  tab.type(field, "60")
+  tab.click("Hide the route")
+  tab.click("Undo")
+  expect tab.value(field) == "100"
+  tab.focus(field)
+  follow_with(tab, :changed_elsewhere)
+  tab.press("tab")
+  expect expect_asked_if_unsaved(tab) == 50
+}
+
+test "a count goes with its call, and isn't given to the next that has its id" {
+  tab = open_small()
+  tab.type(field, "60")
+  var theirs = small_project()
+  theirs.delete_call(1)
+  save_elsewhere(tab, theirs)
+  save_elsewhere(tab, small_project())
+  expect tab.value(field) == "100" and expect_asked_if_unsaved(tab) == 100
 }
