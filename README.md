@@ -26,13 +26,13 @@ A first visit opens a sample help desk. The Project menu starts an empty one, or
 
 ## Saving
 
-Each edit is saved at once, where it outlasts a crash of the browser. The browser asks before you leave a recording, an open form, or edits that it had no room for. If a saved project can't be read, the page shows the sample, and the Project menu can save the unreadable one to a file.
+Each edit is saved at once, where it outlasts a crash of the browser. The browser asks before you leave a recording, an open form, a "times a day" that's typed but not saved, or edits that it had no room for. If a saved project can't be read, the page shows the sample, and the Project menu can save the unreadable one to a file.
 
 A click outside a form does nothing. Cancel or Escape closes it.
 
 With several browser tabs:
 
-- One that has missed a save, as a frozen tab can, refuses its next edit, says so and catches up. A recording or a form keeps all that was entered, and saving it again puts it on top of the newer project.
+- One that has missed a save, as a frozen tab can, refuses its next edit, says so and catches up. A recording or a form keeps all that was entered, and saving it again puts it on top of the newer project. So does a "times a day", which is outlined until Enter, or leaving its field again, saves it.
 - A recording leaves out the steps whose blocks have been discarded, or replaced along with the project, and says so.
 - If a call changes while you're editing it, yours is saved as a new call.
 - A form closes if its block, the layout's name, tabs or panes, or the weights change.

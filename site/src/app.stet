@@ -7,6 +7,7 @@ import widgets/toasts
 import widgets/tooltips
 import ./state/editors
 import ./state/moving
+import ./state/per_day
 import ./state/playback
 import ./state/recorder
 import ./state/workspace
@@ -42,7 +43,7 @@ fn arrange(layout: Size) {
 }
 
 task guard_unsaved_work {
-  run while recorder.is_recording or editors.is_form_open or workspace.is_unsaved
+  run while recorder.is_recording or editors.is_form_open or per_day.is_unsaved or workspace.is_unsaved
 
   await router.ask_before_leaving("Leave without saving?")
 }

@@ -13,6 +13,8 @@
   text-align: end;
 }
 
+.per-day input.unsaved:not(:focus) { border-color: var(--warning); box-shadow: 0 0 0 1px var(--warning); }
+
 /* The name's button covers the whole tile. */
 .call-name { position: static; font-weight: 600; text-align: start; white-space: normal; }
 .call-name::after { content: ""; position: absolute; inset: 0; cursor: pointer; }

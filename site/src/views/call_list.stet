@@ -1,6 +1,7 @@
 // The recorded calls, with what each takes on the current layout.
-import ../rules/effort { Call, Effort, Tally }
+import ../rules/effort { Call, Effort, PerDay, Tally }
 import ../rules/wording { time_text }
+import ../state/per_day
 import ../state/playback
 import ../state/recorder
 import ../state/workspace
@@ -46,15 +47,7 @@ view CallTile(call: Call, tally: Tally?, longest: Effort) {
       >
         {call.name}
       </button>
-      <label class="per-day note">
-        <input
-          inputmode="numeric"
-          aria-label="Times a day for {call.name}"
-          value={call.per_day}
-          on.change={workspace.change(it => it.save_call(Call { ..call, per_day: value }))}
-        />
-        "a day"
-      </label>
+      <PerDayField call={call}/>
     </div>
     if tally is some(counted) {
       <EffortBar tally={counted} full={longest}/>
@@ -69,4 +62,29 @@ view CallTile(call: Call, tally: Tally?, longest: Effort) {
       </p>
     }
   </li>
+}
+
+view PerDayField(call: Call) {
+  // Only a field that's tied to a var reports text that isn't a count.
+  var typed: PerDay? = per_day.shown(call)
+
+  task follow_saved_count {
+    restart on per_day.shown(call)
+
+    @typed = per_day.shown(call)
+  }
+
+  // These stand in for on.change, which doesn't come a second time after a refused save.
+  <label class="per-day note">
+    <input
+      inputmode="numeric"
+      aria-label="Times a day for {call.name}"
+      class.unsaved={per_day.is_edited(call)}
+      value={edit @typed}
+      on.input={per_day.note(call, @typed)}
+      on.keydown={if event.key == "Enter" { per_day.save(call) }}
+      on.blur={per_day.leave(call)}
+    />
+    "a day"
+  </label>
 }

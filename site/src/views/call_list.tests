@@ -91,6 +91,7 @@ test "the browser asks about text that isn't a count too, until it's turned down
   tab.type(field, text)
   follow_with(tab, sequel)
   expect tab.value(field) == if sequel == :leave { "100" } else { text }
+  expect tab.screen().contains("{field}: Enter a whole number") == (sequel == :leave)
   expect expect_asked_if_unsaved(tab) == 100
 }
 
