@@ -1,6 +1,8 @@
 import json
-import test_tabs { css, open_blank_tab, wait }
-import ../pages { click_each, open_small, save_elsewhere, saved_project, three_layouts }
+import test_tabs { css, open_blank_tab, open_tab, wait }
+import ../pages {
+  click_each, open_sample, open_small, save_elsewhere, saved_project, three_layouts,
+}
 
 with test_tabs
 
@@ -72,4 +74,20 @@ test "if what an earlier version saved can't be read, the page says so and keeps
   click_each(tab, ["Try a copy", "Project", "Save the unreadable project"])
   expect tab.downloads()[0].text() == "nonsense"
   expect not tab.is_visible("The Project menu can save yours to a file.")
+}
+
+test "Undo outlasts opening a layout in another browser tab, but not an edit there" {
+  set_time_limit(120s)
+  (first, second) = (open_sample(), open_tab("/"))
+  first.click("Delete this call")
+  click_each(second, ["Layout: Today’s screen", "Two long lists"])
+  expect first.texts(css("#layout-name")) == ["Two long lists"] and first.is_enabled("Undo")
+  first.click("Undo")
+  expect first.count(css(".call")) == 5 and second.count(css(".call")) == 5
+
+  first.click("Delete this call")
+  expect first.is_enabled("Undo") and second.count(css(".call")) == 4
+  second.type("Times a day for Moving house", "6")
+  second.press("enter")
+  expect first.is_disabled("Undo")
 }
