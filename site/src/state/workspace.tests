@@ -1,8 +1,10 @@
 import json
-import test_tabs { css, open_blank_tab, open_tab, wait }
+import random
+import test_tabs { BrowserTab, css, open_blank_tab, open_tab, wait }
 import ../pages {
-  click_each, open_sample, open_small, save_elsewhere, saved_project, three_layouts,
+  click_each, open_project, open_sample, open_small, save_elsewhere, saved_project, three_layouts,
 }
+import ../rules/effort { Call, PerDay }
 
 with test_tabs
 
@@ -90,4 +92,92 @@ test "Undo outlasts opening a layout in another browser tab, but not an edit the
   second.type("Times a day for Moving house", "6")
   second.press("enter")
   expect first.is_disabled("Undo")
+}
+
+type Step = edit_here | open_here | undo | redo | edit_elsewhere | open_elsewhere
+
+// What one browser tab should do beside another. `has_missed_edit` is about the other's edits.
+data Model {
+  saved: Project,
+  shown: Project,
+  past: List<Project> = [],
+  future: List<Project> = [],
+  has_missed_edit: Bool = false,
+}
+
+fn Model.catch_up(edit self) {
+  if @has_missed_edit { (@past, @future) = ([], []) }
+  (@shown, @has_missed_edit) = (copy @saved, false)
+}
+
+fn with_count(take project: Project, per_day: PerDay) -> Project {
+  project.save_call(Call { ..project.workload.calls[0], per_day })
+  project
+}
+
+fn with_next_layout(take project: Project) -> Project {
+  project.open_layout((project.current + 1) % project.layouts.size)
+  project
+}
+
+fn Model.step_elsewhere(edit self, tab: BrowserTab, saved: Project, is_heard: Bool) {
+  @saved = saved
+  save_elsewhere(tab, saved, is_heard: is_heard)
+  if is_heard { @catch_up() }
+}
+
+// A browser tab that's behind refuses the step, and only catches up.
+fn Model.step_here(edit self, tab: BrowserTab, step: Step) {
+  var next = copy @shown
+  match step {
+    :undo if not @past.is_empty() => tab.click("Undo")
+    :redo if not @future.is_empty() => tab.click("Redo")
+    :open_here => {
+      next = with_next_layout(next)
+      click_each(tab, [
+        "Layout: {@shown.layouts[@shown.current].name}",
+        next.layouts[next.current].name,
+      ])
+    }
+    :edit_here => {
+      next.set_desktop(if next.workload.desktop == :vga { :hd } else { :vga })
+      click_each(tab, ["Desktop size", next.workload.desktop.label()])
+    }
+    else => return
+  }
+
+  if @shown != @saved { return @catch_up() }
+  match step {
+    :undo => (next, @future) = (@past.remove(@past.size - 1), @future + [@shown])
+    :redo => (next, @past) = (@future.remove(@future.size - 1), @past + [@shown])
+    :edit_here => (@past, @future) = (@past + [@shown], [])
+    else => {}
+  }
+
+  (@saved, @shown) = (next, next)
+}
+
+test "Undo and Redo outlast any opening of layouts, and never erase another browser tab's edit" {
+  set_time_limit(480s)
+  var rng = random.new(each(1, 2, 3))
+  var model = Model { saved: three_layouts(), shown: three_layouts() }
+  tab = open_project(model.saved)
+
+  // Edits elsewhere are the rarest, so that the history has time to grow.
+  steps: List<Step> = Step.all + [:edit_here, :undo, :undo, :redo, :open_elsewhere, :open_elsewhere]
+  for number in 1..=70 {
+    is_heard = rng.below(2) == 0
+    match steps[rng.below(steps.size)] {
+      :edit_elsewhere => {
+        model.has_missed_edit = true
+        model.step_elsewhere(tab, with_count(model.saved, number), is_heard)
+      }
+      :open_elsewhere => model.step_elsewhere(tab, with_next_layout(model.saved), is_heard)
+      step => model.step_here(tab, step)
+    }
+
+    expect saved_project(tab) == model.saved
+    expect tab.is_disabled("Undo") == model.past.is_empty()
+    expect tab.is_disabled("Redo") == model.future.is_empty()
+  }
 }
