@@ -13,7 +13,6 @@ It's written in Stet, whose pages are experimental. It has only been tried in Ch
 1. **Does the agents' desktop go back to its first tabs between calls?** The counts assume so. If it doesn't, they're too low: two of the sample's "Pay a bill" in a row take three tab changes, and are counted as two.
 2. **What are the real weights?** They can decide the winner. The sample's best layout changes if a tab change takes 0.1 s, though not at 0.3 s.
 3. **Should some blocks stay together?** A swap may put any block under any title. Blocks could be pinned.
-4. **Should each browser tab have its own open layout and Undo?** They share one layout, and any change in one of them, even opening a layout, clears Undo in the others. So does a reload, and a deleted layout or call is then gone.
 
 ## Using it
 
@@ -32,6 +31,7 @@ A click outside a form does nothing. Cancel or Escape closes it.
 
 With several browser tabs:
 
+- They share one open layout. Opening another, in any of them, leaves Undo and Redo working in all of them. Any other change in one clears Undo and Redo in the rest.
 - One that has missed a save, as a frozen tab can, refuses its next edit, says so and catches up. A recording or a form keeps all that was entered, and saving it again puts it on top of the newer project. So does a "times a day", which is outlined until Enter, or leaving its field again, saves it.
 - A recording leaves out the steps whose blocks have been discarded, or replaced along with the project, and says so.
 - If a call changes while you're editing it, yours is saved as a new call.

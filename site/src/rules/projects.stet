@@ -180,9 +180,17 @@ pub fn Project.delete_call(edit self, id: CallId) {
   @workload.calls.retain(call => call.id != id)
 }
 
+// Whether two projects are the same, apart from which layout is open.
+pub fn Project.has_same_work(self, other: Project) -> Bool {
+  claim result == (@current < other.layouts.size and self == Project { ..other, current: @current })
+
+  @workload == other.workload and @layouts == other.layouts
+}
+
 pub fn Project.open_layout(edit self, at: Size) {
   require at < @layouts.size
   claim @current == at and @layouts == old @layouts and @workload == old @workload
+  claim @has_same_work(old self)
 
   @current = at
 }

@@ -59,3 +59,18 @@ test "a file that has the largest id can still get a new block, call and tab" {
   project.arrange(it => _ = it.add_tab("New", 0))
   expect project.layouts[0].layout.tabs.map(tab => tab.id) == [largest, 1, 2]
 }
+
+test "opening a layout leaves the work the same, and no edit does" {
+  var project = sample_project()
+  project.open_layout(1)
+  expect project.has_same_work(sample_project())
+  match each(0..5) {
+    0 => project.delete_call(1)
+    1 => project.set_desktop(:hd)
+    2 => project.arrange(it => it.delete(1))
+    3 => project.rename_layout("Lists")
+    else => project.delete_layout()
+  }
+
+  expect not project.has_same_work(sample_project())
+}

@@ -13,6 +13,9 @@ import ../rules/screens { Screen }
 
 var history = undo.History<Project>.new(max_steps: 200)
 
+// What this browser tab last saved, which is where its history leads.
+var last_saved: Project? = none
+
 // What the layout scored before the latest change, if that rearranged it.
 pub var earlier_score: Score? = none
 
@@ -34,7 +37,7 @@ live store = storage.slot(
   @inherited else sample_project(),
   from_text: read_project,
   area: :unsent,
-  on.outside_change: forget_history(),
+  on.outside_change: catch_up(),
 )
 
 pub live project = @store.value
@@ -74,11 +77,13 @@ pub fn block(id: BlockId) -> Block { @workload.block(id) }
 // Saves a change as a step for Undo, or with `joins_last`, as more of the step before. Returns
 // false if `save` refuses it.
 pub fn change(make_change: fn(edit Project), joins_last: Bool = false) -> ignorable Bool {
-  var changed = copy @project
+  before = copy @project
+  var changed = copy before
   make_change(edit changed)
-  if changed == @project { return true }
-  if not joins_last { @history.record(@project) }
-  save(changed)
+  if changed == before { return true }
+  if not save(changed) { return false }
+  if not joins_last { @history.record(before) }
+  true
 }
 
 pub fn change_layout(make_change: fn(edit Layout), joins_last: Bool = false) -> ignorable Bool {
@@ -114,14 +119,15 @@ pub fn keep_splits() {
   change_layout(it => it.set_splits(splits))
 }
 
+// If the save is refused, the step goes back, to be tried again.
 pub fn undo_change() {
   var earlier = copy @project
-  if @history.undo(edit earlier) { save(earlier) }
+  if @history.undo(edit earlier) and not save(earlier) { @history.redo(edit earlier) }
 }
 
 pub fn redo_change() {
   var later = copy @project
-  if @history.redo(edit later) { save(later) }
+  if @history.redo(edit later) and not save(later) { @history.undo(edit later) }
 }
 
 // A frozen browser tab misses what the others save. An edit names things as the page showed them,
@@ -134,9 +140,10 @@ fn save(changed: Project) -> ignorable Bool {
     true
   })
 
-  (@earlier_score, @trial_splits) = (none, none)
-  if not is_up_to_date {
-    forget_history()
+  if is_up_to_date {
+    (@last_saved, @earlier_score, @trial_splits) = (changed, none, none)
+  } else {
+    catch_up()
     toasts.show(
       "Another browser tab has changed the project. Please try that again.",
       kind: :warning,
@@ -146,8 +153,8 @@ fn save(changed: Project) -> ignorable Bool {
   is_up_to_date
 }
 
-// Undo mustn't erase what was done in another browser tab.
-fn forget_history() {
-  @history.clear()
+// Undo mustn't erase an edit from another browser tab. Opening a layout there isn't one.
+fn catch_up() {
+  if @last_saved is some(own) and not own.has_same_work(@project) { @history.clear() }
   (@earlier_score, @trial_splits) = (none, none)
 }
