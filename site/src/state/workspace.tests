@@ -181,3 +181,19 @@ test "Undo and Redo outlast any opening of layouts, and never erase another brow
     expect tab.is_disabled("Redo") == model.future.is_empty()
   }
 }
+
+test "a step that's refused for a missed opening of a layout leaves both Undo and Redo as they were" {
+  set_time_limit(120s)
+  var model = Model { saved: three_layouts(), shown: three_layouts() }
+  tab = open_project(model.saved)
+  for step in [Step.edit_here, :edit_here, :undo] { model.step_here(tab, step) }
+  model.step_elsewhere(tab, with_next_layout(model.saved), false)
+  model.step_here(tab, each(Step.undo, Step.redo, Step.edit_here, Step.open_here))
+  expect tab.screen().contains("Another browser tab has changed the project")
+  for step in [Step.redo, :undo, :undo] {
+    model.step_here(tab, step)
+    expect saved_project(tab) == model.saved
+  }
+
+  expect model.saved == three_layouts() and tab.is_disabled("Undo")
+}
