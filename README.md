@@ -8,44 +8,36 @@ It's written in Stet, whose pages are experimental. It has only been tried in Ch
     stet prove
     stet test           # needs Chromium
 
-## Questions for the owner
-
-1. **Does the agents' desktop go back to its first tabs between calls?** The counts assume so. If it doesn't, they're too low: two of the sample's "Pay a bill" in a row take three tab changes, and are counted as two.
-2. **What are the real weights?** They can decide the winner. The sample's best layout changes if a tab change takes 0.1 s, though not at 0.3 s.
-3. **Should some blocks stay together?** A swap may put any block under any title. Blocks could be pinned.
-
 ## Using it
 
 A first visit opens a sample help desk. The Project menu starts an empty one, or saves yours to a file.
 
 1. **Arrange.** Drag blocks between panes, or onto a tab's title. Drag the lines between panes to resize them, and use a pane's menu for its tabs. If you split a column or join its panes, tabs keep to their side. Deleted blocks wait on a shelf, and edits can be undone.
 2. **Record a call** by clicking its blocks in order, and say how many times a day it comes. Choose a call to see its route, or to watch it replayed.
-3. **Swap.** Take a suggestion, or let "Keep swapping" take the best until none helps or you begin an edit. That isn't always the best layout possible, and it knows nothing of which blocks belong together. While a call is impossible on the open layout, no swap is offered or made, and the page names the blocks that are missing.
+3. **Swap.** Take a suggestion, or let "Keep swapping" take the best until none helps or you begin an edit. That isn't always the best layout possible. A swap takes no account of a tab's title, or of which blocks belong together. While a call is impossible on the open layout, no swap is offered or made, and the page names the blocks that are missing.
 4. **Compare and export.** "Try a copy" keeps the layout that you have, to compare with. A layout exports as a report, with its picture, its measurements and its effort, or as a CSV breakdown.
 
 ## Saving
 
 Each edit is saved at once, where it outlasts a crash of the browser. The browser asks before you leave a recording, an open form, a "times a day" that's typed but not saved, or edits that it had no room for. If a saved project can't be read, the page shows the sample, and the Project menu can save the unreadable one to a file.
 
-A click outside a form does nothing. Cancel or Escape closes it.
+A click outside a form does nothing. Cancel or Escape closes it. A reload clears Undo, and a deleted layout or call is then gone.
 
 With several browser tabs:
 
 - They share one open layout. Opening another, in any of them, leaves Undo and Redo working in all of them. Any other change in one clears Undo and Redo in the rest.
-- One that has missed a save, as a frozen tab can, refuses its next edit, says so and catches up. A recording or a form keeps all that was entered, and saving it again puts it on top of the newer project. So does a "times a day", which is outlined until Enter, or leaving its field again, saves it.
+- One that has missed a save, as a frozen tab can, refuses its next edit, Undo or Redo, says so and catches up. A recording or a form keeps all that was entered, and saving it again puts it on top of the newer project. A "times a day" stays in its field too, outlined, until you go back to it and press Enter or leave it.
 - A recording leaves out the steps whose blocks have been discarded, or replaced along with the project, and says so.
 - If a call changes while you're editing it, yours is saved as a new call.
-- A form closes if its block, the layout's name, tabs or panes, or the weights change.
+- A form closes if its block, the layout's name, tabs or panes, or the weights change, or if another layout is opened.
 
 ## What's counted
 
-The brief leaves these open, so they're this page's choices.
-
-- A call begins with each pane at the top of its first tab, and the pointer in the middle of the desktop. Getting back there between calls is free.
+- A call begins with each pane at the top of its first tab, and the pointer in the middle of the desktop. Getting back there between calls is free, so the counts are too low for a desktop that doesn't reset itself.
 - A step takes a **tab change** if its block isn't on the tab that its pane has open.
 - **Scrolling** is the fewest 40-pixel rows that show the whole block, or its top if it's taller than the pane. A tab stays where it was scrolled to.
 - **Pointer travel** is a straight line to the middle of what shows of the block, by way of its tab if that's shut.
-- **Effort** turns those three into time, and multiplies each call by how common it is. The weights begin at 1.2 s a tab change, 0.2 s a row and 1.5 s for 1,000 pixels. They're guesses, and can be changed.
+- **Effort** turns those three into time, and multiplies each call by how common it is. The weights begin at 1.2 s a tab change, 0.2 s a row and 1.5 s for 1,000 pixels. They're guesses that you can change, and they can decide which layout is best.
 - Blocks, calls, weights and the desktop's size are shared by all layouts. Deleting a block takes it out of just one layout. Impossible calls are left out of that layout's totals, with a warning.
 
 ## The rules, and how they're checked
@@ -61,7 +53,9 @@ The proofs cover the functions in site/src/rules, and stop where the page calls 
 | Effort is weighted | A call's counts are the sum of its steps'. The day's counts and effort are the sum of each possible call's, times how common it is, and the effort has all three counts at their weights. | Rounding it to show it, and the number of calls in a day. |
 | A swap is suggested only if replaying all the calls shows a lower weighted effort | A swap is suggested only if every call is possible, both before it and after. Replaying them after it gives a lower effort, by just the saving that it states. A search offers nothing only if a call is impossible, or no swap of two blocks or two tabs helps. No swap saves more than the first that's offered, and the rest are in order. The list of missing blocks has just those that a call needs and the layout lacks, once each. | That none is left over from before an edit, which ones follow the first, and that "Keep swapping" makes only those. |
 | The best layout can take every call | It has every block that a call needs, and no other such layout takes less effort. There's a best just when there are calls, and some layout can take them all. | That the first of a tie wins, and that the best is the one that's exported. |
-| An edit moves only what it names | A placed block lands on the chosen tab, in the chosen position. Swapped blocks or tabs trade places. Placing, swapping or deleting leaves the other blocks on their tabs and in order. Moving a tab or changing the set of panes loses no block, and splitting or joining a column moves no tab to the other side. Saving a block moves no other, and saving or deleting a call changes nothing else. | That a drag, a menu or a form asks for the right edit, that the project keeps it, that a pane is where its name says, and Undo. |
+| An edit moves only what it names | A placed block lands on the chosen tab, in the chosen position. Swapped blocks or tabs trade places. Placing, swapping or deleting leaves the other blocks on their tabs and in order. Moving a tab or changing the set of panes loses no block, and splitting or joining a column moves no tab to the other side. Saving a block moves no other, and saving or deleting a call changes nothing else. | That a drag, a menu or a form asks for the right edit, that the project keeps it, and that a pane is where its name says. |
+| Undo never erases an edit from another browser tab | The comparison that decides whether Undo is kept notices any difference between two projects, apart from which layout is open. | That the page makes that comparison, and what Undo and Redo do. They're compared with a model, with saves that are heard and missed. |
+| A click outside a form, a refused save or a reload never silently loses typing, unless the form closes because what it's about has changed | | All of it. |
 | A layout is well formed | No block is in it twice, or on a tab or in a pane that has gone. The panes fill the desktop without overlapping. | |
 | A project is consistent | After every edit, its layouts and calls name only known blocks, each call has a step and an id of its own, and its current layout exists. | That it reads back as it was saved. |
 | Scoring doesn't panic | Any layout of any project can be scored, unless a total overflows 64 bits. The rules above say nothing about a score that does. | That there's room for 1,000 tall blocks and 10,000 steps, at the largest weights and 9,999 times a day. |
