@@ -43,7 +43,10 @@ fn arrange(layout: Size) {
 }
 
 task guard_unsaved_work {
-  run while recorder.is_recording or editors.is_form_open or per_day.is_unsaved or workspace.is_unsaved
+  run while recorder.is_recording
+    or editors.is_form_open
+    or per_day.is_unsaved
+    or workspace.is_unsaved
 
   await router.ask_before_leaving("Leave without saving?")
 }
