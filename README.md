@@ -14,8 +14,26 @@ A first visit opens a sample help desk. The Project menu starts an empty one, or
 
 1. **Arrange.** Drag blocks between panes, or onto a tab's title. Drag the lines between panes to resize them, and use a pane's menu for its tabs. If you split a column or join its panes, tabs keep to their side. Deleted blocks wait on a shelf, and edits can be undone.
 2. **Record a call** by clicking its blocks in order, and say how many times a day it comes. Choose a call to see its route, or to watch it replayed.
-3. **Swap.** Take a suggestion, or let "Keep swapping" take the best until none helps or you begin an edit. That isn't always the best layout possible. A swap takes no account of a tab's title, or of which blocks belong together. While a call is impossible on the open layout, no swap is offered or made, and the page names the blocks that are missing.
-4. **Compare and export.** "Try a copy" keeps the layout that you have, to compare with. A layout exports as a report, with its picture, its measurements and its effort, or as a CSV breakdown.
+3. **Say what must stay,** with requirements and pins.
+4. **Swap.** Take a suggestion, or let "Keep swapping" take the best until none is left or you begin an edit. That isn't always the best layout possible. A swap takes no account of a tab's title. While a call is impossible on the open layout, no swap is offered or made, and the page names the blocks that are missing.
+5. **Compare and export.** "Try a copy" keeps the layout that you have, to compare with. Any layout exports as a report, with its picture, its measurements, its effort and its requirements, or as a CSV breakdown.
+
+## Requirements and pins
+
+Requirements are shared by all layouts. The page lists each as met or broken, with the reason, and marks its blocks.
+
+- **In sight** names a block. It's met if a call's first step would reach that block with no tab change and no scrolling.
+- **Together** is a named group of two or more blocks. It's met if they're on one tab, in any order, with no other block between them. A block is in one group at most.
+- A layout that lacks one of a requirement's blocks breaks it, and such a block can't be discarded. Your own edits are never refused for breaking one.
+
+A **pin** belongs to one layout, and keeps swaps from taking its block to another tab. The block may move within its tab, and the tab may be swapped. A block's own button pins it, and a pane's menu pins all on the open tab. A pin follows its block when you move it or copy the layout, and ends when the block leaves the layout.
+
+Neither changes any count or effort, but they decide what's advised:
+
+- A swap is **held back** if it would take a pinned block off its tab, or break a requirement that's now met. One that's already broken holds nothing back, and earns no swap that doesn't lower the effort.
+- A group that's together can be swapped as one, with a block outside it or another such group. Each takes the other's place and keeps its own order. In a tie, a swap of two tabs or two blocks comes first.
+- The suggestions are the best swaps that aren't held back, and no block is in two of them, alone or in its group. If one that's held back would save more than them all, the best such is shown, with all that's in its way.
+- The best layout has the least effort of those that take every call and meet every requirement. If there's none, the page says why.
 
 ## Saving
 
