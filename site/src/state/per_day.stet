@@ -35,5 +35,9 @@ pub fn save(call: Call) {
 pub fn leave(call: Call) {
   if shown(call) is not none { return save(call) }
   forget(call)
-  toasts.show("Times a day for {call.name}: Enter a whole number from 1 to 9,999.", kind: :error)
+  give_range("Times a day for {call.name}")
+}
+
+pub fn give_range(field: Str) {
+  toasts.show("{field}: Enter a whole number from 1 to 9,999.", kind: :error)
 }

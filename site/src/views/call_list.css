@@ -2,7 +2,8 @@
 .call.impossible { background: color-mix(in srgb, var(--destructive) 7%, var(--card)); }
 .call p, .time { font-size: 0.8rem; }
 .time { font-weight: 600; white-space: nowrap; }
-.per-day { position: relative; display: flex; flex: none; align-items: center; gap: 0.3rem; }
+form { flex: none; }
+.per-day { position: relative; display: flex; align-items: center; gap: 0.3rem; }
 
 .per-day input {
   width: 2.7rem;

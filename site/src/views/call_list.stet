@@ -74,17 +74,24 @@ view PerDayField(call: Call) {
     @typed = per_day.shown(call)
   }
 
-  // These stand in for on.change, which doesn't come a second time after a refused save.
-  <label class="per-day note">
-    <input
-      inputmode="numeric"
-      aria-label="Times a day for {call.name}"
-      class.unsaved={per_day.is_edited(call)}
-      value={edit @typed}
-      on.input={per_day.note(call, @typed)}
-      on.keydown={if event.key == "Enter" { per_day.save(call) }}
-      on.blur={per_day.leave(call)}
-    />
-    "a day"
-  </label>
+  // Enter and leaving stand in for on.change, which doesn't come a second time after a refused
+  // save. The form is for on.invalid, without which the field says only that it isn't valid.
+  <form on.submit={per_day.save(call)}>
+    <label class="per-day note">
+      <input
+        inputmode="numeric"
+        required
+        aria-label="Times a day for {call.name}"
+        class.unsaved={per_day.is_edited(call)}
+        value={edit @typed}
+        on.input={per_day.note(call, @typed)}
+        on.invalid={
+          event.prevent_default()
+          per_day.give_range("Times a day for {call.name}")
+        }
+        on.blur={per_day.leave(call)}
+      />
+      "a day"
+    </label>
+  </form>
 }

@@ -91,8 +91,20 @@ test "the browser asks about text that isn't a count too, until it's turned down
   tab.type(field, text)
   follow_with(tab, sequel)
   expect tab.value(field) == if sequel == :leave { "100" } else { text }
-  expect tab.screen().contains("{field}: Enter a whole number") == (sequel == :leave)
+  expect tab.screen().contains("{field}: Enter a whole number from 1 to 9,999.")
+    == (sequel != :nothing)
+  expect not tab.screen().contains("This isn't valid.")
   expect expect_asked_if_unsaved(tab) == 100
+}
+
+test "a count can be corrected after Enter has turned it down" {
+  tab = open_small()
+  for text in ["0", "1,000"] {
+    tab.type(field, text)
+    tab.press("enter")
+  }
+
+  expect saved_project(tab)?.workload.calls.map(call => Int(call.per_day)) == [1000, 10]
 }
 
 test "a count that's saved follows Undo and other browser tabs" {

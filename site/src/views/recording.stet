@@ -3,6 +3,7 @@ import icons
 import extra/sortable { Sortable }
 import ../rules/effort { PerDay }
 import ../rules/layouts { Tab }
+import ../state/per_day { give_range }
 import ../state/recorder
 import ../state/workspace
 import ./block_face { BlockFace }
@@ -44,7 +45,17 @@ pub view RecordingForm() {
         value={edit @name}
       />
       <label>
-        <input aria-label="Times a day" inputmode="numeric" required value={edit @per_day}/>"a day"
+        <input
+          aria-label="Times a day"
+          inputmode="numeric"
+          required
+          value={edit @per_day}
+          on.invalid={
+            event.prevent_default()
+            give_range("Times a day")
+          }
+        />
+        "a day"
       </label>
       <button type="button" class="ghost" on.click={recorder.cancel()}>"Cancel"</button>
       <button class="primary" disabled={recorder.steps.is_empty()}>"Save call"</button>

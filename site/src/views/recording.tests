@@ -33,6 +33,15 @@ test "a call isn't saved until it says how common it is" {
   expect tab.value("Times a day for Unnamed call") == "3"
 }
 
+test "Enter on 0 times a day gives the range" {
+  tab = open_small()
+  tab.click("Edit this call")
+  tab.type("Times a day", "0")
+  tab.press("enter")
+  expect tab.screen().contains("Times a day: Enter a whole number from 1 to 9,999.")
+  expect tab.value("Times a day") == "0" and tab.is_focused("Times a day")
+}
+
 test "an impossible call can be mended by removing a step" {
   tab = open_small()
   click_each(tab, ["Delete Save", "Edit this call", "Remove step 3", "Save call"])
