@@ -79,3 +79,8 @@ pub fn effort_shown(tab: BrowserTab) -> Text { tab.texts(css("#effort")).join(""
 pub fn click_each(tab: BrowserTab, targets: [Str]) {
   for target in targets { tab.click(target) }
 }
+
+// The blocks that have this mark, on the open tabs and the shelf.
+pub fn marked_with(tab: BrowserTab, mark: Str) -> List<Text> {
+  tab.texts(css(".face:has({mark}) .block-name"))
+}

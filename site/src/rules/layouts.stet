@@ -6,7 +6,9 @@ import ./ids { unused_id }
 
 pub type TabId = Int
 pub data Tab { key id: TabId, name: Text, pane: Size }
-pub data Placement { key block: BlockId, tab: TabId }
+
+// A pin is part of its block's placement, so it ends when the block leaves the layout.
+pub data Placement { key block: BlockId, tab: TabId, is_pinned: Bool = false }
 
 // The tabs of a pane are in order from the left, and the blocks of a tab from the top.
 pub type Layout {
@@ -61,6 +63,10 @@ pub fn Layout.tab_of(self, block: BlockId) -> TabId? {
   @placements.first_where(placement => placement.block == block)?.tab
 }
 
+pub fn Layout.is_pinned(self, block: BlockId) -> Bool {
+  @placements.any(placement => placement.block == block and placement.is_pinned)
+}
+
 pub fn Layout.tabs_in(self, pane: Int) -> List<Tab> { @tabs.filter(tab => tab.pane == pane) }
 
 // The tab that's open in this pane when a call begins.
@@ -95,7 +101,8 @@ pub fn Layout.place(edit self, block: BlockId, tab: TabId, before: BlockId? = no
   claim every other: BlockId { other == block or @has(other) == old @has(other) }
   claim if old @has(block) or @tabs.any(it => it.id == tab) { @has(block) }
 
-  // It lands just where it was put, unless that tab has gone.
+  // It lands just where it was put, unless that tab has gone, and its pin follows it.
+  claim @is_pinned(block) == old @is_pinned(block)
   claim if @tab(tab) is none { self == old self } else { @tab_of(block) == tab }
   claim if @tab(tab) is not none {
     if before is some(below) and below != block and old @tab_of(below) == tab {
@@ -111,9 +118,10 @@ pub fn Layout.place(edit self, block: BlockId, tab: TabId, before: BlockId? = no
   claim @tabs == old @tabs and @has_panes_of(old self)
 
   if not @tabs.any(it => it.id == tab) { return }
+  is_pinned = @is_pinned(block)
   @delete(block)
   at = @placements.find_where(it => it.block == before and it.tab == tab) else @placements.size
-  @placements.insert(at, Placement { block, tab })
+  @placements.insert(at, Placement { block, tab, is_pinned })
 }
 
 // The top of a tab is where a block that has just arrived can be seen.
@@ -124,14 +132,16 @@ pub fn Layout.place_on_top(edit self, block: BlockId, tab: TabId) {
     @tab_of(block) == tab and @blocks_on(tab).first() == block
   }
 
+  claim @is_pinned(block) == old @is_pinned(block)
   claim @placements.filter(it => it.block != block)
     == (old @placements).filter(it => it.block != block)
   claim @tabs == old @tabs and @has_panes_of(old self)
 
   if @tab(tab) is none { return }
+  is_pinned = @is_pinned(block)
   @delete(block)
   top = @placements.find_where(it => it.tab == tab) else @placements.size
-  @placements.insert(top, Placement { block, tab })
+  @placements.insert(top, Placement { block, tab, is_pinned })
 }
 
 pub fn Layout.delete(edit self, block: BlockId) {
@@ -140,6 +150,23 @@ pub fn Layout.delete(edit self, block: BlockId) {
   claim @tabs == old @tabs and @has_panes_of(old self)
 
   @placements.retain(placement => placement.block != block)
+}
+
+pub fn Layout.set_pins(edit self, blocks: [BlockId], is_pinned: Bool) {
+  claim every block: BlockId {
+    @is_pinned(block)
+      == if blocks.has(block) { is_pinned and @has(block) } else { old @is_pinned(block) }
+  }
+
+  // Nothing moves.
+  claim @placements.size == old @placements.size and every at, was in old @placements {
+    @placements[at].block == was.block and @placements[at].tab == was.tab
+  }
+
+  claim @tabs == old @tabs and @has_panes_of(old self)
+
+  @placements =
+    @placements.map(it => if blocks.has(it.block) { Placement { ..it, is_pinned } } else { it })
 }
 
 pub fn Layout.add_tab(edit self, name: Str, pane: Size) -> TabId {
@@ -243,6 +270,7 @@ pub fn Layout.swapped(self, swap: Swap) -> Layout {
   claim never panics
   claim every block: BlockId { result.has(block) == @has(block) }
   claim every known: Blocks { result.has_only(known) == @has_only(known) }
+  claim every block: BlockId { result.is_pinned(block) == @is_pinned(block) }
   claim result.has_panes_of(self)
   claim if not @can_make(swap) { result == self }
 
@@ -282,8 +310,8 @@ pub proof fn order_in_swap_is_ignored(layout: Layout, swap: Swap) {
 fn Layout.swap_blocks(edit self, one: BlockId, other: BlockId) {
   i = @placements.find_where(placement => placement.block == one) else return
   j = @placements.find_where(placement => placement.block == other) else return
-  @placements[i].block = other
-  @placements[j].block = one
+  (@placements[i].tab, @placements[j].tab) = (@placements[j].tab, @placements[i].tab)
+  @placements.swap(i, j)
 }
 
 fn Layout.swap_tabs(edit self, one: TabId, other: TabId) {

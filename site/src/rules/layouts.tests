@@ -48,3 +48,26 @@ test "a saved layout is refused if a block is in it twice, or on a missing tab" 
   expect json.try_decode<Layout>(saved.replace(`"block":2`, `"block":1`)) is none
   expect json.try_decode<Layout>(saved.replace(`"tab":2`, `"tab":7`)) is none
 }
+
+fn pins(layout: Layout) -> List<BlockId> { [1, 2, 3].filter(block => layout.is_pinned(block)) }
+
+test "a pin follows its block, and is saved" {
+  var layout = two_tabs()
+  layout.set_pins([1], true)
+  match each(0..4) {
+    0 => layout.place(1, 2)
+    1 => layout.place_on_top(1, 2)
+    2 => layout = layout.swapped(:blocks(1, 3))
+    else => layout = json.try_decode<Layout>(json.encode(layout)) else panic("it reads back")
+  }
+
+  expect pins(layout) == [1]
+}
+
+test "a pin ends when its block leaves the layout" {
+  var layout = two_tabs()
+  layout.set_pins([1, 3], true)
+  if each(true, false) { layout.delete(1) } else { layout.delete_tab(1) }
+  layout.place(1, 2)
+  expect pins(layout) == [3]
+}

@@ -22,6 +22,9 @@ pub view BlockFace(id: BlockId) {
       if uses > 0 {
         <span class="uses" data-tip="Times used in a day">"{uses.with_commas()}×"</span>
       }
+      if workspace.layout.is_pinned(id) {
+        <span class="mark pin" role="img" aria-label="Pinned" data-tip="Pinned"><Icon name={icons.pin}/></span>
+      }
     </span>
     if block.kind != :button { <span class="example">{block.example}</span> }
   </span>

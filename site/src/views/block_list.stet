@@ -27,6 +27,7 @@ pub view BlockList(tab: Tab) {
     view row(id) {
       <BlockFace id={id}/>
       <span class="tools">
+        <PinTool id={id}/>
         <Tool verb="Edit" id={id} icon={icons.pencil} on.click={editors.open(:edit_block(id))}/>
         <Tool
           verb="Delete"
@@ -77,6 +78,17 @@ pub view Shelf() {
 fn put_back(id: BlockId) {
   tab = stage.first_open_tab() else return
   workspace.change_layout(it => it.place_on_top(id, tab))
+}
+
+view PinTool(id: BlockId) {
+  is_pinned = workspace.layout.is_pinned(id)
+
+  <Tool
+    verb={if is_pinned { "Unpin" } else { "Pin" }}
+    id={id}
+    icon={if is_pinned { icons.pin_off } else { icons.pin }}
+    on.click={workspace.change_layout(it => it.set_pins([id], not is_pinned))}
+  />
 }
 
 view Tool(verb: Str, id: BlockId, icon: icons.Drawing, on.click) {

@@ -16,6 +16,15 @@ pub view PaneMenu(pane: Size, name: Str) {
 
 view TabItems(tab: Tab) {
   <MenuItem on.click={editors.open(:new_block(tab.id))}>"Add a block here…"</MenuItem>
+
+  blocks = workspace.layout.blocks_on(tab.id)
+
+  if blocks.any(id => not workspace.layout.is_pinned(id)) {
+    <MenuItem on.click={set_pins(tab, true)}>"Pin all on this tab"</MenuItem>
+  }
+  if blocks.any(id => workspace.layout.is_pinned(id)) {
+    <MenuItem on.click={set_pins(tab, false)}>"Unpin all on this tab"</MenuItem>
+  }
   <hr/>
   <MenuItem on.click={editors.open(:rename_tab(tab))}>"Rename this tab…"</MenuItem>
   if workspace.layout.first_tab(tab.pane) != tab.id {
@@ -28,6 +37,10 @@ view TabItems(tab: Tab) {
   <MenuItem class="danger" on.click={workspace.change_layout(it => it.delete_tab(tab.id))}>
     "Delete this tab"
   </MenuItem>
+}
+
+fn set_pins(tab: Tab, is_pinned: Bool) {
+  workspace.change_layout(it => it.set_pins(it.blocks_on(tab.id), is_pinned))
 }
 
 fn move_tab(tab: Tab, pane: Size) {
