@@ -3,6 +3,7 @@ import ./blocks { Block, BlockId, Blocks }
 import ./frames { Desktop }
 import ./layouts { Layout }
 import ./replay { Move, needs_tab_change, replay }
+import ./requirements { Requirement }
 import ./screens { Screen }
 
 pub type CallId = Int
@@ -80,6 +81,7 @@ pub data Workload {
   calls: List<Call> = [],
   desktop: Desktop = :svga,
   costs: Costs = Costs {},
+  requirements: List<Requirement> = [],
 }
 
 pub fn Workload.block(self, id: BlockId) -> Block {
@@ -106,6 +108,24 @@ pub fn Workload.missing_blocks(self, layout: Layout) -> List<BlockId> {
   claim every i, later in result { not result[..i].has(later) }
 
   @blocks.keys().filter(id => not layout.has(id) and @calls.any(call => call.steps.has(id)))
+}
+
+pub spec fn Workload.is_met(self, requirement: Requirement, layout: Layout) -> Bool {
+  require layout.has_only(@blocks)
+
+  requirement.is_met(layout, Screen(layout, @blocks, @desktop))
+}
+
+// The requirements that a layout breaks.
+pub fn Workload.broken_by(self, layout: Layout) -> List<Requirement> {
+  require layout.has_only(@blocks)
+  claim never panics
+  claim every listed in result { @requirements.has(listed) and not @is_met(listed, layout) }
+  claim every wanted in @requirements { result.has(wanted) or @is_met(wanted, layout) }
+
+  if @requirements.is_empty() { return [] }
+  screen = Screen(layout, @blocks, @desktop)
+  @requirements.filter(it => it.breach(layout, screen) is not none)
 }
 
 // What one call takes each time, or none if it's impossible.

@@ -1,10 +1,12 @@
-// A project is all that's saved: the blocks, the calls, and each layout that's been tried.
+// A project is all that's saved: the blocks, the calls, the requirements, and each layout that's
+// been tried.
 import json { Json }
 import ./blocks { Block, BlockId, Blocks }
 import ./effort { Call, CallId, Costs, Workload }
 import ./frames { Desktop }
 import ./ids { unused_id }
 import ./layouts { Layout, TabId }
+import ./requirements { Requirement }
 
 pub data NamedLayout { name: Text, layout: Layout }
 
@@ -21,6 +23,11 @@ pub type Project {
   // allow(slow-guard): a project has tens of calls.
   claim every i, a in @workload.calls {
     every j, b in @workload.calls { i == j or a.id != b.id }
+  }
+  claim every wanted in @workload.requirements { wanted.is_made_of(@workload.blocks) }
+  // allow(slow-guard): a project has tens of requirements.
+  claim every i, a in @workload.requirements {
+    every j, b in @workload.requirements { i == j or not a.clashes_with(b) }
   }
 
 pub Project is Json
@@ -52,7 +59,12 @@ spec fn Project.differs_only_in_calls(self, other: Project) -> Bool {
   @workload == Workload { ..other.workload, calls: @workload.calls } and @has_layouts_of(other)
 }
 
-// The calls are the same, and so are the desktop and the weights that they're scored with.
+spec fn Project.differs_only_in_requirements(self, other: Project) -> Bool {
+  @workload == Workload { ..other.workload, requirements: @workload.requirements }
+    and @has_layouts_of(other)
+}
+
+// The calls are the same, and so are the requirements, the desktop and the weights.
 spec fn Project.has_calls_of(self, other: Project) -> Bool {
   @workload == Workload { ..other.workload, blocks: @workload.blocks }
 }
@@ -134,10 +146,11 @@ pub fn Project.stamp_blocks(edit self, stamp: Int) {
 
 pub fn Project.is_in_use(self, block: BlockId) -> Bool {
   @workload.calls.any(call => call.steps.has(block))
+    or @workload.requirements.any(wanted => wanted.blocks().has(block))
     or @layouts.any(saved => saved.layout.has(block))
 }
 
-// Forgets a block, unless a call or a layout still has it.
+// Forgets a block, unless a call, a requirement or a layout still has it.
 pub fn Project.discard_block(edit self, block: BlockId) {
   claim @has_calls_of(old self) and @has_layouts_of(old self)
   claim @workload.blocks.has(block) == @is_in_use(block)
@@ -178,6 +191,36 @@ pub fn Project.delete_call(edit self, id: CallId) {
   claim @differs_only_in_calls(old self)
 
   @workload.calls.retain(call => call.id != id)
+}
+
+// A requirement that stands in the way of `wanted`, other than the one that it would replace.
+pub fn Project.clash_with(self, wanted: Requirement, original: Requirement?) -> Requirement? {
+  @workload.requirements.first_where(it => it != original and it.clashes_with(wanted))
+}
+
+// Puts a requirement in the place of `original`, or else adds it.
+pub fn Project.save_requirement(edit self, wanted: Requirement, original: Requirement? = none) {
+  require wanted.is_made_of(@workload.blocks) and @clash_with(wanted, original) is none
+  claim @workload.requirements.has(wanted) and @differs_only_in_requirements(old self)
+  claim every kept in @workload.requirements {
+    kept == wanted or (kept != original and (old @workload.requirements).has(kept))
+  }
+
+  claim every other in old @workload.requirements {
+    other == original or @workload.requirements.has(other)
+  }
+
+  match @workload.requirements.find_where(it => it == original) {
+    some(at) => @workload.requirements[at] = wanted
+    none => @workload.requirements.push(wanted)
+  }
+}
+
+pub fn Project.remove_requirement(edit self, unwanted: Requirement) {
+  claim @workload.requirements == (old @workload.requirements).filter(it => it != unwanted)
+  claim @differs_only_in_requirements(old self)
+
+  @workload.requirements.retain(it => it != unwanted)
 }
 
 // Whether two projects are the same, apart from which layout is open.

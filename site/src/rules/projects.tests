@@ -13,11 +13,17 @@ test "a project whose parts don't agree is refused" {
   sample = sample_project()
   var project = Unchecked { workload: sample.workload, layouts: sample.layouts }
   expect read_project(json.encode(project)) == sample
-  match each(0..5) {
+  match each(0..11) {
     0 => project.current = 2
     1 => project.workload.calls[1].id = 1
     2 => project.workload.calls[0].steps.push(99)
     3 => project.workload.calls[0].steps.clear()
+    4 => project.workload.requirements = [:in_sight(99)]
+    5 => project.workload.requirements = [:in_sight(1), :in_sight(1)]
+    6 => project.workload.requirements = [:together("Unknown", [1, 99])]
+    7 => project.workload.requirements = [:together("Alone", [1])]
+    8 => project.workload.requirements = [:together("Twice", [1, 1])]
+    9 => project.workload.requirements = [:together("One", [1, 2]), :together("Other", [3, 2])]
     else => project.layouts[1].layout.place(99, 1)
   }
 
@@ -31,6 +37,26 @@ test "a block is discarded only if no call or layout has it" {
   project.save_call(Call { id: 1, name: "Call", per_day: 1, steps: [ids[1]] })
   for id in ids { project.discard_block(id) }
   expect project.workload.blocks.values().map(block => block.name) == ["A", "B"]
+}
+
+test "a block that a requirement names isn't discarded" {
+  var project = Project.blank()
+  ids = ["A", "B", "C", "D"].map(name => project.add_block(Block { name, kind: :field }))
+  project.save_requirement(:in_sight(ids[0]))
+  project.save_requirement(:together("Pair", [ids[1], ids[2]]))
+  for id in ids { project.discard_block(id) }
+  expect project.workload.blocks.values().map(block => block.name) == ["A", "B", "C"]
+}
+
+test "a requirement that's changed keeps its place, and doesn't clash with its old self" {
+  (pair, three) = (Requirement.together("Pair", [1, 2]), Requirement.together("Three", [1, 2, 3]))
+  var project = sample_project()
+  project.save_requirement(pair)
+  project.save_requirement(:in_sight(1))
+  expect project.clash_with(three, none) == pair
+  project.save_requirement(three, original: pair)
+  expect project.workload.requirements == [three, :in_sight(1)]
+  expect read_project(json.encode(project)) == project
 }
 
 test "layouts have different names, and the last can't be deleted" {
@@ -64,11 +90,13 @@ test "opening a layout leaves the work the same, and no edit does" {
   var project = sample_project()
   project.open_layout(1)
   expect project.has_same_work(sample_project())
-  match each(0..5) {
+  match each(0..7) {
     0 => project.delete_call(1)
     1 => project.set_desktop(:hd)
     2 => project.arrange(it => it.delete(1))
     3 => project.rename_layout("Lists")
+    4 => project.save_requirement(:in_sight(1))
+    5 => project.arrange(it => it.set_pins([1], true))
     else => project.delete_layout()
   }
 
