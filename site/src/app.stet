@@ -21,6 +21,7 @@ import ./views/dialogs { Dialogs }
 import ./views/effort_panel { EffortPanel }
 import ./views/project_menu { ProjectMenu }
 import ./views/recording { RecordingForm }
+import ./views/requirement_list { RequirementList }
 import ./views/step_strip { StepStrip }
 import ./views/suggestion_list { SuggestionList }
 import ./views/toolbar { Toolbar }
@@ -107,7 +108,7 @@ view TopBar() {
 
 view Arranger() {
   <main class="arranger">
-    <div class="calls" inert={recorder.is_recording}><CallList/><Shelf/></div>
+    <div class="calls" inert={recorder.is_recording}><CallList/><Shelf/><RequirementList/></div>
     <div class="bench">
       if workspace.is_unreadable {
         <div class="alert warning">

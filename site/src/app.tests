@@ -1,5 +1,7 @@
 import test_tabs { css, open_tab }
-import ./pages { blocks_in, click_each, open_project, open_small, saved_project, tabs_in }
+import ./pages {
+  blocks_in, click_each, open_project, open_small, requiring, saved_project, small_project, tabs_in,
+}
 import ./rules/projects { Project }
 
 with test_tabs
@@ -74,8 +76,8 @@ test "the browser asks before the page is left, just when some work isn't saved"
 }
 
 test "the help has every tooltip that the keyboard can't reach" {
-  tab = open_small()
-  click_each(tab, ["Delete History", "How it works"])
+  tab = open_project(requiring(small_project(), [:in_sight(1), :together("Pair", [1, 3])]))
+  click_each(tab, ["Pin Name", "Delete History", "How it works"])
   explained = tab.texts(css("dialog :is(dt, b)")).map(term => ":not([data-tip='{term}'])").join("")
   expect tab.count(css("#trend")) == 1 and tab.count(css("[data-tip]:not(button){explained}")) == 0
 }

@@ -5,6 +5,7 @@ import ./rules/blocks { Block }
 import ./rules/effort { Call }
 import ./rules/fixtures { rearranged, small_layout, small_workload }
 import ./rules/projects { Project, read_project }
+import ./rules/requirements { Requirement }
 import ./rules/sample { sample_project }
 
 pub fn open_project(project: Project, browser: Str = "tab") -> BrowserTab {
@@ -84,3 +85,26 @@ pub fn click_each(tab: BrowserTab, targets: [Str]) {
 pub fn marked_with(tab: BrowserTab, mark: Str) -> List<Text> {
   tab.texts(css(".face:has({mark}) .block-name"))
 }
+
+pub fn sample_block(name: Str) -> Int {
+  sample_project().workload.blocks.filter((_, block) => block.name == name).map((id, _) => id)[0]
+}
+
+pub fn in_sight(name: Str) -> Requirement { :in_sight(sample_block(name)) }
+
+pub fn group(name: Str, members: [Str]) -> Requirement {
+  :together(name, members.map(member => sample_block(member)))
+}
+
+pub fn requiring(take project: Project, requirements: [Requirement]) -> Project {
+  for requirement in requirements { project.save_requirement(requirement) }
+
+  project
+}
+
+pub fn open_sample_with(requirements: [Requirement]) -> BrowserTab {
+  open_project(requiring(sample_project(), requirements))
+}
+
+// "Met." or "Broken.", for each requirement.
+pub fn verdicts(tab: BrowserTab) -> List<Text> { tab.texts(css(".requirement p b")) }

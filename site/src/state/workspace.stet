@@ -5,6 +5,7 @@ import extra/undo
 import widgets/toasts
 import ../rules/blocks { Block, BlockId }
 import ../rules/effort { Score }
+import ../rules/findings { findings }
 import ../rules/frames { Splits }
 import ../rules/layouts { Layout }
 import ../rules/projects { Project, read_project }
@@ -53,6 +54,7 @@ pub live is_resizing = @trial_splits is not none
 pub live areas = @layout.frame.areas(@layout.splits, @workload.desktop)
 pub live screen = Screen(@layout, @workload.blocks, @workload.desktop)
 pub live score = @workload.score(@layout)
+pub live checklist = findings(@workload, @layout)
 pub live deleted_blocks = @workload.blocks.keys().filter(id => not @layout.has(id))
 pub live can_undo = @history.can_undo()
 pub live can_redo = @history.can_redo()

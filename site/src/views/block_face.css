@@ -31,7 +31,10 @@
 .title { display: flex; align-items: center; gap: 0.45em; min-width: 0; font-weight: 600; }
 .title :global(svg) { flex: none; width: 1.05em; height: 1.05em; color: var(--kind); }
 .uses { color: var(--muted-foreground); font-size: 0.8em; font-weight: 400; }
-.mark { --kind: var(--primary-text); display: flex; flex: none; align-items: center; color: var(--kind); }
-.block-name, .example { overflow: hidden; text-overflow: ellipsis; }
+.mark { --kind: var(--primary-text); display: flex; flex: none; align-items: center; gap: 0.2em; color: var(--kind); }
+.mark.broken { --kind: var(--destructive); }
+.mark:has(.group-name) { flex: 0 100 auto; min-width: 1.05em; }
+.group-name { font-size: 0.8em; font-weight: 400; }
+.block-name, .group-name, .example { overflow: hidden; text-overflow: ellipsis; }
 .example { flex-shrink: 1000; color: var(--muted-foreground); font-weight: 400; }
 .face.marked { border-color: var(--swap); box-shadow: 0 0 0 2px var(--swap); --kind: var(--swap); }

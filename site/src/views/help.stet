@@ -34,7 +34,17 @@ pub view Help() {
     <p><b>"Times used in a day"</b>" is the figure on a block, such as 91×."</p>
     <p><b>"From your last edit"</b>" is the change beside the effort, such as “4.0 s less”."</p>
     <h3>"What swaps keep"</h3>
-    <p><b>"Pinned"</b>" blocks stay on their tabs. Pin one by its own button, or all on a tab from the pane’s menu."</p>
+    <p>
+      <b>"In sight"</b>
+      " is met if a call’s first step would reach the block with no tab change and no scrolling."
+    </p>
+    <p>
+      <b>"Together"</b>" is met if a group’s blocks are on one tab, with no other between them."
+    </p>
+    <p>
+      <b>"Pinned"</b>
+      " blocks stay on their tabs. Pin one by its own button, or all on a tab from the pane’s menu."
+    </p>
     <h3>"Keys"</h3>
     <p>"To move a block, tab to its handle, press Space, use the arrows, and press Space again."</p>
     <shortcuts.Sheet commands={commands.all}/>
