@@ -108,3 +108,11 @@ pub fn open_sample_with(requirements: [Requirement]) -> BrowserTab {
 
 // "Met." or "Broken.", for each requirement.
 pub fn verdicts(tab: BrowserTab) -> List<Text> { tab.texts(css(".requirement p b")) }
+
+// The window's corner is on the backdrop of any dialog.
+pub fn click_outside(tab: BrowserTab) {
+  box = tab.bounding_box(css("dialog"))
+  tab.point_at(css("dialog"), 5.0 - box.x, 5.0 - box.y)
+  tab.pointer_down()
+  tab.pointer_up()
+}

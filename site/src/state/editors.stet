@@ -3,6 +3,7 @@ import ../rules/blocks { Block, BlockId }
 import ../rules/effort { Costs }
 import ../rules/frames { Frame }
 import ../rules/layouts { Tab, TabId }
+import ../rules/requirements { Requirement }
 import ./advice
 import ./workspace
 
@@ -13,6 +14,7 @@ pub type Editor =
   | rename_tab(Tab)
   | rename_layout
   | costs
+  | requirement(original: Requirement?)
   | help
 
 pub var current: Editor? = none
@@ -48,7 +50,13 @@ fn basis() -> Basis {
 task close_if_outdated {
   restart on workspace.project
 
-  if basis() != @opened_with { close() }
+  if is_outdated() { close() }
+}
+
+// A requirement is shared by all layouts, so its form depends on none of them.
+fn is_outdated() -> Bool {
+  some(:requirement(original)) = @current else return basis() != @opened_with
+  original is some(was) and not workspace.workload.requirements.has(was)
 }
 
 pub fn open(editor: Editor) {

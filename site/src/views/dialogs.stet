@@ -6,6 +6,7 @@ import ../state/workspace
 import ./block_form { BlockForm }
 import ./costs_form { CostsForm }
 import ./help { Help }
+import ./requirement_form { RequirementForm }
 
 pub view Dialogs() {
   editor = editors.current else return
@@ -15,6 +16,7 @@ pub view Dialogs() {
     :edit_block(id) => <BlockForm id={id} first_tab={workspace.layout.tab_of(id)}/>
     :help => <Help/>
     :costs => <CostsForm/>
+    :requirement(original) => <RequirementForm original={original}/>
     :rename_layout => <NameForm
       title="Rename layout"
       first_name={workspace.layout_name}

@@ -1,6 +1,6 @@
 import test_tabs { BrowserTab, css, open_tab }
 import ../pages {
-  blocks_in, click_each, open_sample, open_small, save_elsewhere, saved_project, small_project,
+  blocks_in, click_each, click_outside, open_sample, open_small, save_elsewhere, saved_project, small_project,
   tabs_in,
 }
 import ../rules/blocks { Block }
@@ -113,14 +113,6 @@ test "a block's form closes just when the block, or where it can go, has changed
   save_elsewhere(tab, theirs, is_heard: is_heard)
   if not is_heard { tab.click("Done") }
   expect tab.is_visible("Done") == (change < 4) and saved_project(tab) == theirs
-}
-
-// The window's corner is on the backdrop of any dialog.
-fn click_outside(tab: BrowserTab) {
-  box = tab.bounding_box(css("dialog"))
-  tab.point_at(css("dialog"), 5.0 - box.x, 5.0 - box.y)
-  tab.pointer_down()
-  tab.pointer_up()
 }
 
 test "a block's form outlasts a click outside it" {

@@ -1,6 +1,7 @@
 // The requirements, and whether the current layout meets each.
 import icons { Icon }
 import ../rules/findings { Finding, title }
+import ../state/editors
 import ../state/workspace
 import ./block_face { requirement_icon }
 import ./controls { IconButton }
@@ -9,6 +10,14 @@ pub view RequirementList() {
   <section id="requirements" class="panel">
     <header>
       <h2>"Requirements"</h2>
+      <button
+        class="small"
+        aria-label="Add a requirement"
+        disabled={workspace.workload.blocks.is_empty()}
+        on.click={editors.open(:requirement(none))}
+      >
+        <Icon name={icons.plus}/>"Add"
+      </button>
     </header>
     if workspace.checklist.is_empty() {
       <p class="note">
@@ -27,6 +36,12 @@ view RequirementTile(finding: Finding) {
   <li class="requirement" class.broken={not finding.is_met}>
     <Icon name={requirement_icon(finding.requirement)}/>
     <b class="requirement-name">{name}</b>
+    <IconButton
+      class="small"
+      label="Change {name}"
+      icon={icons.pencil}
+      on.click={editors.open(:requirement(finding.requirement))}
+    />
     <IconButton
       class="small"
       label="Remove {name}"

@@ -1,0 +1,2 @@
+.members { display: grid; gap: 0.35rem; }
+.members > label { margin: 0; }
