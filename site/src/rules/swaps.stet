@@ -1,9 +1,30 @@
 // Finds the swaps that would help, by trying each one and replaying every call.
 import ./effort { Effort, Score, Workload, takes_every_call }
 import ./layouts { Layout, Swap, order_in_swap_is_ignored }
+import ./obstacles { Obstacles, keeps_what_must_stay }
 
 // `score` is the layout's after the swap, and `saving` is how much less effort a day then takes.
-pub data Suggestion { swap: Swap, score: Score, saving: Effort }
+pub data Suggestion {
+  swap: Swap,
+  score: Score,
+  saving: Effort,
+  obstacles: Obstacles = Obstacles {},
+}
+
+// `held_back` is the best of the swaps that have obstacles, if it would save more than any other.
+pub data Advice { offered: List<Suggestion> = [], held_back: Suggestion? = none }
+
+spec fn is_allowed(workload: Workload, layout: Layout, swap: Swap) -> Bool {
+  require layout.has_only(workload.blocks)
+
+  keeps_what_must_stay(workload, layout, layout.swapped(swap))
+}
+
+spec fn names_its_obstacles(workload: Workload, layout: Layout, found: Suggestion) -> Bool {
+  require layout.has_only(workload.blocks)
+
+  found.obstacles.are_exact(workload, layout, layout.swapped(found.swap))
+}
 
 // Replaying the calls after the swap gives a lower effort, by just the saving that's stated.
 spec fn saves_as_stated(workload: Workload, layout: Layout, found: Suggestion) -> Bool {
@@ -62,10 +83,11 @@ fn pairs<T>(items: [T], swap_of: fn(T, T) -> Swap) -> List<Swap> {
   swaps
 }
 
-// Returns those of `swaps` that lower the weighted effort of the possible calls.
+// Returns those of `swaps` that lower the weighted effort of the possible calls, allowed or not.
 fn helpful(workload: Workload, layout: Layout, swaps: [Swap]) -> List<Suggestion> {
   require layout.has_only(workload.blocks)
   claim every found in result { saves_as_stated(workload, layout, found) }
+  claim every found in result { names_its_obstacles(workload, layout, found) }
 
   // None that helps is missed.
   claim every swap in swaps {
@@ -80,45 +102,67 @@ fn helpful(workload: Workload, layout: Layout, swaps: [Swap]) -> List<Suggestion
   }
 
   effort = workload.score(layout).effort
+  already_broken = workload.broken_by(layout)
   var suggestions = List<Suggestion>()
   for swap in swaps {
-    score = workload.score(layout.swapped(swap))
+    after = layout.swapped(swap)
+    score = workload.score(after)
     if score.effort < effort {
-      suggestions.push(Suggestion { swap, score, saving: effort - score.effort })
+      obstacles = Obstacles.between(workload, layout, after, already_broken)
+      suggestions.push(Suggestion { swap, score, saving: effort - score.effort, obstacles })
     }
   }
 
   suggestions
 }
 
-// Tries every swap, and returns up to `count` of the best. A large search pauses after placing or
-// visiting about `work_between_pauses` blocks, to let the page respond.
+// Tries every swap, and offers up to `count` of the best that are allowed. A large search pauses
+// after placing or visiting about `work_between_pauses` blocks, to let the page respond.
 pub fn best_swaps(
   workload: Workload,
   layout: Layout,
   count: Size,
   work_between_pauses: Size = 20_000,
-) -> List<Suggestion> {
+) -> Advice {
   require layout.has_only(workload.blocks) and count > 0 and work_between_pauses > 0
-  claim every offered in result { saves_as_stated(workload, layout, offered) }
+  spec first_saving = result.offered.first()?.saving else 0
+  claim every one in result.offered { saves_as_stated(workload, layout, one) }
+
+  // None breaks a requirement that was met, or takes a pinned block off its tab.
+  claim every one in result.offered { is_allowed(workload, layout, one.swap) }
 
   // No call is left out of a saving, so none can be made slower unseen.
-  claim result.is_empty() or takes_every_call(layout, workload.calls)
-  claim every offered in result {
-    takes_every_call(layout.swapped(offered.swap), workload.calls)
-  }
+  claim (result.offered.is_empty() and result.held_back is none)
+    or takes_every_call(layout, workload.calls)
+  claim every one in result.offered { takes_every_call(layout.swapped(one.swap), workload.calls) }
 
-  // Once every call is possible, if any swap at all would help, something is offered, and the
+  // Once every call is possible, if any allowed swap would help, something is offered, and the
   // first saves at least as much.
   claim if takes_every_call(layout, workload.calls) {
     every swap: Swap {
-      saves_at_most(workload, layout, swap, result.first()?.saving else 0)
+      if is_allowed(workload, layout, swap) { saves_at_most(workload, layout, swap, first_saving) }
     }
   }
 
-  claim every i in 1..result.size { result[i - 1].saving >= result[i].saving }
+  claim every i in 1..result.offered.size {
+    result.offered[i - 1].saving >= result.offered[i].saving
+  }
 
-  if workload.score(layout).impossible_calls() > 0 { return [] }
+  // If any swap at all would save more than the first, the best such is given as held back.
+  claim if takes_every_call(layout, workload.calls) {
+    every swap: Swap {
+      saves_at_most(workload, layout, swap, result.held_back?.saving else first_saving)
+    }
+  }
+
+  claim if result.held_back is some(held) {
+    held.saving > first_saving
+      and saves_as_stated(workload, layout, held)
+      and names_its_obstacles(workload, layout, held)
+      and not is_allowed(workload, layout, held.swap)
+  }
+
+  if workload.score(layout).impossible_calls() > 0 { return Advice {} }
 
   work_per_swap = 1 + layout.placements.size + workload.calls.sum(call => call.steps.size)
   batch = work_between_pauses.ceil_div(work_per_swap)
@@ -127,6 +171,7 @@ pub fn best_swaps(
   while tried < swaps.size {
     invariant 0 <= tried <= swaps.size
     invariant every one in found { saves_as_stated(workload, layout, one) }
+    invariant every one in found { names_its_obstacles(workload, layout, one) }
     invariant every at in 0..tried {
       saves_at_most(workload, layout, swaps[at], 0) or found.any(it => it.swap == swaps[at])
     }
@@ -137,16 +182,22 @@ pub fn best_swaps(
     tried = end
   }
 
-  offered = shortlist(found, count)
-  spec most = offered.first()?.saving else 0
-  prove most >= 0 and every one in found { one.saving <= most }
-  prove every one in found { saves_at_most(workload, layout, one.swap, most) }
-  prove every swap in swaps { saves_at_most(workload, layout, swap, most) }
-  prove every swap: Swap { saves_at_most(workload, layout, swap, most) } by {
-    only_pairs_help(workload, layout, swap, most)
+  advice = Advice.from(found, count)
+  spec most = advice.offered.first()?.saving else 0
+  spec most_of_all = advice.held_back?.saving else most
+  prove every one in found { saves_at_most(workload, layout, one.swap, most_of_all) }
+  prove every swap in swaps { saves_at_most(workload, layout, swap, most_of_all) }
+  prove every swap: Swap { saves_at_most(workload, layout, swap, most_of_all) } by {
+    only_pairs_help(workload, layout, swap, most_of_all)
   }
 
-  offered
+  advice
+}
+
+fn Advice.from(found: [Suggestion], count: Size) -> Advice {
+  offered = shortlist(found.filter(it => it.obstacles.is_empty()), count)
+  to_beat = offered.first()?.saving else 0
+  Advice { offered, held_back: shortlist(found.filter(it => it.saving > to_beat), 1).first() }
 }
 
 proof fn only_pairs_help(workload: Workload, layout: Layout, swap: Swap, limit: Int) {

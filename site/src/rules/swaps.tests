@@ -48,7 +48,8 @@ test "pauses don't change what a search offers" (changes: List<(SmallId, SmallTa
 
   // Each of the 13 swaps is 11 blocks' work.
   for batch in [1, 2, 6, 12, 13, 14] {
-    expect best_swaps(workload, layout, 13, work_between_pauses: 11 * batch) == at_once
+    expect best_swaps(workload, layout, 13, work_between_pauses: 11 * batch)
+      == Advice { offered: at_once }
   }
 }
 
@@ -60,7 +61,7 @@ test "a search offers nothing while a block that a call needs is deleted" (
   for block in deleted { layout.delete(block) }
 
   // History is the one block that no call needs.
-  offered = best_swaps(small_workload(), layout, 13)
+  offered = best_swaps(small_workload(), layout, 13).offered
   if deleted.all(block => block == 2) {
     expect offered == shortlist(helpful(small_workload(), layout, candidates(layout)), 13)
   } else {

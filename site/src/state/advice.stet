@@ -1,30 +1,35 @@
 // Searches for helpful swaps after every edit.
 import ../rules/effort { Workload }
 import ../rules/layouts { Layout, Swap }
-import ../rules/swaps { Suggestion, best_swaps }
+import ../rules/obstacles { Obstacles }
+import ../rules/swaps { Advice, Suggestion, best_swaps }
 import ./moving
 import ./workspace
 
 const suggestions_shown = 4
 
-data Search { workload: Workload, layout: Layout, found: List<Suggestion> }
+data Search { workload: Workload, layout: Layout, found: Advice }
 
 var last_search: Search? = none
 var pointed_at: Swap? = none
 
 // This is none until the search is over, so a swap is never offered for a layout it wasn't tried
 // on.
-pub live suggestions: List<Suggestion>? = match @last_search {
+live latest: Advice? = match @last_search {
   some(done) if done.workload == workspace.workload and done.layout == workspace.layout =>
     done.found
   else => none
 }
+
+pub live suggestions: List<Suggestion>? = @latest?.offered
+pub live held_back: Suggestion? = @latest?.held_back
 
 // The page tests try this after each event.
 tested claim every offered in @suggestions else [] {
   offered.score == workspace.workload.score(workspace.layout.swapped(offered.swap))
     and offered.saving == workspace.score.effort - offered.score.effort
     and offered.score.impossible_calls() == 0
+    and Obstacles.between(workspace.workload, workspace.layout, workspace.layout.swapped(offered.swap), workspace.workload.broken_by(workspace.layout)).is_empty()
 }
 
 // The suggestion to mark on the desktop.

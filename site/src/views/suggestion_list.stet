@@ -1,6 +1,7 @@
 // The swaps that would save the most.
 import icons { Icon }
 import ../rules/effort { Part }
+import ../rules/findings { title }
 import ../rules/layouts { Swap, TabId }
 import ../rules/swaps { Suggestion }
 import ../rules/wording { signed, time_text }
@@ -17,7 +18,7 @@ pub view SuggestionList() {
       } else if advice.suggestions is some([_, ..]) {
         <button
           class="small"
-          data-tip="Make the best swap until none helps"
+          data-tip="Make the best swap until none is offered"
           on.click={advice.apply_all()}
         >
           <Icon name={icons.sparkles}/>"Keep swapping"
@@ -30,6 +31,9 @@ pub view SuggestionList() {
       some(_) if workspace.score.calls_a_day() == 0 => <p class="note">
         "There are no calls to replay."
       </p>
+      some([]) if advice.held_back is not none => <p class="note">
+        "Each swap that would lower the effort is held back by a requirement or a pin."
+      </p>
       some([]) => <p class="alert success">
         "No single swap lowers the effort. Moving a block or changing the panes still might."
       </p>
@@ -40,6 +44,7 @@ pub view SuggestionList() {
         <p class="note">"Each swap was tried by itself, so the savings don’t add up."</p>
       }
     }
+    if advice.held_back is some(held) { <HeldBack held={held}/> }
   </section>
 }
 
@@ -79,6 +84,21 @@ view SuggestionTile(suggestion: Suggestion) {
       "Swap"
     </button>
   </li>
+}
+
+view HeldBack(held: Suggestion) {
+  (one, other) = names_in(held.swap)
+
+  <div id="held-back">
+    <b>"{one} ⇄ {other}"</b>
+    <p class="note">"This would save {time_text(held.saving)} a day, but it’s held back by:"</p>
+    <ul>
+      for requirement in held.obstacles.requirements key requirement {
+        <li>{title(workspace.workload, requirement)}</li>
+      }
+      for id in held.obstacles.pins { <li>"The pin on {workspace.block(id).name}"</li> }
+    </ul>
+  </div>
 }
 
 fn names_in(swap: Swap) -> (Text, Text) {

@@ -1,7 +1,7 @@
 import test_tabs { BrowserTab, becomes_true, css, wait }
 import ../pages {
-  blocks_in, click_each, effort_shown, large_project, open_project, open_sample, open_small,
-  saved_project, small_project,
+  blocks_in, click_each, effort_shown, in_sight, large_project, marked_with, open_project,
+  open_sample, open_sample_with, open_small, saved_project, small_project, verdicts,
 }
 import ../rules/effort { Costs }
 import ../rules/sample { sample_project }
@@ -167,4 +167,95 @@ test "a missing block holds back only its own layout, and only while a call need
   click_each(tab, ["Layout: Two long lists", "Today’s screen", "Moving house", "Delete this call"])
   expect first_offer(tab) == "Address ⇄ Security question: Saves 2 min 17 s a day"
   expect effort_shown(tab) == "11 min 10 s"
+}
+
+// Each suggestion and its saving, once the search is over.
+fn offers(tab: BrowserTab) -> List<Text> {
+  expect becomes_true(10s, () => not tab.is_visible("Trying every swap…"))
+  (pairs, savings) = (tab.texts(css(".pair")), tab.texts(css(".saving")))
+  List.filled_by(
+    pairs.size,
+    at => "{pairs[at]}: {savings[at].replace("Saves ", "").replace(" a day", "")}",
+  )
+}
+
+// The swap that's shown as held back, its saving, and all that's in its way.
+fn held_back(tab: BrowserTab) -> List<Text> {
+  _ = offers(tab)
+  expect tab.count(css("#held-back button")) == 0
+  tab.texts(css("#held-back :is(b, p, li)"))
+    .map(line => line.replace("This would save ", "").replace(" a day, but it’s held back by:", ""))
+}
+
+fn keep_swapping(tab: BrowserTab) {
+  _ = offers(tab)
+  tab.click("Keep swapping")
+  expect becomes_true(60s, () => not tab.is_visible("Stop swapping"))
+}
+
+const usual_offers: List<Text> = [
+  "Account ⇄ Security question: 2 min 21 s",
+  "Contact history ⇄ Offers: 1 min 40 s",
+  "Greeting script ⇄ Restart router: 1 min 33 s",
+  "Name ⇄ Marketing consent: 48.9 s",
+]
+
+const three_in_sight = ["Greeting script", "Name", "Transfer call"].map(name => in_sight(name))
+
+test "swapping keeps blocks in sight, and then shows what's held back" {
+  set_time_limit(240s)
+  tab = open_sample_with(three_in_sight)
+  expect effort_shown(tab) == "11 min 47 s" and held_back(tab).is_empty()
+  expect offers(tab) == [
+    "Account ⇄ Security question: 2 min 21 s",
+    "Contact history ⇄ Offers: 1 min 40 s",
+    "Greeting script ⇄ Wrap up: 1 min 33 s",
+    "Address ⇄ Restart router: 56.8 s",
+  ]
+  keep_swapping(tab)
+  expect effort_shown(tab) == "4 min 49 s" and verdicts(tab) == ["Met.", "Met.", "Met."]
+  expect held_back(tab) == ["Billing tab ⇄ Actions tab", "43.9 s", "Transfer call in sight"]
+  expect offers(tab).is_empty() and not tab.screen().contains("No single swap")
+}
+
+test "a requirement that's met holds a swap back, and one that's broken doesn't" {
+  set_time_limit(120s)
+  tab = open_sample_with([in_sight("Account")])
+  expect offers(tab)[0] == "Address ⇄ Security question: 2 min 20 s"
+  expect held_back(tab) == ["Account ⇄ Security question", "2 min 21 s", "Account in sight"]
+  tab.click("Change Account in sight")
+  tab.type("Block", "Security question")
+  tab.click("Done")
+  expect verdicts(tab) == ["Broken."] and offers(tab) == usual_offers and held_back(tab).is_empty()
+  tab.click("Swap Account with Security question")
+  expect verdicts(tab) == ["Met."] and effort_shown(tab) == "9 min 26 s"
+}
+
+test "pinned blocks are swapped only within their tabs, and pins belong to one layout" {
+  set_time_limit(360s)
+  tab = open_sample()
+  for (pane, titles) in [
+    ("Left", "Billing/Service/Customer"), ("Top right", "Notes"),
+    ("Bottom right", "Repairs/Actions"),
+  ] {
+    for name in titles.split('/') {
+      click_each(tab, [name, "{pane} pane’s menu", "Pin all on this tab"])
+    }
+  }
+
+  expect offers(tab)[1] == "Contact history ⇄ Current plan: 1 min 20 s"
+  keep_swapping(tab)
+  expect effort_shown(tab) == "8 min 25 s"
+  tab.click("Try a copy")
+  layouts = (saved_project(tab) else panic("it was saved")).layouts.map(saved => saved.layout)
+  for was in sample_project().layouts[0].layout.placements {
+    expect layouts[0].tab_of(was.block) == was.tab
+  }
+
+  expect layouts.map(layout => layout.placements.count(it => it.is_pinned)) == [24, 0, 24]
+  tab.click("Customer")
+  expect marked_with(tab, ".pin").has("Marketing consent")
+  click_each(tab, ["Delete Marketing consent", "Put back Marketing consent"])
+  expect blocks_in(tab, 0).has("Marketing consent")
+    and not marked_with(tab, ".pin").has("Marketing consent")
 }
