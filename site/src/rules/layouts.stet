@@ -236,30 +236,54 @@ pub fn Layout.set_splits(edit self, splits: Splits) {
   @splits = splits
 }
 
-// Two blocks trade places, or two tabs do, along with their blocks.
-pub type Swap = blocks(BlockId, BlockId) | tabs(TabId, TabId)
+// Two blocks trade places, or two tabs do, along with their blocks. Or the members of a group trade
+// places with `partner`, which is one block or another group's members.
+pub type Swap =
+  | blocks(BlockId, BlockId)
+  | tabs(TabId, TabId)
+  | group(members: List<BlockId>, partner: List<BlockId>)
 
+// The blocks that trade places, alone or in a group.
+pub fn Swap.traded_blocks(self) -> List<BlockId> {
+  match self {
+    :blocks(one, other) => [one, other]
+    :tabs(_, _) => []
+    :group(members, partner) => members + partner
+  }
+}
+
+// A group's swap has no other way round, since its two sides differ in kind.
 pub spec fn Swap.flipped(self) -> Swap {
   match self {
     :blocks(one, other) => :blocks(other, one)
     :tabs(one, other) => :tabs(other, one)
+    :group(_, _) => self
   }
 }
 
 // Whether a swap moves this tab, or a block that's on it.
 pub fn Layout.is_affected(self, tab: TabId, swap: Swap) -> Bool {
   match swap {
-    :blocks(one, other) => @tab_of(one) == tab or @tab_of(other) == tab
     :tabs(one, other) => one == tab or other == tab
+    else => swap.traded_blocks().any(block => @tab_of(block) == tab)
   }
 }
 
-// Whether a swap names two different blocks that this layout has, or two of its tabs.
+// Whether a swap names two different blocks that this layout has, two of its tabs, or two separate
+// sets of its blocks.
 pub spec fn Layout.can_make(self, swap: Swap) -> Bool {
   match swap {
     :blocks(one, other) => one != other and @has(one) and @has(other)
     :tabs(one, other) => one != other and @tab(one) is not none and @tab(other) is not none
+    :group(members, partner) => @has_separately(members, partner)
   }
+}
+
+fn Layout.has_separately(self, one: [BlockId], other: [BlockId]) -> Bool {
+  not one.is_empty()
+    and not other.is_empty()
+    and one.all(block => @has(block) and not other.has(block))
+    and other.all(block => @has(block))
 }
 
 spec fn traded(id: Int, one: Int, other: Int) -> Int {
@@ -293,10 +317,18 @@ pub fn Layout.swapped(self, swap: Swap) -> Layout {
     }
   }
 
+  // A group's swap changes no tab, and the blocks that aren't in it keep their tabs.
+  claim if swap is :group(members, partner) {
+    result.tabs == @tabs and every block: BlockId {
+      members.has(block) or partner.has(block) or result.tab_of(block) == @tab_of(block)
+    }
+  }
+
   var layout = copy self
   match swap {
     :blocks(one, other) => layout.swap_blocks(one, other)
     :tabs(one, other) => layout.swap_tabs(one, other)
+    :group(members, partner) => layout.swap_group(members, partner)
   }
 
   layout
@@ -312,6 +344,25 @@ fn Layout.swap_blocks(edit self, one: BlockId, other: BlockId) {
   j = @placements.find_where(placement => placement.block == other) else return
   (@placements[i].tab, @placements[j].tab) = (@placements[j].tab, @placements[i].tab)
   @placements.swap(i, j)
+}
+
+// The lowest blocks of the two sides trade places, and then the others follow them.
+fn Layout.swap_group(edit self, members: [BlockId], partner: [BlockId]) {
+  if not @has_separately(members, partner) { return }
+  (ours, theirs) = (@in_order(members), @in_order(partner))
+  (our_lowest, their_lowest) = (ours[ours.size - 1], theirs[theirs.size - 1])
+  @swap_blocks(our_lowest, their_lowest)
+  @stack_above(our_lowest, ours[..ours.size - 1])
+  @stack_above(their_lowest, theirs[..theirs.size - 1])
+}
+
+fn Layout.in_order(self, blocks: [BlockId]) -> List<BlockId> {
+  @placements.filter(it => blocks.has(it.block)).map(it => it.block)
+}
+
+fn Layout.stack_above(edit self, lowest: BlockId, blocks: [BlockId]) {
+  tab = @tab_of(lowest) else return
+  for block in blocks { @place(block, tab, before: lowest) }
 }
 
 fn Layout.swap_tabs(edit self, one: TabId, other: TabId) {

@@ -4,7 +4,8 @@ import ./effort { Workload }
 import ./layouts { Layout }
 import ./requirements { Requirement }
 
-// The requirements that a swap would break, and the pinned blocks that it would take off their tabs.
+// The requirements that a swap would break, and the pinned blocks that it would take off their
+// tabs.
 pub data Obstacles { requirements: List<Requirement> = [], pins: List<BlockId> = [] }
 
 pub fn Obstacles.is_empty(self) -> Bool { @requirements.is_empty() and @pins.is_empty() }
@@ -17,7 +18,10 @@ pub spec fn keeps_what_must_stay(workload: Workload, before: Layout, after: Layo
 
   (every wanted in workload.requirements {
     if workload.is_met(wanted, before) { workload.is_met(wanted, after) }
-  }) and every was in before.placements { if was.is_pinned { after.tab_of(was.block) == was.tab } }
+  })
+    and every was in before.placements {
+      if was.is_pinned { after.tab_of(was.block) == was.tab }
+    }
 }
 
 // These are all that's in the way, and nothing else.
@@ -29,14 +33,22 @@ pub spec fn Obstacles.are_exact(self, workload: Workload, before: Layout, after:
 
   (every wanted: Requirement {
     @requirements.has(wanted)
-      == (workload.requirements.has(wanted) and workload.is_met(wanted, before) and not workload.is_met(wanted, after))
-  }) and every block: BlockId {
-    @pins.has(block) == (before.is_pinned(block) and after.tab_of(block) != before.tab_of(block))
-  }
+      == (workload.requirements.has(wanted)
+        and workload.is_met(wanted, before)
+        and not workload.is_met(wanted, after))
+  })
+    and every block: BlockId {
+      @pins.has(block) == (before.is_pinned(block) and after.tab_of(block) != before.tab_of(block))
+    }
 }
 
 // A search works out `already_broken` once, for all the swaps that it tries.
-pub fn Obstacles.between(workload: Workload, before: Layout, after: Layout, already_broken: [Requirement]) -> Obstacles {
+pub fn Obstacles.between(
+  workload: Workload,
+  before: Layout,
+  after: Layout,
+  already_broken: [Requirement],
+) -> Obstacles {
   require after.has_only(workload.blocks)
   proved require before.has_only(workload.blocks) and already_broken == workload.broken_by(before)
   claim result.are_exact(workload, before, after)

@@ -1,4 +1,5 @@
 // Finds the swaps that would help, by trying each one and replaying every call.
+import ./blocks { BlockId }
 import ./effort { Effort, Score, Workload, takes_every_call }
 import ./layouts { Layout, Swap, order_in_swap_is_ignored }
 import ./obstacles { Obstacles, keeps_what_must_stay }
@@ -14,10 +15,29 @@ pub data Suggestion {
 // `held_back` is the best of the swaps that have obstacles, if it would save more than any other.
 pub data Advice { offered: List<Suggestion> = [], held_back: Suggestion? = none }
 
+spec fn is_together(workload: Workload, layout: Layout, blocks: [BlockId]) -> Bool {
+  require layout.has_only(workload.blocks)
+
+  any wanted in workload.requirements {
+    wanted is :together(_, members) and members == blocks and workload.is_met(wanted, layout)
+  }
+}
+
+// Only a group that's together is swapped as one, with a block or with another such group.
+spec fn is_a_choice(workload: Workload, layout: Layout, swap: Swap) -> Bool {
+  require layout.has_only(workload.blocks)
+
+  if swap is :group(members, partner) {
+    is_together(workload, layout, members)
+      and (partner.size == 1 or is_together(workload, layout, partner))
+  }
+}
+
 spec fn is_allowed(workload: Workload, layout: Layout, swap: Swap) -> Bool {
   require layout.has_only(workload.blocks)
 
-  keeps_what_must_stay(workload, layout, layout.swapped(swap))
+  is_a_choice(workload, layout, swap)
+    and keeps_what_must_stay(workload, layout, layout.swapped(swap))
 }
 
 spec fn names_its_obstacles(workload: Workload, layout: Layout, found: Suggestion) -> Bool {
@@ -50,14 +70,38 @@ spec fn saves_at_most(workload: Workload, layout: Layout, swap: Swap, limit: Int
   }
 }
 
-// Every pair of tabs, and every pair of blocks.
-pub fn candidates(layout: Layout) -> List<Swap> {
+// Every pair of tabs, every pair of blocks, and then the groups' swaps. A tie goes to the earlier.
+pub fn candidates(workload: Workload, layout: Layout) -> List<Swap> {
+  require layout.has_only(workload.blocks)
+  claim every swap in result { is_a_choice(workload, layout, swap) }
   claim every swap: Swap {
-    if layout.can_make(swap) { result.has(swap) or result.has(swap.flipped()) }
+    if layout.can_make(swap) and is_a_choice(workload, layout, swap) {
+      result.has(swap) or result.has(swap.flipped())
+    }
   }
 
   pairs(layout.tabs, (one, other) => :tabs(one.id, other.id))
     + pairs(layout.placements, (one, other) => :blocks(one.block, other.block))
+    + group_swaps(layout, groups_together(workload, layout))
+}
+
+fn groups_together(workload: Workload, layout: Layout) -> List<List<BlockId>> {
+  require layout.has_only(workload.blocks)
+  claim every blocks: List<BlockId> { result.has(blocks) == is_together(workload, layout, blocks) }
+
+  broken = workload.broken_by(layout)
+  workload.requirements
+    .filter(it => it is :together(_, _) and not broken.has(it))
+    .map(it => it.blocks())
+}
+
+fn group_swaps(layout: Layout, groups: [List<BlockId>]) -> List<Swap> {
+  partners = layout.placements.map(it => List.filled(1, it.block)) + groups
+  groups.flat_map(members => {
+    partners
+      .filter(partner => not partner.any(block => members.has(block)))
+      .map(partner => Swap.group(members, partner))
+  })
 }
 
 fn pairs<T>(items: [T], swap_of: fn(T, T) -> Swap) -> List<Swap> {
@@ -148,10 +192,19 @@ pub fn best_swaps(
     result.offered[i - 1].saving >= result.offered[i].saving
   }
 
+  // No block is in two of them, alone or in its group.
+  claim every i, later in result.offered {
+    every earlier in result.offered[..i] {
+      every block in later.swap.traded_blocks() { not earlier.swap.traded_blocks().has(block) }
+    }
+  }
+
   // If any swap at all would save more than the first, the best such is given as held back.
   claim if takes_every_call(layout, workload.calls) {
     every swap: Swap {
-      saves_at_most(workload, layout, swap, result.held_back?.saving else first_saving)
+      if is_a_choice(workload, layout, swap) {
+        saves_at_most(workload, layout, swap, result.held_back?.saving else first_saving)
+      }
     }
   }
 
@@ -159,6 +212,7 @@ pub fn best_swaps(
     held.saving > first_saving
       and saves_as_stated(workload, layout, held)
       and names_its_obstacles(workload, layout, held)
+      and is_a_choice(workload, layout, held.swap)
       and not is_allowed(workload, layout, held.swap)
   }
 
@@ -166,7 +220,7 @@ pub fn best_swaps(
 
   work_per_swap = 1 + layout.placements.size + workload.calls.sum(call => call.steps.size)
   batch = work_between_pauses.ceil_div(work_per_swap)
-  swaps = candidates(layout)
+  swaps = candidates(workload, layout)
   var found = List<Suggestion>(), tried = 0
   while tried < swaps.size {
     invariant 0 <= tried <= swaps.size
@@ -237,8 +291,7 @@ pub fn shortlist(suggestions: [Suggestion], count: Size) -> List<Suggestion> {
 
 fn overlap(one: Swap, other: Swap) -> Bool {
   match (one, other) {
-    (:blocks(a, b), :blocks(c, d)) | (:tabs(a, b), :tabs(c, d)) =>
-      a == c or a == d or b == c or b == d
-    else => false
+    (:tabs(a, b), :tabs(c, d)) => a == c or a == d or b == c or b == d
+    else => one.traded_blocks().any(block => other.traded_blocks().has(block))
   }
 }

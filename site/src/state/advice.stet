@@ -29,7 +29,12 @@ tested claim every offered in @suggestions else [] {
   offered.score == workspace.workload.score(workspace.layout.swapped(offered.swap))
     and offered.saving == workspace.score.effort - offered.score.effort
     and offered.score.impossible_calls() == 0
-    and Obstacles.between(workspace.workload, workspace.layout, workspace.layout.swapped(offered.swap), workspace.workload.broken_by(workspace.layout)).is_empty()
+    and Obstacles.between(
+      workspace.workload,
+      workspace.layout,
+      workspace.layout.swapped(offered.swap),
+      workspace.workload.broken_by(workspace.layout),
+    ).is_empty()
 }
 
 // The suggestion to mark on the desktop.

@@ -1,7 +1,7 @@
 import test_tabs { BrowserTab, css, open_tab }
 import ../pages {
-  blocks_in, click_each, click_outside, open_sample, open_small, save_elsewhere, saved_project, small_project,
-  tabs_in,
+  blocks_in, click_each, click_outside, open_sample, open_small, save_elsewhere, saved_project,
+  small_project, tabs_in,
 }
 import ../rules/blocks { Block }
 import ../rules/effort { Call, Costs }

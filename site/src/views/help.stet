@@ -45,7 +45,9 @@ pub view Help() {
       <b>"Pinned"</b>
       " blocks stay on their tabs. Pin one by its own button, or all on a tab from the pane’s menu."
     </p>
-    <p>"A swap is held back if it would break a requirement that’s met, or take a pinned block off its tab."</p>
+    <p>
+      "A swap is held back if it would break a requirement that’s met, or take a pinned block off its tab."
+    </p>
     <h3>"Keys"</h3>
     <p>"To move a block, tab to its handle, press Space, use the arrows, and press Space again."</p>
     <shortcuts.Sheet commands={commands.all}/>

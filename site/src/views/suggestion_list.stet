@@ -1,5 +1,6 @@
 // The swaps that would save the most.
 import icons { Icon }
+import ../rules/blocks { BlockId }
 import ../rules/effort { Part }
 import ../rules/findings { title }
 import ../rules/layouts { Swap, TabId }
@@ -63,9 +64,9 @@ view SuggestionTile(suggestion: Suggestion) {
 
   <li
     class="suggestion"
-    on.pointerenter={advice.point_at(suggestion.swap)}
+    on.pointerenter={advice.point_at(copy suggestion.swap)}
     on.pointerleave={advice.point_at(none)}
-    on.focusin={advice.point_at(suggestion.swap)}
+    on.focusin={advice.point_at(copy suggestion.swap)}
     on.focusout={advice.point_at(none)}
   >
     <b class="pair">{one} <span class="muted">" ⇄ "</span> {other}</b>
@@ -105,7 +106,17 @@ fn names_in(swap: Swap) -> (Text, Text) {
   match swap {
     :blocks(one, other) => (workspace.block(one).name, workspace.block(other).name)
     :tabs(one, other) => (tab_name(one), tab_name(other))
+    :group(members, [block]) => (group_name(members), workspace.block(block).name)
+    :group(members, partner) => (group_name(members), group_name(partner))
   }
+}
+
+fn group_name(blocks: [BlockId]) -> Text {
+  for requirement in workspace.workload.requirements {
+    if requirement is :together(name, members) and members == blocks { return name }
+  }
+
+  panic("a suggestion names a group that has gone")
 }
 
 fn tab_name(id: TabId) -> Text {

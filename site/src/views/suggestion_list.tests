@@ -1,6 +1,6 @@
 import test_tabs { BrowserTab, becomes_true, css, wait }
 import ../pages {
-  blocks_in, click_each, effort_shown, in_sight, large_project, marked_with, open_project,
+  blocks_in, click_each, effort_shown, group, in_sight, large_project, marked_with, open_project,
   open_sample, open_sample_with, open_small, saved_project, small_project, verdicts,
 }
 import ../rules/effort { Costs }
@@ -258,4 +258,46 @@ test "pinned blocks are swapped only within their tabs, and pins belong to one l
   click_each(tab, ["Delete Marketing consent", "Put back Marketing consent"])
   expect blocks_in(tab, 0).has("Marketing consent")
     and not marked_with(tab, ".pin").has("Marketing consent")
+}
+
+const payment = group("Payment", ["Balance", "Card on file"])
+
+test "a group is swapped as one, unless one of its blocks is pinned" {
+  set_time_limit(240s)
+  tab = open_sample_with([payment])
+  expect offers(tab) == [
+    "Payment ⇄ Contact history: 3 min 12 s",
+    "Account ⇄ Security question: 2 min 21 s",
+    "Offers ⇄ Restart router: 1 min 35 s",
+    "Greeting script ⇄ Wrap up: 1 min 33 s",
+  ]
+  tab.click("Billing")
+  tab.hover("Swap Payment with Contact history")
+  expect tab.texts(css(".face.marked .block-name")) == ["Balance", "Card on file"]
+  expect tab.texts(css(".tab-name.marked")) == ["Customer", "Billing"]
+  tab.click("Swap Payment with Contact history")
+  expect effort_shown(tab) == "8 min 35 s"
+    and blocks_in(tab, 0) == ["Recent invoices", "Contact history"]
+  tab.click("Customer")
+  expect blocks_in(tab, 0)[5..]
+    == ["Marketing consent", "Balance", "Card on file", "Security question", "Current plan"]
+  click_each(tab, ["Undo", "Billing", "Pin Balance"])
+  expect held_back(tab) == ["Payment ⇄ Contact history", "3 min 12 s", "The pin on Balance"]
+  expect offers(tab) == usual_offers
+}
+
+test "swapping keeps groups together, and names all that holds the next swap back" {
+  set_time_limit(240s)
+  groups = [
+    payment,
+    group("Contact", ["Address", "Email", "Phone"]),
+    group("Line", ["Line status", "Local outages"]),
+  ]
+  tab = open_sample_with(three_in_sight + groups)
+  keep_swapping(tab)
+  expect effort_shown(tab) == "3 min 57 s" and verdicts(tab).count(it => it == "Met.") == 6
+  expect held_back(tab)
+    == ["Transfer call ⇄ Email", "10.9 s", "Transfer call in sight", "“Contact” together"]
+  tab.click("Undo")
+  expect effort_shown(tab) == "11 min 47 s" and verdicts(tab).size == 6
 }
