@@ -251,22 +251,29 @@ pub fn Workload.score(self, layout: Layout) -> Score {
   Score { outcomes, daily, effort: daily.effort(@costs) }
 }
 
-// Returns the position of the best score, or of the first if several tie.
-pub fn best(scores: [Score]) -> Size? {
+// Returns the position of the best score, or of the first if several tie. `broken` has the
+// requirements that each one's layout breaks.
+pub fn best(scores: [Score], broken: [List<Requirement>]) -> Size? {
+  require broken.size == scores.size
+
   // Deleting blocks lowers the effort, so a layout mustn't win by making calls impossible.
-  claim (result is none) == scores.all(score => score.impossible_calls() > 0)
+  claim (result is none) == every i, score in scores { not can_win(score, broken[i]) }
   claim if result is some(at) {
-    at < scores.size
-      and scores[at].impossible_calls() == 0
-      and scores.all(score => score.impossible_calls() > 0 or scores[at].effort <= score.effort)
+    at < scores.size and can_win(scores[at], broken[at]) and every i, score in scores {
+      not can_win(score, broken[i]) or scores[at].effort <= score.effort
+    }
   }
 
   var leader: Size? = none
   for at, score in scores {
-    if score.impossible_calls() > 0 { continue }
+    if not can_win(score, broken[at]) { continue }
     if leader is some(other) and scores[other].effort <= score.effort { continue }
     leader = at
   }
 
   leader
+}
+
+fn can_win(score: Score, broken: [Requirement]) -> Bool {
+  score.impossible_calls() == 0 and broken.is_empty()
 }

@@ -25,8 +25,11 @@ test "an impossible call is left out of the totals" {
 test "the best layout is the first of the cheapest that can take every call" {
   layouts = [without(4), small_layout(), rearranged([(4, 3)]), rearranged([(4, 3)])]
   scores = layouts.map(layout => small_workload().score(layout))
-  expect best(scores) == 2
-  expect best(scores[..1]) is none and best([]) is none
+  expect best(scores, [[], [], [], []]) == 2
+  expect best(scores[..1], [[]]) is none and best([], []) is none
+
+  // Nor can one win that breaks a requirement.
+  expect best(scores, [[], [], [:in_sight(3)], []]) == 3
 }
 
 // The one panic that isn't ruled out is a total's overflow, and scrolling can add the most to it.

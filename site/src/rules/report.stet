@@ -2,6 +2,7 @@
 import markup
 import ./breakdown { breakdown }
 import ./effort { Part, Score, Workload }
+import ./findings { findings, title }
 import ./frames { row_height }
 import ./layouts { Layout, Tab }
 import ./sketch { Shape, fill, sketch }
@@ -22,6 +23,7 @@ pub fn report(workload: Workload, name: Str, layout: Layout) -> Html {
     <p>A tab change counts as {costs.tab_change} ms, a row of scrolling as {costs.row_scrolled} ms,
     and 1,000 pixels of pointer travel as {costs.thousand_pixels} ms.
     A row is {row_height} pixels high.</p>
+    {checklist(workload, layout)}
     {panes(workload, layout)}
     </body></html>
     """
@@ -66,6 +68,22 @@ fn breakdown_table(rows: [List<Text>]) -> Html {
   }
 
   "<table>{lines}</table>"
+}
+
+fn checklist(workload: Workload, layout: Layout) -> Html {
+  if workload.requirements.is_empty() { return "" }
+  var items = List<Html>()
+  for finding in findings(workload, layout) {
+    verdict: Html = if finding.is_met {
+      "{finding.verdict()}."
+    } else {
+      "<mark>{finding.verdict()}.</mark>"
+    }
+
+    items.push("<li>{title(workload, finding.requirement)}: {verdict} {finding.reason}</li>")
+  }
+
+  "<h2>Requirements</h2><ul>{items}</ul>"
 }
 
 fn panes(workload: Workload, layout: Layout) -> List<Html> {

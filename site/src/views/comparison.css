@@ -12,6 +12,7 @@ h2 { font-size: 1.5rem; }
 .card > * { margin: 0; }
 .card > div { margin-top: 0.4rem; }
 .card.best { border-color: var(--swap); box-shadow: 0 0 0 1px var(--swap); }
+.breaks { font-size: 0.85rem; }
 .card strong { font-size: 1.4rem; letter-spacing: -0.02em; line-height: 1.1; }
 
 .thumbnail {

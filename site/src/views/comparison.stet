@@ -1,7 +1,9 @@
 // The saved layouts, side by side.
 import icons { Icon }
 import ../rules/effort { Part, Score }
+import ../rules/findings { title }
 import ../rules/layouts { Layout }
+import ../rules/requirements { Requirement }
 import ../rules/sketch { fill, sketch }
 import ../rules/standings { Standings }
 import ../rules/wording { time_text }
@@ -19,7 +21,7 @@ pub view Comparison(on.open: Size) {
     <header>
       <hgroup>
         <h2>"Which layout takes the least?"</h2>
-        <p id="verdict">{verdict(@scores, @winner)}</p>
+        <p id="verdict">{verdict(@compared)}</p>
       </hgroup>
       if @winner is some(at) {
         <button class="primary" on.click={download_report(workspace.project.layouts[at])}>
@@ -34,6 +36,7 @@ pub view Comparison(on.open: Size) {
           <h3>{saved.name}</h3>
           <Standing
             score={@scores[at]}
+            broken={@compared.broken[at]}
             best_score={@winner.map(it => @scores[it])}
             is_best={at == @winner}
           />
@@ -53,35 +56,56 @@ pub view Comparison(on.open: Size) {
   </main>
 }
 
-fn verdict(scores: [Score], winner: Size?) -> Text {
+fn verdict(compared: Standings) -> Text {
   layouts = workspace.project.layouts
   if workspace.workload.calls.is_empty() {
     return "Record a call, and each layout will get a score."
   }
 
-  at = winner else return "No layout can take every call, so none is the best."
+  at = compared.winner else return "No layout {shortfall(compared)}, so none is the best."
   if layouts.size == 1 {
     return "There’s only one layout so far. Use “Try a copy” to make another."
   }
 
-  time = time_text(scores[at].effort)
-  "“{layouts[at].name}” takes every call with the least effort: {time} a day for each agent."
+  time = time_text(compared.scores[at].effort)
+  also = if workspace.workload.requirements.is_empty() {
+    ""
+  } else {
+    " and meets every requirement"
+  }
+
+  "“{layouts[at].name}” takes every call{also} with the least effort: {time} a day for each agent."
 }
 
-view Standing(score: Score, best_score: Score?, is_best: Bool) {
+fn shortfall(compared: Standings) -> Str {
+  takes_calls = compared.scores.any(score => score.impossible_calls() == 0)
+  match (takes_calls, compared.broken.any(it => it.is_empty())) {
+    (false, true) => "can take every call"
+    (true, false) => "meets every requirement"
+    (false, false) => "can take every call or meets every requirement"
+    (true, true) => "that can take every call also meets every requirement"
+  }
+}
+
+view Standing(score: Score, broken: [Requirement], best_score: Score?, is_best: Bool) {
   <p class="spread">
     <strong>{time_text(score.effort)}</strong>
     if score.impossible_calls() > 0 {
       <span class="badge danger">{score.impossible_calls().with_noun("impossible call")}</span>
     } else if is_best {
       <span class="badge success"><Icon name={icons.trophy}/>"Best"</span>
-    } else if best_score is some(least) {
+    } else if broken.is_empty() and best_score is some(least) {
       extra = score.effort - least.effort
       <span class="badge">
         if extra == 0 { "Just as good" } else { "{time_text(extra)} more" }
       </span>
     }
   </p>
+  if not broken.is_empty() {
+    <p class="breaks danger">
+      "Breaks {broken.map(it => title(workspace.workload, it)).join(", ")}"
+    </p>
+  }
 }
 
 view Thumbnail(layout: Layout) {
