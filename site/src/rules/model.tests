@@ -38,7 +38,7 @@ fn Agent.point_at(edit self, x: Int, y: Int) {
   (@x, @y) = (x, y)
 }
 
-fn work_through(steps: [BlockId], layout: Layout, workload: Workload) -> Tally? {
+pub fn work_through(steps: [BlockId], layout: Layout, workload: Workload) -> Tally? {
   var agent = Agent { x: workload.desktop.width / 2, y: workload.desktop.height / 2 }
   var open = [0; 4], scrolled = Map<Int, Int>()
   for block in steps {
@@ -77,7 +77,7 @@ fn work_through(steps: [BlockId], layout: Layout, workload: Workload) -> Tally? 
   agent.tally
 }
 
-fn any_workload(edit dice: random.Rng, desktop: Desktop) -> Workload {
+pub fn any_workload(edit dice: random.Rng, desktop: Desktop) -> Workload {
   var blocks: Blocks = Map(), calls = List<Call>()
   for id in 0..=dice.below(16) {
     blocks[id] = Block { name: "Block", kind: :field, rows: 1 + dice.below(8) }
@@ -98,7 +98,7 @@ fn any_workload(edit dice: random.Rng, desktop: Desktop) -> Workload {
 }
 
 // About one block in twenty is left out.
-fn any_layout(edit dice: random.Rng, frame: Frame, blocks: Blocks) -> Layout {
+pub fn any_layout(edit dice: random.Rng, frame: Frame, blocks: Blocks) -> Layout {
   var layout = Layout(frame)
   layout.set_splits(Splits { left: dice.below(101), right: dice.below(101), top: dice.below(101) })
   for _ in 0..=dice.below(8) { _ = layout.add_tab("Tab", dice.below(frame.panes)) }
