@@ -111,17 +111,28 @@ pub fn Workload.missing_blocks(self, layout: Layout) -> List<BlockId> {
 }
 
 pub spec fn Workload.is_met(self, requirement: Requirement, layout: Layout) -> Bool {
+  opaque
+
   require layout.has_only(@blocks)
 
-  requirement.is_met(layout, Screen(layout, @blocks, @desktop))
+  Screen(layout, @blocks, @desktop) returns _
+    and requirement.is_met(layout, Screen(layout, @blocks, @desktop))
+}
+
+// The list has just the requirements that the layout breaks.
+pub spec fn Workload.are_broken(self, listed: [Requirement], layout: Layout) -> Bool {
+  require layout.has_only(@blocks)
+
+  (every one in listed { @requirements.has(one) and not @is_met(one, layout) })
+    and every wanted in @requirements { listed.has(wanted) or @is_met(wanted, layout) }
 }
 
 // The requirements that a layout breaks.
 pub fn Workload.broken_by(self, layout: Layout) -> List<Requirement> {
   require layout.has_only(@blocks)
   claim never panics
-  claim every listed in result { @requirements.has(listed) and not @is_met(listed, layout) }
-  claim every wanted in @requirements { result.has(wanted) or @is_met(wanted, layout) }
+  claim @are_broken(result, layout)
+  claim result.is_empty() == every wanted in @requirements { @is_met(wanted, layout) }
 
   if @requirements.is_empty() { return [] }
   screen = Screen(layout, @blocks, @desktop)

@@ -112,7 +112,12 @@ pub fn Layout.place(edit self, block: BlockId, tab: TabId, before: BlockId? = no
     }
   }
 
-  // The other blocks keep their tabs and their order.
+  // The other blocks keep their tabs, their pins and their order.
+  claim every other: BlockId {
+    other == block
+      or (@tab_of(other) == old @tab_of(other) and @is_pinned(other) == old @is_pinned(other))
+  }
+
   claim @placements.filter(it => it.block != block)
     == (old @placements).filter(it => it.block != block)
   claim @tabs == old @tabs and @has_panes_of(old self)
@@ -243,12 +248,12 @@ pub type Swap =
   | tabs(TabId, TabId)
   | group(members: List<BlockId>, partner: List<BlockId>)
 
-// The blocks that trade places, alone or in a group.
-pub fn Swap.traded_blocks(self) -> List<BlockId> {
+// Whether a swap has this block trade places, alone or in a group.
+pub fn Swap.trades(self, block: BlockId) -> Bool {
   match self {
-    :blocks(one, other) => [one, other]
-    :tabs(_, _) => []
-    :group(members, partner) => members + partner
+    :blocks(one, other) => block == one or block == other
+    :tabs(_, _) => false
+    :group(members, partner) => members.has(block) or partner.has(block)
   }
 }
 
@@ -265,7 +270,7 @@ pub spec fn Swap.flipped(self) -> Swap {
 pub fn Layout.is_affected(self, tab: TabId, swap: Swap) -> Bool {
   match swap {
     :tabs(one, other) => one == tab or other == tab
-    else => swap.traded_blocks().any(block => @tab_of(block) == tab)
+    else => @blocks_on(tab).any(block => swap.trades(block))
   }
 }
 
@@ -288,6 +293,27 @@ fn Layout.has_separately(self, one: [BlockId], other: [BlockId]) -> Bool {
 
 spec fn traded(id: Int, one: Int, other: Int) -> Int {
   if id == one { other } else if id == other { one } else { id }
+}
+
+// The tabs are the same, and so are the blocks and their pins.
+spec fn Layout.has_parts_of(self, was: Layout) -> Bool {
+  @tabs == was.tabs and @has_panes_of(was) and every block: BlockId {
+    @has(block) == was.has(block) and @is_pinned(block) == was.is_pinned(block)
+  }
+}
+
+// All of each side is on a tab that the other came from, and the other blocks keep their tabs.
+spec fn Layout.has_traded_tabs(self, was: Layout, one: [BlockId], other: [BlockId]) -> Bool {
+  @has_parts_of(was)
+    and (any host in other {
+      every block in one { @tab_of(block) == was.tab_of(host) }
+    })
+    and (any host in one {
+      every block in other { @tab_of(block) == was.tab_of(host) }
+    })
+    and every block: BlockId {
+      one.has(block) or other.has(block) or @tab_of(block) == was.tab_of(block)
+    }
 }
 
 pub fn Layout.swapped(self, swap: Swap) -> Layout {
@@ -317,11 +343,8 @@ pub fn Layout.swapped(self, swap: Swap) -> Layout {
     }
   }
 
-  // A group's swap changes no tab, and the blocks that aren't in it keep their tabs.
-  claim if swap is :group(members, partner) {
-    result.tabs == @tabs and every block: BlockId {
-      members.has(block) or partner.has(block) or result.tab_of(block) == @tab_of(block)
-    }
+  claim if @can_make(swap) and swap is :group(members, partner) {
+    result.has_traded_tabs(self, members, partner)
   }
 
   var layout = copy self
@@ -348,21 +371,52 @@ fn Layout.swap_blocks(edit self, one: BlockId, other: BlockId) {
 
 // The lowest blocks of the two sides trade places, and then the others follow them.
 fn Layout.swap_group(edit self, members: [BlockId], partner: [BlockId]) {
+  claim never panics
+  claim if old @has_separately(members, partner) {
+    @has_traded_tabs(old self, members, partner)
+  } else {
+    self == old self
+  }
+
   if not @has_separately(members, partner) { return }
   (ours, theirs) = (@in_order(members), @in_order(partner))
+  prove ours.has(members[0]) and theirs.has(partner[0])
   (our_lowest, their_lowest) = (ours[ours.size - 1], theirs[theirs.size - 1])
   @swap_blocks(our_lowest, their_lowest)
-  @stack_above(our_lowest, ours[..ours.size - 1])
-  @stack_above(their_lowest, theirs[..theirs.size - 1])
+  prove @has_parts_of(old self)
+  prove every block: BlockId {
+    @tab_of(block) == old @tab_of(traded(block, our_lowest, their_lowest))
+  }
+
+  @stack_above(our_lowest, ours)
+  @stack_above(their_lowest, theirs)
+  prove every block in members { @tab_of(block) == old @tab_of(their_lowest) }
+  prove every block in partner { @tab_of(block) == old @tab_of(our_lowest) }
 }
 
 fn Layout.in_order(self, blocks: [BlockId]) -> List<BlockId> {
+  claim every block: BlockId { result.has(block) == (blocks.has(block) and @has(block)) }
+
   @placements.filter(it => blocks.has(it.block)).map(it => it.block)
 }
 
 fn Layout.stack_above(edit self, lowest: BlockId, blocks: [BlockId]) {
-  tab = @tab_of(lowest) else return
-  for block in blocks { @place(block, tab, before: lowest) }
+  proved require @has(lowest) and every block in blocks { @has(block) }
+  claim never panics
+  claim @has_parts_of(old self)
+  claim every block: BlockId {
+    @tab_of(block) == old @tab_of(if blocks.has(block) { lowest } else { block })
+  }
+
+  tab = @tab_of(lowest) else panic("the lowest block is in the layout")
+  for at, block in blocks {
+    invariant @has_parts_of(old self)
+    invariant every id: BlockId {
+      @tab_of(id) == old @tab_of(if blocks[..at].has(id) { lowest } else { id })
+    }
+
+    if block != lowest { @place(block, tab, before: lowest) }
+  }
 }
 
 fn Layout.swap_tabs(edit self, one: TabId, other: TabId) {

@@ -50,7 +50,7 @@ pub fn Obstacles.between(
   already_broken: [Requirement],
 ) -> Obstacles {
   require after.has_only(workload.blocks)
-  proved require before.has_only(workload.blocks) and already_broken == workload.broken_by(before)
+  proved require before.has_only(workload.blocks) and workload.are_broken(already_broken, before)
   claim result.are_exact(workload, before, after)
 
   moved = before.placements.filter(was => was.is_pinned and after.tab_of(was.block) != was.tab)

@@ -11,7 +11,8 @@ pub data Standings { scores: List<Score>, broken: List<List<Requirement>>, winne
 spec fn qualifies(workload: Workload, layout: Layout) -> Bool {
   require layout.has_only(workload.blocks)
 
-  takes_every_call(layout, workload.calls) and every wanted in workload.requirements { workload.is_met(wanted, layout) }
+  takes_every_call(layout, workload.calls)
+    and every wanted in workload.requirements { workload.is_met(wanted, layout) }
 }
 
 pub fn Standings.of(project: Project) -> Standings {
@@ -23,7 +24,7 @@ pub fn Standings.of(project: Project) -> Standings {
   claim result.scores.size == layouts.size
   claim every at, saved in layouts { result.scores[at] == project.workload.score(saved.layout) }
   claim result.broken.size == layouts.size
-  claim every at, saved in layouts { result.broken[at] == project.workload.broken_by(saved.layout) }
+  claim every at, saved in layouts { project.workload.are_broken(result.broken[at], saved.layout) }
 
   // The winner qualifies, and no other layout that does takes less effort.
   claim (result.winner is not none)
@@ -42,6 +43,12 @@ pub fn Standings.of(project: Project) -> Standings {
   broken = project.layouts.map(saved => project.workload.broken_by(saved.layout))
   prove every at, saved in layouts {
     (scores[at].impossible_calls() == 0) == takes_every_call(saved.layout, calls)
+  }
+
+  prove every at, saved in layouts {
+    broken[at].is_empty() == every wanted in project.workload.requirements {
+      project.workload.is_met(wanted, saved.layout)
+    }
   }
 
   winner = if project.workload.calls.is_empty() { none } else { best(scores, broken) }

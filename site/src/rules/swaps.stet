@@ -37,13 +37,15 @@ spec fn is_allowed(workload: Workload, layout: Layout, swap: Swap) -> Bool {
   require layout.has_only(workload.blocks)
 
   is_a_choice(workload, layout, swap)
+    and layout.swapped(swap) returns _
     and keeps_what_must_stay(workload, layout, layout.swapped(swap))
 }
 
 spec fn names_its_obstacles(workload: Workload, layout: Layout, found: Suggestion) -> Bool {
   require layout.has_only(workload.blocks)
 
-  found.obstacles.are_exact(workload, layout, layout.swapped(found.swap))
+  layout.swapped(found.swap) returns _
+    and found.obstacles.are_exact(workload, layout, layout.swapped(found.swap))
 }
 
 // Replaying the calls after the swap gives a lower effort, by just the saving that's stated.
@@ -54,6 +56,7 @@ spec fn saves_as_stated(workload: Workload, layout: Layout, found: Suggestion) -
   claim if result { found.saving > 0 }
 
   workload.score(layout) returns _
+    and layout.swapped(found.swap) returns _
     and workload.score(layout.swapped(found.swap)) returns _
     and found.score == workload.score(layout.swapped(found.swap))
     and found.saving == workload.score(layout).effort - found.score.effort
@@ -66,7 +69,9 @@ spec fn saves_at_most(workload: Workload, layout: Layout, swap: Swap, limit: Int
   require layout.has_only(workload.blocks)
 
   if workload.score(layout) returns now {
-    if workload.score(layout.swapped(swap)) returns then { now.effort - then.effort <= limit }
+    if layout.swapped(swap) returns after {
+      if workload.score(after) returns then { now.effort - then.effort <= limit }
+    }
   }
 }
 
@@ -96,17 +101,53 @@ fn groups_together(workload: Workload, layout: Layout) -> List<List<BlockId>> {
 }
 
 fn group_swaps(layout: Layout, groups: [List<BlockId>]) -> List<Swap> {
-  partners = layout.placements.map(it => List.filled(1, it.block)) + groups
-  groups.flat_map(members => {
-    partners
-      .filter(partner => not partner.any(block => members.has(block)))
-      .map(partner => Swap.group(members, partner))
-  })
+  claim every swap in result {
+    swap is :group(members, partner)
+      and groups.has(members)
+      and (partner.size == 1 or groups.has(partner))
+  }
+
+  claim every swap: Swap {
+    if swap is :group(members, partner) and layout.can_make(swap) and groups.has(members) {
+      if partner.size == 1 or groups.has(partner) { result.has(swap) }
+    }
+  }
+
+  partners = alone(layout) + groups
+  groups.flat_map(members => swaps_of(members, partners))
+}
+
+fn alone(layout: Layout) -> List<List<BlockId>> {
+  claim every blocks: List<BlockId> {
+    result.has(blocks) == (blocks.size == 1 and layout.has(blocks[0]))
+  }
+
+  layout.placements.map(it => [it.block])
+}
+
+fn swaps_of(members: [BlockId], partners: [List<BlockId>]) -> List<Swap> {
+  claim every swap: Swap {
+    result.has(swap)
+      == (swap is :group(ours, partner)
+        and ours == members
+        and partners.has(partner)
+        and not members.any(block => partner.has(block)))
+  }
+
+  partners
+    .filter(partner => not members.any(block => partner.has(block)))
+    .map(partner => Swap.group(members, partner))
 }
 
 fn pairs<T>(items: [T], swap_of: fn(T, T) -> Swap) -> List<Swap> {
   claim every i in 0..items.size {
     every j in i + 1..items.size { result.has(swap_of(items[i], items[j])) }
+  }
+
+  claim every swap in result {
+    any one in items {
+      any other in items { swap == swap_of(one, other) }
+    }
   }
 
   var swaps = List<Swap>()
@@ -131,7 +172,9 @@ fn pairs<T>(items: [T], swap_of: fn(T, T) -> Swap) -> List<Swap> {
 fn helpful(workload: Workload, layout: Layout, swaps: [Swap]) -> List<Suggestion> {
   require layout.has_only(workload.blocks)
   claim every found in result { saves_as_stated(workload, layout, found) }
-  claim every found in result { names_its_obstacles(workload, layout, found) }
+  claim every found in result {
+    swaps.has(found.swap) and names_its_obstacles(workload, layout, found)
+  }
 
   // None that helps is missed.
   claim every swap in swaps {
@@ -194,9 +237,7 @@ pub fn best_swaps(
 
   // No block is in two of them, alone or in its group.
   claim every i, later in result.offered {
-    every earlier in result.offered[..i] {
-      every block in later.swap.traded_blocks() { not earlier.swap.traded_blocks().has(block) }
-    }
+    every earlier in result.offered[..i] { not share_a_block(earlier.swap, later.swap) }
   }
 
   // If any swap at all would save more than the first, the best such is given as held back.
@@ -225,7 +266,10 @@ pub fn best_swaps(
   while tried < swaps.size {
     invariant 0 <= tried <= swaps.size
     invariant every one in found { saves_as_stated(workload, layout, one) }
-    invariant every one in found { names_its_obstacles(workload, layout, one) }
+    invariant every one in found {
+      names_its_obstacles(workload, layout, one) and swaps.has(one.swap)
+    }
+
     invariant every at in 0..tried {
       saves_at_most(workload, layout, swaps[at], 0) or found.any(it => it.swap == swaps[at])
     }
@@ -239,16 +283,45 @@ pub fn best_swaps(
   advice = Advice.from(found, count)
   spec most = advice.offered.first()?.saving else 0
   spec most_of_all = advice.held_back?.saving else most
-  prove every one in found { saves_at_most(workload, layout, one.swap, most_of_all) }
-  prove every swap in swaps { saves_at_most(workload, layout, swap, most_of_all) }
-  prove every swap: Swap { saves_at_most(workload, layout, swap, most_of_all) } by {
+  prove every one in found { saves_at_most(workload, layout, one.swap, one.saving) }
+  prove every swap in swaps { is_outdone(workload, layout, swap, most, most_of_all) }
+  prove every swap: Swap {
+    if is_a_choice(workload, layout, swap) { is_outdone(workload, layout, swap, most, most_of_all) }
+  } by {
+    only_pairs_help(workload, layout, swap, most)
     only_pairs_help(workload, layout, swap, most_of_all)
   }
 
   advice
 }
 
+// The swap saves no more than `most_of_all`, or than `most` if it's allowed.
+spec fn is_outdone(
+  workload: Workload,
+  layout: Layout,
+  swap: Swap,
+  most: Int,
+  most_of_all: Int,
+) -> Bool {
+  require layout.has_only(workload.blocks)
+
+  saves_at_most(workload, layout, swap, most_of_all)
+    and if is_allowed(workload, layout, swap) { saves_at_most(workload, layout, swap, most) }
+}
+
 fn Advice.from(found: [Suggestion], count: Size) -> Advice {
+  proved require count > 0 and every one in found { one.saving > 0 }
+  spec most = result.offered.first()?.saving else 0
+  claim every one in result.offered { found.has(one) and one.obstacles.is_empty() }
+  claim every one in found { not one.obstacles.is_empty() or one.saving <= most }
+  claim every one in found { one.saving <= (result.held_back?.saving else most) }
+  claim if result.held_back is some(held) { found.has(held) and held.saving > most }
+  claim every i, later in result.offered {
+    every earlier in result.offered[..i] {
+      earlier.saving >= later.saving and not share_a_block(earlier.swap, later.swap)
+    }
+  }
+
   offered = shortlist(found.filter(it => it.obstacles.is_empty()), count)
   to_beat = offered.first()?.saving else 0
   Advice { offered, held_back: shortlist(found.filter(it => it.saving > to_beat), 1).first() }
@@ -259,6 +332,7 @@ proof fn only_pairs_help(workload: Workload, layout: Layout, swap: Swap, limit: 
   claim layout.can_make(swap) or saves_at_most(workload, layout, swap, limit)
   claim saves_at_most(workload, layout, swap.flipped(), limit)
     == saves_at_most(workload, layout, swap, limit)
+  claim is_allowed(workload, layout, swap.flipped()) == is_allowed(workload, layout, swap)
 
   order_in_swap_is_ignored(layout, swap)
 }
@@ -289,9 +363,27 @@ pub fn shortlist(suggestions: [Suggestion], count: Size) -> List<Suggestion> {
   kept
 }
 
+spec fn share_a_block(one: Swap, other: Swap) -> Bool {
+  opaque
+
+  any block: BlockId { is_traded(block, one) and is_traded(block, other) }
+}
+
+spec fn is_traded(block: BlockId, swap: Swap) -> Bool {
+  match swap {
+    :blocks(one, other) => block == one or block == other
+    :tabs(_, _) => false
+    :group(members, partner) => members.has(block) or partner.has(block)
+  }
+}
+
 fn overlap(one: Swap, other: Swap) -> Bool {
-  match (one, other) {
-    (:tabs(a, b), :tabs(c, d)) => a == c or a == d or b == c or b == d
-    else => one.traded_blocks().any(block => other.traded_blocks().has(block))
+  claim result or not share_a_block(one, other)
+
+  match one {
+    :tabs(a, b) => other is :tabs(c, d) and (a == c or a == d or b == c or b == d)
+    :blocks(a, b) => other.trades(a) or other.trades(b)
+    :group(members, partner) =>
+      members.any(it => other.trades(it)) or partner.any(it => other.trades(it))
   }
 }

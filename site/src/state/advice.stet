@@ -1,7 +1,6 @@
 // Searches for helpful swaps after every edit.
 import ../rules/effort { Workload }
 import ../rules/layouts { Layout, Swap }
-import ../rules/obstacles { Obstacles }
 import ../rules/swaps { Advice, Suggestion, best_swaps }
 import ./moving
 import ./workspace
@@ -29,12 +28,14 @@ tested claim every offered in @suggestions else [] {
   offered.score == workspace.workload.score(workspace.layout.swapped(offered.swap))
     and offered.saving == workspace.score.effort - offered.score.effort
     and offered.score.impossible_calls() == 0
-    and Obstacles.between(
-      workspace.workload,
-      workspace.layout,
-      workspace.layout.swapped(offered.swap),
-      workspace.workload.broken_by(workspace.layout),
-    ).is_empty()
+}
+
+// They try this too, which would fail if advice outlasted a new requirement or pin.
+tested claim every offered in @suggestions else [] {
+  after = workspace.layout.swapped(offered.swap)
+  workspace.checklist.all(
+    it => not it.is_met or not workspace.workload.broken_by(after).has(it.requirement)
+  ) and workspace.layout.placements.all(it => not it.is_pinned or after.tab_of(it.block) == it.tab)
 }
 
 // The suggestion to mark on the desktop.

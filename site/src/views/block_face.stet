@@ -20,7 +20,7 @@ pub table requirement_icon(requirement: Requirement) -> icons.Drawing {
 pub view BlockFace(id: BlockId) {
   block = workspace.block(id)
   uses = workspace.workload.uses_a_day(id)
-  is_marked = advice.preview is some(swap) and swap.traded_blocks().has(id)
+  is_marked = advice.preview is some(swap) and swap.trades(id)
 
   <span class="face" class.marked={is_marked} data-kind={block.kind} style.--rows={block.rows}>
     <span class="title">
