@@ -288,6 +288,7 @@ pub fn best_swaps(
   prove every swap: Swap {
     if is_a_choice(workload, layout, swap) { is_outdone(workload, layout, swap, most, most_of_all) }
   } by {
+    // A swap that wasn't tried changes nothing, or is one that was, the other way round.
     only_pairs_help(workload, layout, swap, most)
     only_pairs_help(workload, layout, swap, most_of_all)
   }
