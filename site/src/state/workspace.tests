@@ -29,6 +29,7 @@ test "nothing is saved over a project that the page hasn't shown, and the page s
     "Try a copy",
     "Keep swapping",
     "Delete this call",
+    "Pin Name",
     "Layout: Idea/Small",
     "Layout: Idea/Delete this layout",
     "Panes/One pane",

@@ -34,12 +34,14 @@ pub view Comparison(on.open: Size) {
         <li class="card" class.best={at == @winner}>
           <Thumbnail layout={saved.layout}/>
           <h3>{saved.name}</h3>
-          <Standing
-            score={@scores[at]}
-            broken={@compared.broken[at]}
-            best_score={@winner.map(it => @scores[it])}
-            is_best={at == @winner}
-          />
+          <div class="standing">
+            <Standing
+              score={@scores[at]}
+              broken={@compared.broken[at]}
+              best_score={@winner.map(it => @scores[it])}
+              is_best={at == @winner}
+            />
+          </div>
           <EffortBar tally={@scores[at].daily} full={@scores.map(it => it.effort).max() else 0}/>
           <div class="spread">
             <button aria-label="Arrange {saved.name}" on.click={on.open(at)}>"Arrange"</button>
