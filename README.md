@@ -22,7 +22,7 @@ A first visit opens a sample help desk. The Project menu starts an empty one, or
 
 Requirements are shared by all layouts. The page lists each as met or broken, with the reason, and marks its blocks.
 
-- **In sight** names a block. It's met if a call's first step would reach that block with no tab change and no scrolling.
+- **In sight** names a block. It's met if a call's first step would reach that block with no tab change and no scrolling. So a block that's taller than its pane is in sight if it's at the top. The form doesn't offer a block that's already required in sight.
 - **Together** is a named group of two or more blocks. It's met if they're on one tab, in any order, with no other block between them. A block is in one group at most.
 - A layout that lacks one of a requirement's blocks breaks it, and such a block can't be discarded. Your own edits are never refused for breaking one.
 
@@ -48,6 +48,7 @@ With several browser tabs:
 - A recording leaves out the steps whose blocks have been discarded, or replaced along with the project, and says so.
 - If a call changes while you're editing it, yours is saved as a new call.
 - A form closes if its block, the layout's name, tabs or panes, or the weights change, or if another layout is opened.
+- A requirement's form closes only if that requirement is changed or removed. It leaves out blocks that have been discarded, and says so. If what it asks for now clashes with another requirement, it names that one, and can't be saved until the clash is gone.
 
 ## What's counted
 
@@ -60,7 +61,7 @@ With several browser tabs:
 
 ## The rules, and how they're checked
 
-The proofs cover the functions in site/src/rules, and stop where the page calls them. `stet prove --list-claims` lists them. Those about swaps and the best layout assume that scoring returns, as it does unless a total overflows. The search's pauses rely on Stet's experimental model of a page.
+The proofs cover the functions in site/src/rules, and stop where the page calls them. `stet prove --list-claims` lists them. Those about swaps, requirements and the best layout assume that swapping, laying out and scoring return, as they do unless a total overflows or memory runs out. The search's pauses rely on Stet's experimental model of a page.
 
 | Rule | Proved | Only tested |
 |-|-|-|
@@ -69,23 +70,27 @@ The proofs cover the functions in site/src/rules, and stop where the page calls 
 | Tab changes are exact | A step counts one just when its tab differs from the last one used in its pane, or else from that pane's leftmost. | |
 | Scrolling and pointer travel are as described above | Each step scrolls the fewest rows from where its tab was left. Its travel is by straight lines, each to the nearest pixel, and ends inside the block's pane. | Just where the dividers fall, and how wide a tab's title is. |
 | Effort is weighted | A call's counts are the sum of its steps'. The day's counts and effort are the sum of each possible call's, times how common it is, and the effort has all three counts at their weights. | Rounding it to show it, and the number of calls in a day. |
-| A swap is suggested only if replaying all the calls shows a lower weighted effort | A swap is suggested only if every call is possible, both before it and after. Replaying them after it gives a lower effort, by just the saving that it states. A search offers nothing only if a call is impossible, or no swap of two blocks or two tabs helps. No swap saves more than the first that's offered, and the rest are in order. The list of missing blocks has just those that a call needs and the layout lacks, once each. | That none is left over from before an edit, which ones follow the first, and that "Keep swapping" makes only those. |
-| The best layout can take every call | It has every block that a call needs, and no other such layout takes less effort. There's a best just when there are calls, and some layout can take them all. | That the first of a tie wins, and that the best is the one that's exported. |
-| An edit moves only what it names | A placed block lands on the chosen tab, in the chosen position. Swapped blocks or tabs trade places. Placing, swapping or deleting leaves the other blocks on their tabs and in order. Moving a tab or changing the set of panes loses no block, and splitting or joining a column moves no tab to the other side. Saving a block moves no other, and saving or deleting a call changes nothing else. | That a drag, a menu or a form asks for the right edit, that the project keeps it, and that a pane is where its name says. |
+| A swap is suggested only if replaying all the calls shows a lower weighted effort | A swap is suggested only if every call is possible, both before it and after. Replaying them after it gives a lower effort, by just the saving that it states. A search offers nothing only if a call is impossible, or no allowed swap of blocks, tabs or groups helps. No allowed swap saves more than the first that's offered. The rest are in order, and no block is in two of them. The list of missing blocks has just those that a call needs and the layout lacks, once each. | That none is left over from before an edit, which ones follow the first, who wins a tie, and that "Keep swapping" makes only those. |
+| Requirements are met or broken as described above | A block is in sight just when it's on its pane's first tab, and fits in the pane from there or is at its top. A group is together just when the layout has all its blocks on one tab, with no other between them. The list that the page and the report draw has every requirement, with that verdict. | The reason that's given, the marks on blocks, and that requirements and pins change no count. |
+| No swap that's offered breaks a met requirement, or takes a pinned block off its tab | After any offered swap, each requirement that was met still is, and each pinned block is on the tab that it was on. Only a group that's together is swapped as one. | That the page makes only offered swaps, and that none is left over from before a new requirement or pin. |
+| A better swap that's held back is shown | A search gives one just when some swap would save more than the first that's offered. No swap saves more than it does, its saving is as stated, and it lists just the requirements and pins in its way. | What the page says of it. |
+| A pin follows its block | Placing a block or making a swap changes no pin. Only a block that's in the layout has one, and pinning moves nothing. | That a copy has the same pins, and that a block which is put back has none. |
+| The best layout takes every call and meets every requirement | It has every block that a call needs and meets every requirement, and no other such layout takes less effort. There's a best just when there are calls and such a layout. Each layout's list of broken requirements is exact. | That the first of a tie wins, the reason that's given when there's no best, and that the best is the one that's exported. |
+| An edit moves only what it names | A placed block lands on the chosen tab, in the chosen position. Swapped blocks or tabs trade places. Placing, deleting or such a swap leaves the other blocks on their tabs and in order. In a group's swap, each side goes to the other's tab, and no other block changes tabs. Moving a tab or changing the set of panes loses no block, and splitting or joining a column moves no tab to the other side. Saving a block moves no other, and saving or deleting a call or a requirement changes nothing else. | The order of the blocks after a group's swap. That a drag, a menu or a form asks for the right edit, that the project keeps it, and that a pane is where its name says. |
 | Undo never erases an edit from another browser tab | The comparison that decides whether Undo is kept notices any difference between two projects, apart from which layout is open. | That the page makes that comparison, and what Undo and Redo do. They're compared with a model, with saves that are heard and missed. |
 | A click outside a form, a refused save or a reload never silently loses typing, unless the form closes because what it's about has changed | | All of it. |
 | A layout is well formed | No block is in it twice, or on a tab or in a pane that has gone. The panes fill the desktop without overlapping. | |
-| A project is consistent | After every edit, its layouts and calls name only known blocks, each call has a step and an id of its own, and its current layout exists. | That it reads back as it was saved. |
+| A project is consistent | After every edit, its layouts, calls and requirements name only known blocks, each call has a step and an id of its own, each group has two or more blocks, no block is in two groups, and its current layout exists. | That it reads back as it was saved, and that an older file opens. |
 | Scoring doesn't panic | Any layout of any project can be scored, unless a total overflows 64 bits. The rules above say nothing about a score that does. | That there's room for 1,000 tall blocks and 10,000 steps, at the largest weights and 9,999 times a day. |
 
 These are checked at run time:
 
 - A project that's read, from a file or from the browser, is refused unless it's consistent and its layouts are well formed.
-- A layout or a call that the page hands to a project is checked each time for unknown blocks. So is a layout that it hands to the scoring. A failure is a panic, and that edit isn't saved.
+- A layout or a call that the page hands to a project is checked each time for unknown blocks. So is a layout that it hands to the scoring, and a requirement, which is checked for clashes too. A failure is a panic, and that edit isn't saved.
 
-A slow model in rules/model.tests works out all three counts and the effort by itself, dividers and titles included. Scores are compared with it on every frame and desktop size, with generated tabs, blocks, calls and weights, and with figures worked out by hand too.
+A slow model in rules/model.tests works out all three counts and the effort by itself, dividers and titles included. Scores are compared with it on every frame and desktop size, with generated tabs, blocks, calls and weights, and with figures worked out by hand too. A slow adviser in rules/adviser.tests uses that model to judge requirements and to choose the four suggestions and the held-back swap. The search is compared with it on generated layouts, requirements and pins.
 
-In the built site, trying every swap takes about 1 s for 50 blocks and 15 calls, 3 s for 100 and 30, and 18 s for 200 and 50. If a file is so large that its totals overflow, the page says that something went wrong and shows no effort.
+In the built site, trying every swap takes about 1 s for 50 blocks and 15 calls, 3 s for 100 and 30, and 18 s for 200 and 50. Ten requirements add about a sixth. With every block pinned, required in sight and in a group, it takes up to three and a half times as long. If a file is so large that its totals overflow, the page says that something went wrong and shows no effort.
 
 All that the page draws, saves and exports is only tested. The page tests read back its figures, check that blocks and tabs are drawn where the replay counts them to be, and try interrupted drags, half-filled forms and two browser tabs at once.
 
@@ -93,9 +98,9 @@ All that the page draws, saves and exports is only tested. The page tests read b
 
 In site/src, rules/ has the types, plain functions and claims, state/ has the vars, and views/ has the markup and its styles.
 
-The page uses Stet's look, icons, dialogs, toasts, tabs, menus, tooltips, shortcuts, file button, extra/sortable, extra/data_table, extra/undo and the divider of extra/panes. These parts were left:
+The page uses Stet's look, icons, dialogs, toasts, tabs, menus, tooltips, shortcuts, file button, the combobox's MultiSelect, extra/sortable, extra/data_table, extra/undo and the divider of extra/panes. These parts were left:
 
 - `Panes` itself sizes panes in the browser's pixels. Here they have to be just where the replay takes them to be, on a desktop that's drawn to scale.
 - extra/zoomable pans by dragging, which is how blocks are moved, and the desktop already fits its space.
-- widgets/combobox isn't needed, since each choice is from a short list.
+- The rest of widgets/combobox isn't needed, since each single choice is from a list that a plain select can hold.
 - The exported report has a plain table, since it's a file with no script.
