@@ -15,12 +15,12 @@ A first visit opens a sample help desk. The Project menu starts an empty one, or
 1. **Arrange.** Drag blocks between panes, or onto a tab's title. Drag the lines between panes to resize them, and use a pane's menu for its tabs. If you split a column or join its panes, tabs keep to their side. Deleted blocks wait on a shelf, and edits can be undone.
 2. **Record a call** by clicking its blocks in order, and say how many times a day it comes. Choose a call to see its route, or to watch it replayed.
 3. **Say what must stay,** with requirements and pins.
-4. **Swap.** Take a suggestion, or let "Keep swapping" take the best until none is left or you begin an edit. That isn't always the best layout possible. A swap takes no account of a tab's title. While a call is impossible on the open layout, no swap is offered or made, and the page names the blocks that are missing.
+4. **Swap.** Take a suggestion, take those that are listed with "Swap all", or let "Keep swapping" take the best until none is left or you begin an edit. That isn't always the best layout possible. A swap takes no account of a tab's title. While a call is impossible on the open layout, no swap is offered or made, and the page names the blocks that are missing.
 5. **Compare and export.** "Try a copy" keeps the layout that you have, to compare with. Any layout exports as a report, with its picture, its measurements, its effort and its requirements, or as a CSV breakdown.
 
 ## Requirements and pins
 
-Requirements are shared by all layouts. The page lists each as met or broken, with the reason, and marks its blocks.
+Requirements are shared by all layouts. The page lists each as met or broken, with the reason, and marks its blocks. Under the day's effort, it says how many the open layout breaks, if any.
 
 - **In sight** names a block. It's met if a call's first step would reach that block with no tab change and no scrolling. So a block that's taller than its pane is in sight if it's at the top. The form doesn't offer a block that's already required in sight.
 - **Together** is a named group of two or more blocks. It's met if they're on one tab, in any order, with no other block between them. A block is in one group at most.
@@ -35,11 +35,19 @@ Neither changes any count or effort, but they decide what's advised:
 - The suggestions are the best swaps that aren't held back, and no block is in two of them, alone or in its group. If one that's held back would save more than them all, the best such is shown, with all that's in its way.
 - The best layout has the least effort of those that take every call and meet every requirement. If there's none, the page says why.
 
+## Swap all
+
+"Swap all" is under the list whenever that has two or more suggestions, unless "Keep swapping" is running. It makes the listed swaps from the top down, as one edit, and no others. Beside it are how many it makes and what they save together, which can be more or less than their separate savings, and even less than the first one's.
+
+Swaps that are fine by themselves can together break a requirement that's now met, or fail to lower the effort. No advice may do either, so in just those cases "Swap all" leaves some out. It goes down the list, and skips each swap that, after those it has kept, would break such a requirement or save nothing more. The first is always made. The page names each that's left out, and says why, before you click.
+
 ## Saving
 
 Each edit is saved at once, where it outlasts a crash of the browser. The browser asks before you leave a recording, an open form, a "times a day" that's typed but not saved, or edits that it had no room for. If a saved project can't be read, the page shows the sample, and the Project menu can save the unreadable one to a file.
 
 A click outside a form does nothing. Cancel or Escape closes it. A reload clears Undo, and a deleted layout or call is then gone.
+
+**After the page is updated, reload every browser tab that has it open.** One that's still running a page from before requirements and pins drops them all when it saves, and doesn't say so.
 
 With several browser tabs:
 
