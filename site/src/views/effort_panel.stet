@@ -10,6 +10,7 @@ import ./figures { EffortBar, part_icon }
 pub view EffortPanel() {
   score = workspace.score
   (calls, impossible) = (score.calls_a_day(), score.impossible_calls())
+  broken = workspace.checklist.count(finding => not finding.is_met)
 
   <section class="panel">
     <header>
@@ -31,6 +32,11 @@ pub view EffortPanel() {
     if impossible > 0 {
       <p class="alert danger" role="status">
         "This leaves out {impossible.with_noun("impossible call")}."
+      </p>
+    }
+    if broken > 0 {
+      <p id="broken-count" class="alert warning" role="status">
+        "This layout breaks {broken.with_noun("requirement")}."
       </p>
     }
     <EffortBar tally={score.daily} full={score.effort}/>

@@ -1,5 +1,7 @@
 import test_tabs { css }
-import ../pages { effort_shown, open_project, open_small }
+import ../pages {
+  click_each, effort_shown, group, in_sight, open_project, open_sample_with, open_small, verdicts,
+}
 import ../rules/projects { Project }
 
 with test_tabs
@@ -47,4 +49,27 @@ test "each call's bar is drawn against the longest call" {
   whole = tab.bounding_box(css(".call:first-child .effort-bar")).width
   stretches = tab.bounding_boxes(css(".call .effort-bar [data-part=pointer]"))
   expect stretches.map(box => (100.0 * box.width / whole).round()) == [45.0, 48.0]
+}
+
+test "a requirement that an edit breaks is counted under the effort, in a laptop's window" {
+  tab = open_sample_with([in_sight("Name"), in_sight("Marketing consent")])
+  tab.resize(1366, 768)
+  expect verdicts(tab) == ["Met.", "Met."] and tab.count(css("#broken-count")) == 0
+  tab.click("Delete Marketing consent")
+  expect tab.texts(css("#broken-count")) == ["This layout breaks 1 requirement."]
+  (effort, warning) = (tab.bounding_box(css("#effort")), tab.bounding_box(css("#broken-count")))
+  expect 0.0 < effort.y < warning.y and warning.y + warning.height < 768.0
+  tab.click("Undo")
+  expect tab.count(css("#broken-count")) == 0
+}
+
+test "the count is of the requirements that the open layout breaks" {
+  tab = open_sample_with([
+    in_sight("Name"),
+    in_sight("Call notes"),
+    group("Apart", ["Email", "Balance"]),
+  ])
+  expect tab.texts(css("#broken-count")) == ["This layout breaks 2 requirements."]
+  click_each(tab, ["Layout: Today’s screen", "Two long lists"])
+  expect tab.texts(css("#broken-count")) == ["This layout breaks 1 requirement."]
 }
