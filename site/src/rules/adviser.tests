@@ -1,6 +1,7 @@
-// A slow adviser, written from README.md's "Requirements and pins", who keeps each tab as a list of
-// blocks and asks the slow agent of model.tests what a screen takes.
+// A slow adviser, written from README.md's "Requirements and pins" and "Swap all", who keeps each
+// tab as a list of blocks and asks the slow agent of model.tests what a screen takes.
 import random
+import ./batches { Batch }
 import ./blocks { BlockId }
 import ./effort { Workload }
 import ./frames { Desktop, Frame }
@@ -131,6 +132,34 @@ fn advise(layout: Layout, workload: Workload) -> (List<Opinion>, Opinion?) {
   (offered, if top?.saving == offered.first()?.saving { none } else { top })
 }
 
+fn after_each(swaps: [Swap], layout: Layout) -> Layout {
+  if swaps.is_empty() { layout } else { after_each(swaps[1..], after(swaps[0], layout)) }
+}
+
+// What some swaps save together, or none if they break a requirement that's met.
+fn joint_saving(swaps: [Swap], layout: Layout, workload: Workload) -> Int? {
+  changed = after_each(swaps, layout)
+  for wanted in workload.requirements {
+    if holds(wanted, layout, workload) and not holds(wanted, changed, workload) { return none }
+  }
+
+  (try daily_effort(layout, workload)) - (try daily_effort(changed, workload))
+}
+
+// The swaps that "Swap all" makes.
+fn swap_all(listed: [Swap], layout: Layout, workload: Workload) -> List<Swap> {
+  if joint_saving(listed, layout, workload) is some(saving) and saving > 0 { return listed }
+
+  var made: List<Swap> = listed[..1]
+  for swap in listed[1..] {
+    so_far = joint_saving(made, layout, workload) else panic("those that were kept break nothing")
+    made.push(swap)
+    if (joint_saving(made, layout, workload) else so_far) <= so_far { _ = made.pop() }
+  }
+
+  made
+}
+
 // Most groups are stretches of a tab, named in any order, and the rest have a stray block too.
 fn any_requirements(
   edit dice: random.Rng,
@@ -184,5 +213,29 @@ test "advice matches the slow adviser's, through three swaps in a row" (seed: u6
     }
 
     layout = layout.swapped(advice.offered.first()?.swap else return)
+  }
+}
+
+test "“Swap all” matches the slow adviser's, three times in a row" (seed: u64) {
+  set_time_limit(240s)
+  var dice = random.new(seed)
+  var workload = any_workload(edit dice, Desktop.all[dice.below(Desktop.all.size)])
+  if dice.below(3) == 0 { workload.costs.thousand_pixels = 0 }
+  var layout = any_layout(edit dice, Frame.all[dice.below(Frame.all.size)], workload.blocks)
+  workload.requirements = any_requirements(edit dice, layout, workload)
+  for id, _ in workload.blocks { layout.set_pins([id], dice.below(5) == 0) }
+
+  for _ in 0..3 {
+    listed = best_swaps(workload, layout, 4).offered.map(it => it.swap)
+    if listed.size < 2 { return }
+    (batch, made) = (Batch.of(workload, layout, listed), swap_all(listed, layout, workload))
+    expect batch.swaps == made
+    expect batch.left_out.map(it => it.swap) == listed.filter(it => not made.has(it))
+    expect batch.saving == joint_saving(made, layout, workload) and batch.saving > 0
+    expect picture(batch.after) == picture(after_each(made, layout))
+
+    // No block is in two of the swaps, so a pin is never the reason that the page has to give.
+    expect batch.left_out.all(it => it.obstacles.pins.is_empty())
+    layout = batch.after
   }
 }
