@@ -1,4 +1,5 @@
 // Searches for helpful swaps after every edit.
+import ../rules/batches { Batch }
 import ../rules/effort { Workload }
 import ../rules/layouts { Layout, Swap }
 import ../rules/swaps { Advice, Suggestion, best_swaps }
@@ -38,6 +39,13 @@ tested claim every offered in @suggestions else [] {
   ) and workspace.layout.placements.all(it => not it.is_pinned or after.tab_of(it.block) == it.tab)
 }
 
+// What "Swap all" would do, if there's enough of a list for it.
+pub live batch: Batch? = match @suggestions {
+  some(listed) if listed.size >= 2 =>
+    Batch.of(workspace.workload, workspace.layout, listed.map(it => it.swap))
+  else => none
+}
+
 // The suggestion to mark on the desktop.
 pub live preview: Swap? = (@suggestions else []).first_where(it => it.swap == @pointed_at)?.swap
 
@@ -55,6 +63,12 @@ pub fn point_at(swap: Swap?) { @pointed_at = swap }
 pub fn apply(swap: Swap, joins_last: Bool = false) -> ignorable Bool {
   if workspace.is_resizing { return false }
   workspace.change_layout(it => it = it.swapped(swap), joins_last: joins_last)
+}
+
+pub fn apply_batch() {
+  if workspace.is_resizing { return }
+  after = copy @batch?.after else return
+  workspace.change_layout(it => it = copy after)
 }
 
 // Makes the best swap again and again, slowly enough to watch, as one step for Undo.

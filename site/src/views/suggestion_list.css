@@ -11,6 +11,8 @@ section { outline: none; }
 .suggestion button { grid-area: 2 / 2 / 4; align-self: center; }
 .pair { grid-column: 1 / -1; font-weight: 600; }
 .saving { font-size: 0.8rem; }
+#swap-all { flex: none; }
+.left-out { overflow-wrap: anywhere; }
 
 #held-back { padding: 0.5rem 0.65rem; border: 1px dashed var(--warning); border-radius: var(--radius); overflow-wrap: anywhere; }
 #held-back b { font-weight: 600; }

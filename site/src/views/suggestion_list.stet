@@ -1,5 +1,6 @@
 // The swaps that would save the most.
 import icons { Icon }
+import ../rules/batches { Batch, Omission }
 import ../rules/blocks { BlockId }
 import ../rules/effort { Part }
 import ../rules/findings { title }
@@ -42,6 +43,7 @@ pub view SuggestionList() {
         <ul class="tiles">
           for suggestion in found key suggestion.swap { <SuggestionTile suggestion={suggestion}/> }
         </ul>
+        if advice.batch is some(batch) and not advice.apply_all.running { <SwapAll batch={batch}/> }
         <p class="note">"Each swap was tried by itself, so the savings don’t add up."</p>
       }
     }
@@ -85,6 +87,31 @@ view SuggestionTile(suggestion: Suggestion) {
       "Swap"
     </button>
   </li>
+}
+
+view SwapAll(batch: Batch) {
+  <p class="spread">
+    <span id="together" class="saving success">
+      "{batch.swaps.size.with_noun("swap")}, saving {time_text(batch.saving)} a day"
+    </span>
+    <button id="swap-all" class="small" aria-describedby="together" on.click={advice.apply_batch()}>
+      "Swap all"
+    </button>
+  </p>
+  for omission in batch.left_out { <p class="left-out note">{why_left_out(omission)}</p> }
+}
+
+// No block is in two listed swaps, so they never take a pinned one off its tab together.
+fn why_left_out(omission: Omission) -> Text {
+  (one, other) = names_in(omission.swap)
+  broken = omission.obstacles.requirements.map(it => title(workspace.workload, it))
+  harm = if broken.is_empty() {
+    "save nothing more"
+  } else {
+    "break a requirement: {broken.join(", ")}"
+  }
+
+  "“Swap all” leaves out {one} ⇄ {other}. After those that are kept above it, it would {harm}."
 }
 
 view HeldBack(held: Suggestion) {
