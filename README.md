@@ -37,7 +37,7 @@ Neither changes any count or effort, but they decide what's advised:
 
 ## Swap all
 
-"Swap all" is under the list whenever that has two or more suggestions, unless "Keep swapping" is running. It makes the listed swaps from the top down, as one edit, and no others. Beside it are how many it makes and what they save together, which can be more or less than their separate savings, and even less than the first one's.
+"Swap all" is under the list whenever that has two or more suggestions, unless "Keep swapping" is running. It makes the listed swaps from the top down, as one edit, and no others. Beside it are how many it makes and what they save together, which can be more or less than the sum of their separate savings, and even less than the first one's.
 
 Swaps that are fine by themselves can together break a requirement that's now met, or fail to lower the effort. No advice may do either, so in just those cases "Swap all" leaves some out. It goes down the list, and skips each swap that, after those it has kept, would break such a requirement or save nothing more. The first is always made. The page names each that's left out, and says why, before you click.
 
@@ -79,8 +79,9 @@ The proofs cover the functions in site/src/rules, and stop where the page calls 
 | Scrolling and pointer travel are as described above | Each step scrolls the fewest rows from where its tab was left. Its travel is by straight lines, each to the nearest pixel, and ends inside the block's pane. | Just where the dividers fall, and how wide a tab's title is. |
 | Effort is weighted | A call's counts are the sum of its steps'. The day's counts and effort are the sum of each possible call's, times how common it is, and the effort has all three counts at their weights. | Rounding it to show it, and the number of calls in a day. |
 | A swap is suggested only if replaying all the calls shows a lower weighted effort | A swap is suggested only if every call is possible, both before it and after. Replaying them after it gives a lower effort, by just the saving that it states. A search offers nothing only if a call is impossible, or no allowed swap of blocks, tabs or groups helps. No allowed swap saves more than the first that's offered. The rest are in order, and no block is in two of them. The list of missing blocks has just those that a call needs and the layout lacks, once each. | That none is left over from before an edit, which ones follow the first, who wins a tie, and that "Keep swapping" makes only those. |
-| Requirements are met or broken as described above | A block is in sight just when it's on its pane's first tab, and fits in the pane from there or is at its top. A group is together just when the layout has all its blocks on one tab, with no other between them. The list that the page and the report draw has every requirement, with that verdict. | The reason that's given, the marks on blocks, and that requirements and pins change no count. |
+| Requirements are met or broken as described above | A block is in sight just when it's on its pane's first tab, and fits in the pane from there or is at its top. A group is together just when the layout has all its blocks on one tab, with no other between them. The list that the page and the report draw has every requirement, with that verdict. | The reason that's given, the marks on blocks, the number that's shown under the effort, and that requirements and pins change no count. |
 | No swap that's offered breaks a met requirement, or takes a pinned block off its tab | After any offered swap, each requirement that was met still is, and each pinned block is on the tab that it was on. Only a group that's together is swapped as one. | That the page makes only offered swaps, and that none is left over from before a new requirement or pin. |
+| "Swap all" makes only listed swaps, and saves just what it says | The layout that it gives comes of making its swaps in turn, and each of those was listed. Replaying the calls on it lowers the effort by just the saving that's stated, and it has the same blocks. If it makes any swap, that saving is above zero. Each requirement that was met still is, and each pinned block is on the tab that it was on. It makes the whole list, in order, whenever that lowers the effort and keeps those. Otherwise it still makes the first, if that does so alone, and it lists each that it leaves out. | Which of the others are left out, the reason that's given, and the order of those that remain. When the button shows, that the page hands it the listed swaps and saves its layout as the open one, and that one Undo puts the layout back. |
 | A better swap that's held back is shown | A search gives one just when some swap would save more than the first that's offered. No swap saves more than it does, its saving is as stated, and it lists just the requirements and pins in its way. | What the page says of it. |
 | A pin follows its block | Placing a block or making a swap changes no pin. Only a block that's in the layout has one, and pinning moves nothing. | That a copy has the same pins, and that a block which is put back has none. |
 | The best layout takes every call and meets every requirement | It has every block that a call needs and meets every requirement, and no other such layout takes less effort. There's a best just when there are calls and such a layout. Each layout's list of broken requirements is exact. | That the first of a tie wins, the reason that's given when there's no best, and that the best is the one that's exported. |
@@ -96,7 +97,7 @@ These are checked at run time:
 - A project that's read, from a file or from the browser, is refused unless it's consistent and its layouts are well formed.
 - A layout or a call that the page hands to a project is checked each time for unknown blocks. So is a layout that it hands to the scoring, and a requirement, which is checked for clashes too. A failure is a panic, and that edit isn't saved.
 
-A slow model in rules/model.tests works out all three counts and the effort by itself, dividers and titles included. Scores are compared with it on every frame and desktop size, with generated tabs, blocks, calls and weights, and with figures worked out by hand too. A slow adviser in rules/adviser.tests uses that model to judge requirements and to choose the four suggestions and the held-back swap. The search is compared with it on generated layouts, requirements and pins.
+A slow model in rules/model.tests works out all three counts and the effort by itself, dividers and titles included. Scores are compared with it on every frame and desktop size, with generated tabs, blocks, calls and weights, and with figures worked out by hand too. A slow adviser in rules/adviser.tests uses that model to judge requirements and to choose the four suggestions, the held-back swap and what "Swap all" makes. The search and "Swap all" are compared with it on generated layouts, requirements and pins.
 
 In the built site, trying every swap takes about 1 s for 50 blocks and 15 calls, 3 s for 100 and 30, and 18 s for 200 and 50. Ten requirements add about a sixth. With every block pinned, required in sight and in a group, it takes up to three and a half times as long. If a file is so large that its totals overflow, the page says that something went wrong and shows no effort.
 

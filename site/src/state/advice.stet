@@ -46,6 +46,12 @@ pub live batch: Batch? = match @suggestions {
   else => none
 }
 
+// The page tests try this too, which would fail if the figure beside the button were out of date.
+tested claim if @batch is some(shown) {
+  shown.saving > 0
+    and shown.saving == workspace.score.effort - workspace.workload.score(shown.after).effort
+}
+
 // The suggestion to mark on the desktop.
 pub live preview: Swap? = (@suggestions else []).first_where(it => it.swap == @pointed_at)?.swap
 
