@@ -69,7 +69,11 @@ With several browser tabs:
 
 ## The rules, and how they're checked
 
-The proofs cover the functions in site/src/rules, and stop where the page calls them. `stet prove --list-claims` lists them. Those about swaps, requirements and the best layout assume that swapping, laying out and scoring return, as they do unless a total overflows or memory runs out. The search's pauses rely on Stet's experimental model of a page.
+The proofs are about the calculations and edits in site/src/rules, and `stet prove --list-claims` lists them. These gaps apply to every rule below:
+
+- What the page draws, saves and exports is only tested, and so is what a click or a key asks for. REVIEWS.md lists the bugs that have been found there.
+- The proofs say nothing about a project so large that a total overflows or memory runs out.
+- They take a few short definitions on trust, such as whether a layout has a block. Those about the search for swaps also rely on Stet's experimental model of a page.
 
 | Rule | Proved | Only tested |
 |-|-|-|
@@ -77,20 +81,20 @@ The proofs cover the functions in site/src/rules, and stop where the page calls 
 | A call that needs a deleted block is impossible | A call is impossible just when the layout lacks one of its blocks, and the count of such calls is exact. | Naming the blocks that one call is missing. |
 | Tab changes are exact | A step counts one just when its tab differs from the last one used in its pane, or else from that pane's leftmost. | |
 | Scrolling and pointer travel are as described above | Each step scrolls the fewest rows from where its tab was left. Its travel is by straight lines, each to the nearest pixel, and ends inside the block's pane. | Just where the dividers fall, and how wide a tab's title is. |
-| Effort is weighted | A call's counts are the sum of its steps'. The day's counts and effort are the sum of each possible call's, times how common it is, and the effort has all three counts at their weights. | Rounding it to show it, and the number of calls in a day. |
-| A swap is suggested only if replaying all the calls shows a lower weighted effort | A swap is suggested only if every call is possible, both before it and after. Replaying them after it gives a lower effort, by just the saving that it states. A search offers nothing only if a call is impossible, or no allowed swap of blocks, tabs or groups helps. No allowed swap saves more than the first that's offered. The rest are in order, and no block is in two of them. The list of missing blocks has just those that a call needs and the layout lacks, once each. | That none is left over from before an edit, which ones follow the first, who wins a tie, and that "Keep swapping" makes only those. |
+| Effort is weighted | A call's counts are the sum of its steps'. The day's counts and effort are the sum of each possible call's, times how common it is, and the effort has all three counts at their weights. | How the effort is split among the three counts, how it's rounded, and the number of calls in a day. |
+| A swap is suggested only if replaying all the calls shows a lower weighted effort | A swap is suggested only if every call is possible, both before it and after. Replaying them after it gives a lower effort, by just the saving that it states. A search offers nothing only if a call is impossible, or each swap of blocks, tabs or groups is held back or doesn't help. Only a swap that's held back can save more than the first that's offered. The offers go from the largest saving down, and no block is in two of them. The list of missing blocks has just those that a call needs and the layout lacks, once each. | That none is left over from before an edit, which ones follow the first, who wins a tie, and that "Keep swapping" makes only offered swaps. |
 | Requirements are met or broken as described above | A block is in sight just when it's on its pane's first tab, and fits in the pane from there or is at its top. A group is together just when the layout has all its blocks on one tab, with no other between them. The list that the page and the report draw has every requirement, with that verdict. | The reason that's given, the marks on blocks, the number that's shown under the effort, and that requirements and pins change no count. |
 | No swap that's offered breaks a met requirement, or takes a pinned block off its tab | After any offered swap, each requirement that was met still is, and each pinned block is on the tab that it was on. Only a group that's together is swapped as one. | That the page makes only offered swaps, and that none is left over from before a new requirement or pin. |
-| "Swap all" makes only listed swaps, and saves just what it says | The layout that it gives comes of making its swaps in turn, and each of those was listed. Replaying the calls on it lowers the effort by just the saving that's stated, and it has the same blocks. If it makes any swap, that saving is above zero. Each requirement that was met still is, and each pinned block is on the tab that it was on. It makes the whole list, in order, whenever that lowers the effort and keeps those. Otherwise it still makes the first, if that does so alone, and it lists each that it leaves out. | Which of the others are left out, the reason that's given, and the order of those that remain. When the button shows, that the page hands it the listed swaps and saves its layout as the open one, and that one Undo puts the layout back. |
-| A better swap that's held back is shown | A search gives one just when some swap would save more than the first that's offered. No swap saves more than it does, its saving is as stated, and it lists just the requirements and pins in its way. | What the page says of it. |
+| "Swap all" makes only listed swaps, and saves just what it says | Given a list, it makes only swaps from that list, and loses no block. If it makes any, the effort falls by just the saving that it works out. It breaks no met requirement, and takes no pinned block off its tab. It makes the whole list, in order, unless that would do such harm or fail to lower the effort. Then it names each swap that it leaves out, and still makes the first if that's fine alone. **It isn't proved that this is the list you saw:** a double click, or a click straight after typing a "times a day", can make a newer one. | Which of the others are left out, the reason that's given, and the order of those that remain. When the button shows, that just the open layout changes, and that one Undo puts it back. |
+| A better swap that's held back is shown | If every call is possible, a search gives one just when some swap would save more than all that are offered. It's the swap that saves most, its saving is as stated, and it lists just the requirements and pins in its way. | What the page says of it. |
 | A pin follows its block | Placing a block or making a swap changes no pin. Only a block that's in the layout has one, and pinning moves nothing. | That a copy has the same pins, and that a block which is put back has none. |
 | The best layout takes every call and meets every requirement | It has every block that a call needs and meets every requirement, and no other such layout takes less effort. There's a best just when there are calls and such a layout. Each layout's list of broken requirements is exact. | That the first of a tie wins, the reason that's given when there's no best, and that the best is the one that's exported. |
 | An edit moves only what it names | A placed block lands on the chosen tab, in the chosen position. Swapped blocks or tabs trade places. Placing, deleting or such a swap leaves the other blocks on their tabs and in order. In a group's swap, each side goes to the other's tab, and no other block changes tabs. Moving a tab or changing the set of panes loses no block, and splitting or joining a column moves no tab to the other side. Saving a block moves no other, and saving or deleting a call or a requirement changes nothing else. | The order of the blocks after a group's swap. That a drag, a menu or a form asks for the right edit, that the project keeps it, and that a pane is where its name says. |
 | Undo never erases an edit from another browser tab | The comparison that decides whether Undo is kept notices any difference between two projects, apart from which layout is open. | That the page makes that comparison, and what Undo and Redo do. They're compared with a model, with saves that are heard and missed. |
-| A click outside a form, a refused save or a reload never silently loses typing, unless the form closes because what it's about has changed | | All of it. |
+| A click outside a form, a refused save or a reload never silently loses typing, unless the form closes because what it's about has changed | | All of it, apart from two browser tabs that save within a few milliseconds. One of those edits can be lost, with no warning. |
 | A layout is well formed | No block is in it twice, or on a tab or in a pane that has gone. The panes fill the desktop without overlapping. | |
 | A project is consistent | After every edit, its layouts, calls and requirements name only known blocks, each call has a step and an id of its own, each group has two or more blocks, no block is in two groups, and its current layout exists. | That it reads back as it was saved, and that an older file opens. |
-| Scoring doesn't panic | Any layout of any project can be scored, unless a total overflows 64 bits. The rules above say nothing about a score that does. | That there's room for 1,000 tall blocks and 10,000 steps, at the largest weights and 9,999 times a day. |
+| Scoring doesn't crash | Any layout of any project can be scored, unless a total overflows 64 bits. | That there's room for 1,000 tall blocks and 10,000 steps, at the largest weights and 9,999 times a day. |
 
 These are checked at run time:
 
@@ -101,7 +105,7 @@ A slow model in rules/model.tests works out all three counts and the effort by i
 
 In the built site, trying every swap takes about 1 s for 50 blocks and 15 calls, 3 s for 100 and 30, and 18 s for 200 and 50. Ten requirements add about a sixth. With every block pinned, required in sight and in a group, it takes up to three and a half times as long. If a file is so large that its totals overflow, the page says that something went wrong and shows no effort.
 
-All that the page draws, saves and exports is only tested. The page tests read back its figures, check that blocks and tabs are drawn where the replay counts them to be, and try interrupted drags, half-filled forms and two browser tabs at once.
+The page tests read back the page's figures, check that blocks and tabs are drawn where the replay counts them to be, and try interrupted drags, half-filled forms and two browser tabs at once.
 
 ## The code
 
