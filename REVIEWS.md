@@ -30,3 +30,34 @@ I tried the built site in Chromium, with real mouse and key events: double click
 - **A block that's let go over the list of calls is deleted.** Drag Email onto "Pay a bill", well above the shelf, and it goes to the shelf and makes a call impossible. Undo brings it back.
 - **The count of broken requirements is off the window on a narrower laptop.** At 1093 × 614, which is 1366 × 768 at 125%, it's under the desktop, 728 pixels down.
 - **Editing a call that another browser tab has changed keeps both versions,** as README.md says. The day then counts "Pay a bill" twice, under one name, and only a passing notice says that there's a new call.
+
+## 2027-01-08, second review, at a82704a
+
+The code hasn't changed since the review above, so its bugs stand, and I looked elsewhere. In Chromium, at 1366 × 768 with real mouse and key events, I tried drops along the panes' edges, moves by the keys, dividers pushed past their limits, changes of panes, edits begun during "Keep swapping", Undo's keys in forms, Undo in a sorted comparison, a call of 40 steps, a frozen browser tab, Back, and full storage with two browser tabs. About 4,400 random clicks, drags and keys in two browser tabs gave no panic. At 857 points among them, the three counts matched a replay of my own, which took the panes' sizes from the page. Each case below begins from the sample.
+
+### Bugs
+
+1. **"Keep swapping" goes on after an edit has begun, so "Delete this tab" can delete another tab.**
+   - Input: click "Keep swapping", and at once open the bottom right pane's menu, on Actions. Three seconds later, choose "Delete this tab".
+   - Right: Actions is deleted. README.md says that the swapping lasts until "you begin an edit", and it does stop for a form, a drag or a recording.
+   - Seen: the swaps went on under the open menu, and one put Billing in the place of Actions. The menu names no tab. Billing was deleted, which made a call impossible. Undo brings it back.
+   - Typing a "times a day" doesn't stop it either. With 50 typed for "Moving house", it took the layout from 7 min 51 s to 4 min 48 s, by the old count, in the three seconds before I pressed Enter.
+2. **After the storage has been full, a browser tab can stop saving for good, even once there's room.** This is rare, since it takes full storage and a second browser tab.
+   - Input: pin Name, open a second browser tab, and fill the site's storage. (I used a key of my own.) In the first, record "Cancel service", and it says that it couldn't save. In the second, just open "Two long lists", and then close that tab. Free the storage, and dismiss the notice. In the first, click "Swap all" and then "Try a copy".
+   - Right: the edits are saved, as they are if the second tab has done nothing. Or else one is refused with a notice, as README.md says of a tab that has missed a save.
+   - Seen: both edits showed as made, with no new notice, and neither was saved. A reload did ask first, and then the call, the swaps and the copy were gone. "Save to a file" before that does keep the work.
+3. **A block that's dropped at a pane's edge can land in another pane, or on a shut tab.**
+   - Input: drag Email to the top right pane, level with Greeting script, and let go on that pane's scroll bar.
+   - Right: Email is on the Notes tab, since the pointer is inside that pane. It is when it's let go 9 pixels to the left.
+   - Seen: Email went to the top of Actions, in the bottom right pane. The same happens at 1920 × 1080.
+   - Let go just outside the desktop's bottom left corner, at (345, 585), Email went to the top of Billing. That tab was shut, and the pointer hadn't been on its title.
+4. **Dragging one divider can move another.**
+   - Input: choose "Three columns". Drag the second divider 200 pixels to the left, which is past where it stops. The panes are 264, 160 and 376 wide. Drag the first divider 70 pixels to the left.
+   - Right: 176, 248 and 376, for 12 min 16 s. That's what happens if the second divider is let go just where it stops, which leaves the very same picture.
+   - Seen: 176, 160 and 464, for 12 min 7 s. The second divider followed the first, and the third pane grew.
+
+### For the owner to decide
+
+- **A drag that only crosses a tab's title opens that tab.** Drag Call notes straight down by its middle, into the Actions list. It passes over "Repairs", and lands there, for 14 min 9 s.
+- **"Keep swapping" goes on behind "Compare and export",** which has no button to stop it. The best layout's effort there went from 6 min 58 s to 4 min 12 s as I watched, so an export can be of a layout that's half way through.
+- **Trying other panes and going back leaves an empty tab.** Choose "Four panes" and then "Split on the right", and the left pane has a tab called "Untitled". Undo leaves none.
