@@ -67,6 +67,13 @@ pub fn open_small() -> BrowserTab { open_project(small_project()) }
 
 pub fn open_sample() -> BrowserTab { open_project(sample_project()) }
 
+// The sample, in a laptop's window.
+pub fn open_on_laptop() -> BrowserTab {
+  tab = open_sample()
+  tab.resize(1366, 768)
+  tab
+}
+
 pub fn blocks_in(tab: BrowserTab, pane: Int) -> List<Text> {
   tab.texts(css("#pane-{pane} .block-name"))
 }

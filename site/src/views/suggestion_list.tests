@@ -1,8 +1,8 @@
 import test_tabs { BrowserTab, becomes_true, css, wait }
 import ../pages {
-  blocks_in, click_each, effort_shown, group, in_sight, large_project, marked_with, open_project,
-  open_sample, open_sample_with, open_small, sample_block, save_elsewhere, saved_project,
-  small_project, verdicts,
+  blocks_in, click_each, effort_shown, group, in_sight, large_project, marked_with, open_on_laptop,
+  open_project, open_sample, open_sample_with, open_small, sample_block, save_elsewhere,
+  saved_project, small_project, verdicts,
 }
 import ../rules/effort { Call, Costs }
 import ../rules/sample { sample_project }
@@ -459,4 +459,37 @@ test "“Swap all” leaves a swap out if together they'd break a requirement, a
   ]
   tab.click("Swap all")
   expect verdicts(tab) == ["Met."] and tab.texts(css("#trend")) == ["1 min 6 s less"]
+}
+
+test "a double click on “Swap all” acts once" {
+  set_time_limit(120s)
+  tab = open_on_laptop()
+  click_each(tab, ["Layout: Today’s screen", "Two long lists"])
+  _ = offers(tab)
+  tab.double_click("Swap all")
+  expect effort_shown(tab) == "4 min 45 s"
+  tab.click("Undo")
+  expect effort_shown(tab) == "8 min 24 s"
+  tab.click("Redo")
+  wait(2s)
+  tab.click("Swap all")
+  expect effort_shown(tab) == "3 min 56 s"
+}
+
+test "a click on “Swap all” that saves a typed count makes no swap" {
+  set_time_limit(120s)
+  tab = open_on_laptop()
+  tab.type("Times a day for Moving house", "50")
+  tab.point_at("Swap all", 20.0, 10.0)
+  tab.pointer_down()
+  wait(200ms)
+  tab.pointer_up()
+  expect saved_project(tab)?.workload.calls.last()?.per_day == 50
+  expect saved_project(tab)?.layouts == sample_project().layouts
+  expect effort_shown(tab) == "17 min 16 s"
+  expect offers(tab)[0].starts_with("Contact history ⇄ Book engineer")
+  expect together(tab) == ["4 swaps, saving 6 min 18 s a day"]
+  wait(2s)
+  tab.click("Swap all")
+  expect effort_shown(tab) == "10 min 59 s"
 }
