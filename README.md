@@ -39,6 +39,8 @@ Neither changes any count or effort, but they decide what's advised:
 
 "Swap all" is under the list whenever that has two or more suggestions, unless "Keep swapping" is running. It makes the listed swaps from the top down, as one edit, and no others. Beside it are how many it makes and what they save together, which can be more or less than the sum of their separate savings, and even less than the first one's.
 
+It makes only the list that was showing when the press began. If that changes during the press, as it does when the click saves a typed "times a day", no swap is made. A double click acts once, as do any two clicks or taps within half a second.
+
 Swaps that are fine by themselves can together break a requirement that's now met, or fail to lower the effort. No advice may do either, so in just those cases "Swap all" leaves some out. It goes down the list, and skips each swap that, after those it has kept, would break such a requirement or save nothing more. The first is always made. The page names each that's left out, and says why, before you click.
 
 ## Saving
@@ -85,7 +87,7 @@ The proofs are about the calculations and edits in site/src/rules, and `stet pro
 | A swap is suggested only if replaying all the calls shows a lower weighted effort | A swap is suggested only if every call is possible, both before it and after. Replaying them after it gives a lower effort, by just the saving that it states. A search offers nothing only if a call is impossible, or each swap of blocks, tabs or groups is held back or doesn't help. Only a swap that's held back can save more than the first that's offered. The offers go from the largest saving down, and no block is in two of them. The list of missing blocks has just those that a call needs and the layout lacks, once each. | That none is left over from before an edit, which ones follow the first, who wins a tie, and that "Keep swapping" makes only offered swaps. |
 | Requirements are met or broken as described above | A block is in sight just when it's on its pane's first tab, and fits in the pane from there or is at its top. A group is together just when the layout has all its blocks on one tab, with no other between them. The list that the page and the report draw has every requirement, with that verdict. | The reason that's given, the marks on blocks, the number that's shown under the effort, and that requirements and pins change no count. |
 | No swap that's offered breaks a met requirement, or takes a pinned block off its tab | After any offered swap, each requirement that was met still is, and each pinned block is on the tab that it was on. Only a group that's together is swapped as one. | That the page makes only offered swaps, and that none is left over from before a new requirement or pin. |
-| "Swap all" makes only listed swaps, and saves just what it says | Given a list, it makes only swaps from that list, and loses no block. If it makes any, the effort falls by just the saving that it works out. It breaks no met requirement, and takes no pinned block off its tab. It makes the whole list, in order, unless that would do such harm or fail to lower the effort. Then it names each swap that it leaves out, and still makes the first if that's fine alone. **It isn't proved that this is the list you saw:** a double click, or a click straight after typing a "times a day", can make a newer one. | Which of the others are left out, the reason that's given, and the order of those that remain. When the button shows, that just the open layout changes, and that one Undo puts it back. |
+| "Swap all" makes only listed swaps, and saves just what it says | Given a list, it makes only swaps from that list, and loses no block. If it makes any, the effort falls by just the saving that it works out. It breaks no met requirement, and takes no pinned block off its tab. It makes the whole list, in order, unless that would do such harm or fail to lower the effort. Then it names each swap that it leaves out, and still makes the first if that's fine alone. | That it's given the list you saw when the press began. Which of the others are left out, the reason that's given, and the order of those that remain. When the button shows, that just the open layout changes, and that one Undo puts it back. |
 | A better swap that's held back is shown | If every call is possible, a search gives one just when some swap would save more than all that are offered. It's the swap that saves most, its saving is as stated, and it lists just the requirements and pins in its way. | What the page says of it. |
 | A pin follows its block | Placing a block or making a swap changes no pin. Only a block that's in the layout has one, and pinning moves nothing. | That a copy has the same pins, and that a block which is put back has none. |
 | The best layout takes every call and meets every requirement | It has every block that a call needs and meets every requirement, and no other such layout takes less effort. There's a best just when there are calls and such a layout. Each layout's list of broken requirements is exact. | That the first of a tie wins, the reason that's given when there's no best, and that the best is the one that's exported. |

@@ -11,6 +11,7 @@ const suggestions_shown = 4
 data Search { workload: Workload, layout: Layout, found: Advice }
 
 var last_search: Search? = none
+var searches_done = 0
 var pointed_at: Swap? = none
 
 // This is none until the search is over, so a swap is never offered for a layout it wasn't tried
@@ -23,6 +24,9 @@ live latest: Advice? = match @last_search {
 
 pub live suggestions: List<Suggestion>? = @latest?.offered
 pub live held_back: Suggestion? = @latest?.held_back
+
+// Tells one list of suggestions from the next. A layout's copy needs no search of its own.
+pub live list_id = (@searches_done, workspace.project.current)
 
 // The page tests try this after each event.
 tested claim every offered in @suggestions else [] {
@@ -61,6 +65,7 @@ task search {
   (workload, layout) = (copy workspace.workload, copy workspace.layout)
   found = await best_swaps(workload, layout, suggestions_shown)
   @last_search = Search { workload, layout, found }
+  @searches_done += 1
 }
 
 pub fn point_at(swap: Swap?) { @pointed_at = swap }

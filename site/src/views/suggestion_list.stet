@@ -43,7 +43,9 @@ pub view SuggestionList() {
         <ul class="tiles">
           for suggestion in found key suggestion.swap { <SuggestionTile suggestion={suggestion}/> }
         </ul>
-        if advice.batch is some(batch) and not advice.apply_all.running { <SwapAll batch={batch}/> }
+        if advice.batch is some(batch) and not advice.apply_all.running {
+          <SwapAll key={advice.list_id} batch={batch}/>
+        }
         <p class="note">"Each swap was tried by itself, so the savings don’t add up."</p>
       }
     }
@@ -89,16 +91,39 @@ view SuggestionTile(suggestion: Suggestion) {
   </li>
 }
 
+// Each list has a button of its own, which takes only a press that began on it. The list can change
+// in the middle of a click, as when that saves a typed count, or between the halves of a double one.
 view SwapAll(batch: Batch) {
+  var has_first_press = false
+
+  // A key's click has a count of 0.
+  fn click(count: Int) {
+    if count == 0 or (count == 1 and @has_first_press) { advice.apply_batch() }
+  }
+
   <p class="spread">
     <span id="together" class="saving success">
       "{batch.swaps.size.with_noun("swap")}, saving {time_text(batch.saving)} a day"
     </span>
-    <button id="swap-all" class="small" aria-describedby="together" on.click={advice.apply_batch()}>
+    <button
+      id="swap-all"
+      class="small"
+      aria-describedby="together"
+      on.pointerdown={@has_first_press = not wait_for_second_press.running}
+      on.pointerup={wait_for_second_press()}
+      on.click={click(event.click_count)}
+    >
       "Swap all"
     </button>
   </p>
   for omission in batch.left_out { <p class="left-out note">{why_left_out(omission)}</p> }
+}
+
+// The browser's count of clicks can't be relied on for a finger, or for a mouse that slips.
+action wait_for_second_press() {
+  restart if running
+
+  await race(() => await sleep(500ms), () => await Window.wait_for_press_outside("#swap-all"))
 }
 
 // No block is in two listed swaps, so they never take a pinned one off its tab together.
