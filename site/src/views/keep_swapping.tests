@@ -43,3 +43,47 @@ test "typing a count stops the swapping" {
   tab.press("enter")
   expect effort_shown(tab) == "13 min 46 s"
 }
+
+// Expects that the swapping has stopped, and then takes its swap back and starts it again.
+fn expect_stopped(tab: BrowserTab, cause: Str) {
+  wait(1s)
+  expect "{cause}: {effort_shown(tab)}" == "{cause}: 9 min 26 s"
+  click_each(tab, ["Undo", "Keep swapping"])
+}
+
+test "every menu on the page stops it, however it's opened and however soon it's closed" {
+  set_time_limit(360s)
+  key = each("", "enter", "down")
+  tab = start_swapping()
+  menus = [
+    "Project", "Layout: Today’s screen", "Desktop size", "Panes", "Left pane’s menu",
+    "Top right pane’s menu", "Bottom right pane’s menu",
+  ]
+  expect tab.count(css("[aria-haspopup=menu]")) == menus.size
+  for menu in menus {
+    if key == "" { tab.click(menu) } else { tab.press_in(menu, key) }
+    expect tab.count(css("[role=menu]")) == 1
+    tab.press("escape")
+    expect_stopped(tab, menu)
+  }
+}
+
+test "so does any typing of a count, and the shortest look at the comparison" {
+  set_time_limit(240s)
+  tab = start_swapping()
+  for text in ["5", "", "lots"] {
+    tab.type("Times a day for Moving house", text)
+    expect_stopped(tab, "typing “{text}”")
+  }
+
+  click_each(tab, ["Compare and export", "Arrange"])
+  expect_stopped(tab, "the comparison")
+}
+
+test "looking at a tab or a call doesn't stop it, and nor does a menu that was open before" {
+  set_time_limit(120s)
+  tab = open_on_laptop()
+  click_each(tab, ["Panes", "Keep swapping", "Arrange", "Service", "Moving house"])
+  wait(1s)
+  expect tab.is_visible("Stop swapping")
+}
