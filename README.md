@@ -15,7 +15,7 @@ A first visit opens a sample help desk. The Project menu starts an empty one, or
 1. **Arrange.** Drag blocks between panes, or onto a tab's title. Drag the lines between panes to resize them, and use a pane's menu for its tabs. If you split a column or join its panes, tabs keep to their side. Deleted blocks wait on a shelf, and edits can be undone.
 2. **Record a call** by clicking its blocks in order, and say how many times a day it comes. Choose a call to see its route, or to watch it replayed.
 3. **Say what must stay,** with requirements and pins.
-4. **Swap.** Take a suggestion, take those that are listed with "Swap all", or let "Keep swapping" take the best until none is left or you begin an edit. That isn't always the best layout possible. A swap takes no account of a tab's title. While a call is impossible on the open layout, no swap is offered or made, and the page names the blocks that are missing.
+4. **Swap.** Take a suggestion, take those that are listed with "Swap all", or let "Keep swapping" take the best until none is left. It stops sooner if you begin an edit, open a menu, type a "times a day" or leave "Arrange", and its swaps are one step for Undo. The result isn't always the best layout possible. A swap takes no account of a tab's title. While a call is impossible on the open layout, no swap is offered or made, and the page names the blocks that are missing.
 5. **Compare and export.** "Try a copy" keeps the layout that you have, to compare with. Any layout exports as a report, with its picture, its measurements, its effort and its requirements, or as a CSV breakdown.
 
 ## Requirements and pins
@@ -57,6 +57,7 @@ With several browser tabs:
 - One that has missed a save, as a frozen tab can, refuses its next edit, Undo or Redo, says so and catches up. A recording or a form keeps all that was entered, and saving it again puts it on top of the newer project. A "times a day" stays in its field too, outlined, until you go back to it and press Enter or leave it.
 - A recording leaves out the steps whose blocks have been discarded, or replaced along with the project, and says so.
 - If a call changes while you're editing it, yours is saved as a new call.
+- A menu closes if the open layout's tabs or panes change, or if a layout is opened, added, renamed or deleted. Undo's keys can do that too. Opening a pane's menu stops a replay, which would change tabs under it.
 - A form closes if its block, the layout's name, tabs or panes, or the weights change, or if another layout is opened.
 - A requirement's form closes only if that requirement is changed or removed. It leaves out blocks that have been discarded, and says so. If what it asks for now clashes with another requirement, it names that one, and can't be saved until the clash is gone.
 

@@ -5,8 +5,10 @@ import widgets/dialog
 import widgets/tabs
 import widgets/toasts
 import widgets/tooltips
+import ./state/advice
 import ./state/editors
 import ./state/moving
+import ./state/open_menu  // This has only tasks.
 import ./state/per_day
 import ./state/playback
 import ./state/recorder
@@ -35,6 +37,7 @@ var section = Section.arrange
 
 fn show(chosen: Section) {
   playback.stop()
+  if chosen != :arrange { advice.apply_all.stop() }
   @section = chosen
 }
 

@@ -1,6 +1,7 @@
 // What's been typed as a call's times a day, until it's saved.
 import widgets/toasts
 import ../rules/effort { Call, CallId, PerDay }
+import ./advice
 import ./workspace
 
 // An entry is none while its field's text isn't a count.
@@ -21,6 +22,7 @@ pub fn is_edited(call: Call) -> Bool { @entries.has(call.id) }
 pub fn shown(call: Call) -> PerDay? { @entries.get(call.id) else some(call.per_day) }
 
 pub fn note(call: Call, entry: PerDay?) {
+  advice.apply_all.stop()
   if entry == call.per_day { forget(call) } else { @entries[call.id] = entry }
 }
 
