@@ -1,6 +1,9 @@
 // Where a dragged block lands, by where the pointer is when it's let go.
-import test_tabs { BrowserTab, css, wait }
-import ../pages { blocks_in, effort_shown, open_on_laptop, saved_project }
+import test_tabs { BoundingBox, BrowserTab, css, wait }
+import ../pages {
+  blocks_in, effort_shown, open_on_laptop, sample_block, save_elsewhere, saved_project,
+}
+import ../rules/projects { Project }
 import ../rules/sample { sample_project }
 
 with test_tabs
@@ -52,4 +55,82 @@ test "a block that's let go off the desktop stays where it was, unless that's on
   drop_email(tab, shelf.x + 100.0, shelf.y + 30.0)
   expect tab.texts(css("#shelf .block-name")) == ["Email"]
   expect tab.texts(css(".impossible .call-name")) == ["Upgrade the plan"]
+}
+
+fn is_in(box: BoundingBox, x: F64, y: F64) -> Bool {
+  box.x <= x < box.x + box.width and box.y <= y < box.y + box.height
+}
+
+// What letting go should make of the project, going only by what's drawn under the pointer.
+fn after_drop(tab: BrowserTab, take project: Project, name: Str, x: F64, y: F64) -> Project {
+  (id, layout) = (sample_block(name), copy project.layouts[0].layout)
+  if is_in(tab.bounding_box(css("#shelf")), x, y) { project.arrange(it => it.delete(id)) }
+  for drawn in layout.tabs {
+    title = "[role=tab]:has(#tab-name-{drawn.id})"
+    if is_in(tab.bounding_box(css(title)), x, y) {
+      project.arrange(it => it.place_on_top(id, drawn.id))
+      return project
+    }
+  }
+
+  pane = tab.bounding_boxes(css(".pane")).find_where(box => is_in(box, x, y)) else return project
+  open_name = tab.texts(css("#pane-{pane} [aria-selected=true]")).first() else return project
+  open = layout.tabs.first_where(it => it.name == open_name) else panic("the layout has that tab")
+  rows = tab.bounding_boxes(css("#rows-{open.id} .sortable-row:not(.lifted)"))
+  others = layout.blocks_on(open.id).filter(it => it != id)
+  before = others.get(rows.count(row => row.y + row.height / 2.0 < y))
+  project.arrange(it => it.place(id, open.id, before: before))
+  project
+}
+
+// Points just inside and outside each corner, and some that are level with the titles or the rows.
+fn points_round(box: BoundingBox) -> List<(F64, F64)> {
+  (left, right, top, bottom) = (box.x, box.x + box.width, box.y, box.y + box.height)
+  [
+    (left - 3.0, top - 3.0), (right + 3.0, bottom + 3.0), (left - 3.0, bottom + 3.0),
+    (left + 2.0, top + 2.0), (right - 2.0, top + 2.0), (left + 2.0, bottom - 2.0),
+    (right - 2.0, bottom - 2.0), (right - 40.0, top + 20.0), (right - 2.0, top + 70.0),
+    (left + 90.0, top + 85.0),
+  ]
+}
+
+fn lists_of(project: Project) -> List<List<Int>> {
+  layout = project.layouts[0].layout
+  layout.tabs.map(it => layout.blocks_on(it.id))
+}
+
+test "wherever a block is let go, it lands by what's under the pointer, or nothing changes" {
+  set_time_limit(480s)
+
+  // One block is short, one is tall, and one is on the shelf while a pane has no tab.
+  name = each("Account", "Call notes", "Phone")
+  var project = sample_project()
+  if name == "Phone" {
+    project.arrange(it => it.delete(sample_block(name)))
+    project.arrange(it => it.move_tab(4, 0))
+  }
+
+  tab = open_on_laptop()
+  save_elsewhere(tab, project)
+  for (x, y) in tab.bounding_boxes(css(".pane, #shelf")).flat_map(box => points_round(box)) {
+    tab.click("Customer")
+    tab.scroll_by(css("#rows-1"), 0.0, -500.0)
+    carry(tab, name, x, y)
+    expected = after_drop(tab, project, name, x, y)
+    tab.pointer_up()
+    expect (x, y, saved_project(tab).map(it => lists_of(it))) == (x, y, lists_of(expected))
+    is_moved = lists_of(expected) != lists_of(project)
+    expect tab.is_enabled("Undo") == is_moved
+    if is_moved { tab.click("Undo") }
+    expect saved_project(tab) == project
+  }
+}
+
+test "Escape cancels a drag, however soon the block is let go after it" {
+  tab = open_on_laptop()
+  title = tab.bounding_box("Billing")
+  carry(tab, "Email", title.x + 20.0, title.y + each(10.0, 100.0))
+  tab.press("escape")
+  tab.pointer_up()
+  expect saved_project(tab) == sample_project()
 }
