@@ -18,6 +18,15 @@ A first visit opens a sample help desk. The Project menu starts an empty one, or
 4. **Swap.** Take a suggestion, take those that are listed with "Swap all", or let "Keep swapping" take the best until none is left. It stops sooner if you begin an edit, open a menu, type a "times a day" or leave "Arrange", and its swaps are one step for Undo. The result isn't always the best layout possible. A swap takes no account of a tab's title. While a call is impossible on the open layout, no swap is offered or made, and the page names the blocks that are missing.
 5. **Compare and export.** "Try a copy" keeps the layout that you have, to compare with. Any layout exports as a report, with its picture, its measurements, its effort and its requirements, or as a CSV breakdown.
 
+## Dropping a block
+
+Where the pointer is when you let go decides, and the pane or the shelf under it is outlined.
+
+- On a tab's title, the block goes to the top of that tab. A tab opens as a block passes over its title.
+- Anywhere else in a pane, its scroll bar and its strip of tabs included, it goes to the nearest position on the open tab.
+- On the shelf or its heading, it's deleted.
+- Anywhere else, or in a pane that has no tab, nothing changes.
+
 ## Requirements and pins
 
 Requirements are shared by all layouts. The page lists each as met or broken, with the reason, and marks its blocks. Under the day's effort, it says how many the open layout breaks, if any.
@@ -117,6 +126,7 @@ In site/src, rules/ has the types, plain functions and claims, state/ has the va
 The page uses Stet's look, icons, dialogs, toasts, tabs, menus, tooltips, shortcuts, file button, the combobox's MultiSelect, extra/sortable, extra/data_table, extra/undo and the divider of extra/panes. These parts were left:
 
 - `Panes` itself sizes panes in the browser's pixels. Here they have to be just where the replay takes them to be, on a desktop that's drawn to scale.
+- extra/sortable's choice of list isn't used for a drag, since it takes the nearest, wherever the pointer is. It still tells a screen reader of that one.
 - extra/zoomable pans by dragging, which is how blocks are moved, and the desktop already fits its space.
 - The rest of widgets/combobox isn't needed, since each single choice is from a list that a plain select can hold.
 - The exported report has a plain table, since it's a file with no script.

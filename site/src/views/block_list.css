@@ -3,6 +3,9 @@
 .blocks > :global(.sortable-row:not(.lifted)) { position: relative; }
 .blocks > :global(.sortable-gap) { flex: none; margin: 0; }
 
+/* A block that's let go won't land in this gap. It keeps its height, which the board counts on. */
+.astray > :global(.sortable-gap) { visibility: hidden; }
+
 .blocks > :global(.sortable-row) {
   display: flow-root;
   flex: none;
@@ -90,6 +93,7 @@
   border-radius: var(--radius);
 }
 
+.tray.target { border-color: var(--primary); box-shadow: 0 0 0 1px var(--primary); }
 .tray > :global(*) { grid-area: 1 / 1; }
 .tray .note { align-self: center; padding-inline: 1rem; text-align: center; }
 

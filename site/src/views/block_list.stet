@@ -20,6 +20,7 @@ pub view BlockList(tab: Tab) {
   }
   <sortable.Column
     class="blocks"
+    class.astray={moving.is_gap_astray}
     board={moving.board}
     index={moving.list_of(tab.id)}
     label={tab.name}
@@ -43,12 +44,13 @@ pub view BlockList(tab: Tab) {
 pub view Shelf() {
   <section id="shelf" class="panel">
     <header><h2>"Not in this layout"</h2></header>
-    <div class="tray">
+    <div class="tray" class.target={moving.target == :shelf}>
       if moving.board.rows(moving.shelf_list).is_empty() {
         <p class="note">"Deleted blocks wait here, so you can drag them back."</p>
       }
       <sortable.Column
         class="blocks"
+        class.astray={moving.is_gap_astray}
         board={moving.board}
         index={moving.shelf_list}
         label="Deleted blocks"

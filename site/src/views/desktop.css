@@ -29,6 +29,7 @@
 }
 
 .pane::after { content: ""; position: absolute; inset: 0; border: 1px solid var(--bezel); pointer-events: none; }
+.pane.target::after { border: 3px solid var(--primary); }
 
 .pane > header {
   display: flex;

@@ -4,6 +4,7 @@ import ../rules/frames { Area, row_height }
 import ../rules/layouts { Tab }
 import ../rules/screens { tab_width }
 import ../state/advice
+import ../state/moving
 import ../state/playback
 import ../state/recorder
 import ../state/stage
@@ -39,6 +40,7 @@ view Pane(pane: Size, name: Str, area: Area) {
   <section
     id="pane-{pane}"
     class="pane"
+    class.target={moving.target is some(:title(id) | :pane(id)) and @pane_tabs.any(it => it.id == id)}
     style.--x={area.x}
     style.--y={area.y}
     style.--pane-width={area.width}

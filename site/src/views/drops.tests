@@ -134,3 +134,17 @@ test "Escape cancels a drag, however soon the block is let go after it" {
   tab.pointer_up()
   expect saved_project(tab) == sample_project()
 }
+
+test "the pane or the shelf that a block would land in is outlined, and no gap shows elsewhere" {
+  set_time_limit(120s)
+  tab = open_on_laptop()
+  (outlined, gap) = (css(".target"), css(".sortable-gap"))
+  carry(tab, "Email", 800.0, 420.0)
+  expect tab.attribute(outlined, "id") == "pane-2" and tab.is_visible(gap)
+  tab.point_at(css("#effort"), 40.0, 15.0)
+  expect tab.count(outlined) == 0 and not tab.is_visible(gap)
+  tab.point_at(css("#shelf"), 100.0, 60.0)
+  expect tab.count(css("#shelf .target")) == 1 and tab.is_visible(gap)
+  tab.pointer_up()
+  expect tab.count(outlined) == 0
+}
