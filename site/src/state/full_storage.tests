@@ -1,6 +1,10 @@
 // What's saved, and what the page says, once the browser's storage has been full.
+import random
 import test_tabs { BrowserTab, css, open_tab, wait }
-import ../pages { click_each, open_on_laptop }
+import ../pages {
+  click_each, open_on_laptop, open_project, save_elsewhere, saved_project, three_layouts,
+}
+import ../rules/effort { Call, PerDay }
 import ../rules/projects { Project, read_project }
 
 with test_tabs
@@ -64,4 +68,105 @@ test "if another browser tab has edited the project, both keep their work, and t
   expect first.has_text(warning, "Another browser tab has changed the project")
   first.reload()
   expect first.browser_messages() == ["Leave site?"] and counts(first) == ["46", "40", "5"]
+}
+
+test "they're saved too if room was made by clearing all that the site had stored" {
+  set_time_limit(120s)
+  (first, _) = two_tabs()
+  first.store(:unsent, "project", none)
+  enter(first, "Moving house", 8)
+  expect not first.is_visible(warning) and saved_project(first) == save_to_file(first)
+}
+
+test "what another browser tab has saved isn't overwritten just because it can't be read" {
+  set_time_limit(120s)
+  (first, _) = two_tabs()
+  first.store(:unsent, "project", "from a newer page")
+  enter(first, "Moving house", 8)
+  expect first.stored(:unsent, "project") == "from a newer page"
+  expect first.has_text(warning, "Another browser tab has changed the project")
+}
+
+type Step = edit_here | open_here | edit_elsewhere | open_elsewhere | fill | free | reload
+
+// What one browser tab should do beside another. `is_overtaken` is whether the other has edited the
+// project since this one's first unsaved step, and `knows_why` whether this one could tell.
+data Model {
+  saved: Project,
+  shown: Project,
+  is_full: Bool = false,
+  is_unsaved: Bool = false,
+  is_overtaken: Bool = false,
+  knows_why: Bool = false,
+}
+
+fn with_count(take project: Project, per_day: PerDay) -> Project {
+  project.save_call(Call { ..project.workload.calls[0], per_day })
+  project
+}
+
+fn with_next_layout(take project: Project) -> Project {
+  project.open_layout((project.current + 1) % project.layouts.size)
+  project
+}
+
+fn Model.step_elsewhere(edit self, tab: BrowserTab, saved: Project, is_heard: Bool) {
+  if @is_unsaved and saved.workload != @saved.workload { @is_overtaken = true }
+  @saved = saved
+  save_elsewhere(tab, saved, is_heard: is_heard)
+  if is_heard and @is_unsaved { @knows_why = @is_overtaken }
+  if is_heard and not @is_unsaved { @shown = saved }
+}
+
+fn Model.step_here(edit self, tab: BrowserTab, step: Step) {
+  var next = copy @shown
+  if step == :open_here {
+    next = with_next_layout(next)
+    click_each(tab, [
+      "Layout: {@shown.layouts[@shown.current].name}",
+      next.layouts[next.current].name,
+    ])
+  } else {
+    next.set_desktop(if next.workload.desktop == :vga { :hd } else { :vga })
+    click_each(tab, ["Desktop size", next.workload.desktop.label()])
+  }
+
+  // One that's behind, and has nothing of its own to lose, refuses the step and catches up.
+  if not @is_unsaved and @shown != @saved {
+    @shown = copy @saved
+    return
+  }
+
+  (@shown, @is_unsaved, @knows_why) = (next, @is_full or @is_overtaken, @is_overtaken)
+  if not @is_unsaved { @saved = next }
+}
+
+test "all that shows is saved or warned of, and another browser tab's edit is never overwritten" {
+  set_time_limit(480s)
+  var rng = random.new(each(1, 2, 3))
+  var model = Model { saved: three_layouts(), shown: three_layouts() }
+  tab = open_project(model.saved)
+  steps: List<Step> = Step.all + [:edit_here, :edit_here, :open_elsewhere]
+  for number in 1..=80 {
+    (step, is_heard) = (steps[rng.below(steps.size)], rng.below(2) == 0)
+    match step {
+      :edit_elsewhere => model.step_elsewhere(tab, with_count(model.saved, number), is_heard)
+      :open_elsewhere => model.step_elsewhere(tab, with_next_layout(model.saved), is_heard)
+      :edit_here | :open_here => model.step_here(tab, step)
+      :fill | :free => {
+        model.is_full = step == :fill
+        tab.set_storage_full(model.is_full)
+      }
+      :reload => {
+        asked = tab.browser_messages().size
+        tab.reload()
+        expect (tab.browser_messages().size > asked) == model.is_unsaved
+        model = Model { saved: model.saved, shown: model.saved, is_full: model.is_full }
+      }
+    }
+
+    expect saved_project(tab) == model.saved and save_to_file(tab) == model.shown
+    expect (number, tab.is_visible(warning)) == (number, model.is_unsaved)
+    expect tab.texts(warning).any(it => it.contains("Another browser tab")) == model.knows_why
+  }
 }
