@@ -56,6 +56,10 @@ Swaps that are fine by themselves can together break a requirement that's now me
 
 Each edit is saved at once, where it outlasts a crash of the browser. The browser asks before you leave a recording, an open form, a "times a day" that's typed but not saved, or edits that it had no room for. If a saved project can't be read, the page shows the sample, and the Project menu can save the unreadable one to a file.
 
+If the browser has no room for an edit, or refuses it, the edit stays on the page, and a warning that can't be dismissed points to "Save to a file". Once there's room, the next edit saves them all, even if another browser tab has opened a layout.
+
+**If another browser tab edits the project while yours has unsaved edits, yours can't save.** It keeps its own work on the page, overwrites nothing, and says why in the warning. The two aren't merged. To keep yours, save it to a file, reload, and open the file, which replaces the other tab's.
+
 A click outside a form does nothing. Cancel or Escape closes it. A reload clears Undo, and a deleted layout or call is then gone.
 
 **After the page is updated, reload every browser tab that has it open.** One that's still running a page from before requirements and pins drops them all when it saves, and doesn't say so.
@@ -63,7 +67,8 @@ A click outside a form does nothing. Cancel or Escape closes it. A reload clears
 With several browser tabs:
 
 - They share one open layout. Opening another, in any of them, leaves Undo and Redo working in all of them. Any other change in one clears Undo and Redo in the rest.
-- One that has missed a save, as a frozen tab can, refuses its next edit, Undo or Redo, says so and catches up. A recording or a form keeps all that was entered, and saving it again puts it on top of the newer project. A "times a day" stays in its field too, outlined, until you go back to it and press Enter or leave it.
+- One that has unsaved edits doesn't follow the others until it has saved them.
+- Any other that has missed a save, as a frozen tab can, refuses its next edit, Undo or Redo, says so and catches up. A recording or a form keeps all that was entered, and saving it again puts it on top of the newer project. A "times a day" stays in its field too, outlined, until you go back to it and press Enter or leave it.
 - A recording leaves out the steps whose blocks have been discarded, or replaced along with the project, and says so.
 - If a call changes while you're editing it, yours is saved as a new call.
 - A menu closes if the open layout's tabs or panes change, or if a layout is opened, added, renamed or deleted. Undo's keys can do that too. Opening a pane's menu stops a replay, which would change tabs under it.
@@ -104,6 +109,7 @@ The proofs are about the calculations and edits in site/src/rules, and `stet pro
 | An edit moves only what it names | A placed block lands on the chosen tab, in the chosen position. Swapped blocks or tabs trade places. Placing, deleting or such a swap leaves the other blocks on their tabs and in order. In a group's swap, each side goes to the other's tab, and no other block changes tabs. Moving a tab or changing the set of panes loses no block, and splitting or joining a column moves no tab to the other side. Saving a block moves no other, and saving or deleting a call or a requirement changes nothing else. | The order of the blocks after a group's swap. That a drag, a menu or a form asks for the right edit, that the project keeps it, and that a pane is where its name says. |
 | Undo never erases an edit from another browser tab | The comparison that decides whether Undo is kept notices any difference between two projects, apart from which layout is open. | That the page makes that comparison, and what Undo and Redo do. They're compared with a model, with saves that are heard and missed. |
 | A click outside a form, a refused save or a reload never silently loses typing, unless the form closes because what it's about has changed | | All of it, apart from two browser tabs that save within a few milliseconds. One of those edits can be lost, with no warning. |
+| An edit that shows as made is saved, or the page says that it isn't | The comparison that decides whether unsaved edits may replace what's stored notices any difference, apart from which layout is open. | All the rest, apart from two saves within a few milliseconds. It's compared with a model, as the storage fills and is freed beside another browser tab. |
 | A layout is well formed | No block is in it twice, or on a tab or in a pane that has gone. The panes fill the desktop without overlapping. | |
 | A project is consistent | After every edit, its layouts, calls and requirements name only known blocks, each call has a step and an id of its own, each group has two or more blocks, no block is in two groups, and its current layout exists. | That it reads back as it was saved, and that an older file opens. |
 | Scoring doesn't crash | Any layout of any project can be scored, unless a total overflows 64 bits. | That there's room for 1,000 tall blocks and 10,000 steps, at the largest weights and 9,999 times a day. |

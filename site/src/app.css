@@ -16,6 +16,7 @@ h1 :global(svg) { width: 1.4rem; height: 1.4rem; color: var(--primary-text); }
 .top-bar :global([role="tablist"]) { align-self: stretch; margin: 0; border: 0; box-shadow: none; }
 .top-bar :global([role="tab"]) { height: auto; }
 .section { display: block; margin: 0; padding: 0; overflow-y: auto; }
+#unsaved { display: block; margin: 0; border-radius: 0; }
 
 .arranger {
   display: grid;

@@ -69,6 +69,7 @@ view Page() {
         :compare => <Comparison on.open={arrange(value)}/>
       }
     </tabs.Panel>
+    if workspace.is_unsaved { <UnsavedWarning/> }
     <Dialogs/>
     <dialog.ConfirmDialog/>
     <toasts.ToastList/>
@@ -107,6 +108,18 @@ view TopBar() {
       </button>
     </div>
   </header>
+}
+
+// This is at the foot of the window, so that nothing moves from under the pointer when it comes.
+view UnsavedWarning() {
+  <p id="unsaved" class="alert danger" role="alert">
+    <b>"Your latest changes aren’t saved. "</b>
+    if workspace.is_overtaken {
+      "Another browser tab has changed the project, and saving here would overwrite that. To keep your work, choose “Save to a file” in the Project menu. Reload to see the other tab’s."
+    } else {
+      "The browser had no room for them, or refused them, and your next edit will try again. To keep your work, choose “Save to a file” in the Project menu."
+    }
+  </p>
 }
 
 view Arranger() {

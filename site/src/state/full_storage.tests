@@ -137,7 +137,9 @@ fn Model.step_here(edit self, tab: BrowserTab, step: Step) {
     return
   }
 
-  (@shown, @is_unsaved, @knows_why) = (next, @is_full or @is_overtaken, @is_overtaken)
+  // A step back to what's stored needs no room.
+  @is_unsaved = @is_overtaken or (@is_full and next != @saved)
+  (@shown, @knows_why) = (next, @is_overtaken)
   if not @is_unsaved { @saved = next }
 }
 
@@ -165,8 +167,36 @@ test "all that shows is saved or warned of, and another browser tab's edit is ne
       }
     }
 
+    // The browser allows only ten downloads in a row without a pause.
+    wait(1s)
     expect saved_project(tab) == model.saved and save_to_file(tab) == model.shown
     expect (number, tab.is_visible(warning)) == (number, model.is_unsaved)
     expect tab.texts(warning).any(it => it.contains("Another browser tab")) == model.knows_why
   }
+}
+
+test "Undo doesn't overwrite another browser tab's edit, even by way of the project that was saved" {
+  set_time_limit(120s)
+  tab = open_project(three_layouts())
+  tab.set_storage_full(true)
+  click_each(tab, ["Desktop size", "800 × 600"])
+  tab.set_storage_full(false)
+  save_elsewhere(tab, with_count(three_layouts(), 7))
+  click_each(tab, ["Desktop size", "640 × 480", "Undo"])
+  expect saved_project(tab) == with_count(three_layouts(), 7) and tab.is_visible(warning)
+}
+
+test "a project that couldn't be read is still kept, if the save over it has to wait for room" {
+  set_time_limit(120s)
+  tab = open_project(three_layouts())
+  tab.store(:unsent, "project", "nonsense")
+  tab.reload()
+  for is_full in [true, false] {
+    tab.set_storage_full(is_full)
+    tab.click("Try a copy")
+    expect tab.is_visible(warning) == is_full
+  }
+
+  expect saved_project(tab)?.layouts.size == 4
+  expect tab.stored(:unsent, "project.unread") == "nonsense"
 }

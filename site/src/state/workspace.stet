@@ -38,15 +38,27 @@ live store = storage.slot(
   @inherited else sample_project(),
   from_text: read_project,
   area: :unsent,
+  shows_notice: false,
   on.outside_change: catch_up(),
 )
 
-pub live project = @store.value
+// Once a save has failed, the slot no longer follows other browser tabs.
+live other_tabs = storage.watch("project", on.outside_change: look_for_other_edits())
+
+// A project that couldn't be saved, and what was stored when its first edit failed.
+data Unsaved { project: Project, base: Project, base_text: Text? }
+
+var unsaved: Unsaved? = none
+
+// Whether saving that would erase another browser tab's edit.
+pub var is_overtaken = false
+
+pub live project = @unsaved?.project else @store.value
 
 pub live is_unreadable = @store.is_unreadable
   or (@store.found is none and @inherited_text is not none and @inherited is none)
 
-pub live is_unsaved = @store.has_failed
+pub live is_unsaved = @unsaved is not none
 pub live workload = @project.workload
 pub live layout_name = @project.layouts[@project.current].name
 pub live layout = with_splits(@project.layouts[@project.current].layout, @trial_splits)
@@ -135,24 +147,47 @@ pub fn redo_change() {
 // A frozen browser tab misses what the others save. An edit names things as the page showed them,
 // so if that was out of date, the edit is refused and the page catches up.
 fn save(changed: Project) -> ignorable Bool {
-  shown = copy @project
-  is_up_to_date = @store.change(newest => {
-    if newest != shown { return false }
-    newest = copy changed
-    true
-  })
-
-  if is_up_to_date {
-    (@last_saved, @earlier_score, @trial_splits) = (changed, none, none)
-  } else {
+  if @is_unsaved {
+    save_after_failure(changed)
+  } else if not save_if_up_to_date(changed) {
     catch_up()
     toasts.show(
       "Another browser tab has changed the project. Please try that again.",
       kind: :warning,
     )
+    return false
   }
 
-  is_up_to_date
+  (@last_saved, @earlier_score, @trial_splits) = (changed, none, none)
+  true
+}
+
+fn save_if_up_to_date(changed: Project) -> Bool {
+  shown = copy @project
+  base = @store.change(newest => {
+    if newest == shown { replace(edit newest, copy changed) } else { copy newest }
+  })
+
+  if @store.has_failed {
+    @unsaved = Unsaved { project: @store.value, base, base_text: Storage.get(:unsent, "project") }
+  }
+
+  base == shown
+}
+
+// The slot's `change` would go on failing once another browser tab had so much as opened a layout.
+fn save_after_failure(changed: Project) {
+  look_for_other_edits()
+  if not @is_overtaken { @store.set(changed) }
+  is_saved = not @is_overtaken and not @store.has_failed
+  @unsaved = if is_saved { none } else { @unsaved.map(it => Unsaved { ..it, project: changed }) }
+}
+
+fn look_for_other_edits() {
+  @is_overtaken = @unsaved is some(own)
+    and Storage.get(:unsent, "project") is some(text)
+    and text != own.base_text
+    and not (read_project(text) is some(newest) and newest.has_same_work(own.base))
 }
 
 // Undo mustn't erase an edit from another browser tab. Opening a layout there isn't one.

@@ -66,7 +66,7 @@ test "the page says so if it can't save" {
   tab = open_small()
   tab.set_storage_full(true)
   tab.click("Try a copy")
-  expect tab.screen().contains("Your changes couldn't be saved on this device.")
+  expect tab.screen().contains("Your latest changes aren’t saved.")
 }
 
 test "a project that can't be read can be saved to a file, even once the sample has been edited" {
