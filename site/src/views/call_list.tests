@@ -1,6 +1,7 @@
-import test_tabs { BrowserTab }
+import test_tabs { BrowserTab, css }
 import ../pages {
-  click_each, effort_shown, open_sample, open_small, save_elsewhere, saved_project, small_project,
+  click_each, effort_shown, open_on_laptop, open_sample, open_small, save_elsewhere, saved_project,
+  small_project,
 }
 import ../rules/effort { Call }
 import ../rules/sample { sample_project }
@@ -127,4 +128,36 @@ test "a count goes with its call, and isn't given to the next that has its id" {
   save_elsewhere(tab, theirs)
   save_elsewhere(tab, small_project())
   expect tab.value(field) == "100" and expect_asked_if_unsaved(tab) == 100
+}
+
+test "a refused count isn't saved to the call that has taken its call's place" {
+  set_time_limit(120s)
+  tab = open_on_laptop()
+  var theirs = sample_project()
+  theirs.delete_call(5)
+  id = theirs.id_for_recording(none)
+  theirs.save_call(Call { id, name: "Cancel service", per_day: 10, steps: [0, 21] })
+  save_elsewhere(tab, theirs, is_heard: false)
+  tab.type("Times a day for Moving house", "77")
+  tab.press("enter")
+  expect tab.value("Times a day for Cancel service") == "10"
+  expect tab.screen().contains("The count that you typed for “Moving house” was dropped")
+  tab.click(css("h1"))
+  tab.reload()
+  expect tab.value("Times a day for Cancel service") == "10" and saved_project(tab) == theirs
+}
+
+test "a refused count stays, outlined, if the missed save left its call alone" {
+  set_time_limit(120s)
+  tab = open_on_laptop()
+  var theirs = sample_project()
+  theirs.arrange(it => it.set_pins([0], true))
+  save_elsewhere(tab, theirs, is_heard: false)
+  tab.type("Times a day for Moving house", "77")
+  tab.press("enter")
+  expect tab.value(css("input.unsaved")) == "77" and saved_project(tab) == theirs
+  expect not tab.screen().contains("was dropped")
+  tab.press("enter")
+  expect saved_project(tab)?.workload.calls.last()?.per_day == 77
+  expect tab.count(css("input.unsaved")) == 0
 }
