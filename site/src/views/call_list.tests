@@ -1,9 +1,11 @@
-import test_tabs { BrowserTab, css }
+import test_tabs { BrowserTab, css, wait }
 import ../pages {
   click_each, effort_shown, open_on_laptop, open_sample, open_small, save_elsewhere, saved_project,
   small_project,
 }
+import ../rules/blocks { Block }
 import ../rules/effort { Call }
+import ../rules/projects { Project }
 import ../rules/sample { sample_project }
 
 with test_tabs
@@ -160,4 +162,82 @@ test "a refused count stays, outlined, if the missed save left its call alone" {
   tab.press("enter")
   expect saved_project(tab)?.workload.calls.last()?.per_day == 77
   expect tab.count(css("input.unsaved")) == 0
+}
+
+// What another browser tab may do while a count is being typed for "Check".
+table Change    | keeps_count: Bool {
+  pin           | true
+  recount       | true
+  rename_block  | true
+  delete_other  | true
+  delete        | false
+  rename        | false
+  reorder_steps | false
+  reuse_id      | false
+  open_copy     | false
+  open_sample   | false
+}
+
+fn changed_by(change: Change) -> Project {
+  var project = small_project()
+  check = copy project.workload.calls[0]
+  match change {
+    :pin => project.arrange(it => it.set_pins([1], true))
+    :recount => project.save_call(Call { ..check, per_day: 50 })
+    :rename_block => project.save_block(1, Block { name: "Caller", kind: :field }, 1)
+    :delete_other => project.delete_call(2)
+    :delete => project.delete_call(1)
+    :rename => project.save_call(Call { ..check, name: "Look up" })
+    :reorder_steps => project.save_call(Call { ..check, steps: check.steps.reversed() })
+    :reuse_id => project.save_call(Call { id: 1, name: "Cancel", per_day: 10, steps: [2] })
+    :open_copy => project.stamp_blocks(7)
+    :open_sample => project = sample_project()
+  }
+
+  project
+}
+
+test "a typed count reaches only the call that it was typed for, or the page says it was dropped" {
+  set_time_limit(480s)
+  is_heard = each(true, false)
+  tab = open_small()
+  for change in Change.all {
+    save_elsewhere(tab, small_project())
+    tab.type(field, "77")
+    var expected = changed_by(change)
+    save_elsewhere(tab, expected, is_heard: is_heard)
+    if not is_heard { tab.press("enter") }
+    is_said = tab.screen().contains("The count that you typed for “Check” was dropped")
+    expect (change, is_said) == (change, not change.keeps_count)
+
+    tab.click(css("h1"))
+    if change.keeps_count {
+      expected.save_call(Call { ..expected.workload.calls[0], per_day: 77 })
+    }
+
+    expect saved_project(tab) == expected
+    for call in expected.workload.calls {
+      expect tab.value("Times a day for {call.name}") == "{call.per_day}"
+    }
+
+    wait(10s)
+  }
+}
+
+test "the rest of a count isn't typed into the call that has taken its call's place" {
+  tab = open_small()
+  tab.type(field, "7")
+  save_elsewhere(tab, changed_by(:reuse_id))
+  for key in ["7", "enter"] { tab.press(key) }
+  tab.click(css("h1"))
+  expect saved_project(tab) == changed_by(:reuse_id)
+}
+
+test "a refused count is dropped when this browser tab opens another project" {
+  tab = open_small()
+  tab.type(field, "77")
+  follow_with(tab, :refused_leave)
+  click_each(tab, ["Project", "Load the sample…", "Replace"])
+  expect tab.value("Times a day for Pay a bill") == "46"
+  expect tab.screen().contains("The count that you typed for “Check” was dropped")
 }
