@@ -69,6 +69,7 @@ With several browser tabs:
 - They share one open layout. Opening another, in any of them, leaves Undo and Redo working in all of them. Any other change in one clears Undo and Redo in the rest.
 - One that has unsaved edits doesn't follow the others until it has saved them.
 - Any other that has missed a save, as a frozen tab can, refuses its next edit, Undo or Redo, says so and catches up. A recording or a form keeps all that was entered, and saving it again puts it on top of the newer project. A "times a day" stays in its field too, outlined, until you go back to it and press Enter or leave it.
+- A typed "times a day" is kept only while its call is there, with the same name and steps. Otherwise it's dropped, and the page says so. Opening another project always drops it, even if that has the same call.
 - A recording leaves out the steps whose blocks have been discarded, or replaced along with the project, and says so.
 - If a call changes while you're editing it, yours is saved as a new call.
 - A menu closes if the open layout's tabs or panes change, or if a layout is opened, added, renamed or deleted. Undo's keys can do that too. Opening a pane's menu stops a replay, which would change tabs under it.

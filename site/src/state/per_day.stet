@@ -1,42 +1,70 @@
 // What's been typed as a call's times a day, until it's saved.
 import widgets/toasts
+import ../rules/blocks { BlockId }
 import ../rules/effort { Call, CallId, PerDay }
 import ./advice
 import ./workspace
 
-// An entry is none while its field's text isn't a count.
-var entries = Map<CallId, PerDay?>()
+// The call that a count is typed for. A later call may get its id, and another project may have
+// its name and steps too, so each step has its block's stamp.
+pub data Aim { id: CallId, name: Text, steps: List<(BlockId, Int?)> }
+
+// `count` is none while its field's text isn't one.
+data Entry { count: PerDay?, is_refused: Bool = false }
+
+var entries = Map<Aim, Entry>()
 
 pub live is_unsaved = not @entries.is_empty()
 
-// A later call may get the id of one that has gone.
+live saved_counts = Map.of(workspace.workload.calls, call => (aim_at(call), call.per_day))
+
 task forget_settled_entries {
-  restart on workspace.workload.calls
+  restart on @saved_counts
 
-  calls = copy workspace.workload.calls
-  @entries.retain((id, entry) => calls.any(call => call.id == id and entry != call.per_day))
+  for aim, entry in copy @entries {
+    match @saved_counts.get(aim) {
+      some(saved) => if entry.count == saved { forget(aim) }
+      none => {
+        forget(aim)
+        toasts.show(
+          "The count that you typed for “{aim.name}” was dropped, since that call has changed or gone.",
+          kind: :warning,
+        )
+      }
+    }
+  }
 }
 
-pub fn is_edited(call: Call) -> Bool { @entries.has(call.id) }
+pub fn aim_at(call: Call) -> Aim {
+  steps = call.steps.map(id => (id, workspace.workload.blocks.get(id)?.stamp))
+  Aim { id: call.id, name: call.name, steps }
+}
 
-pub fn shown(call: Call) -> PerDay? { @entries.get(call.id) else some(call.per_day) }
+pub fn is_refused(call: Call) -> Bool { @entries.get(aim_at(call))?.is_refused else false }
 
-pub fn note(call: Call, entry: PerDay?) {
+pub fn shown(call: Call) -> PerDay? {
+  if @entries.get(aim_at(call)) is some(entry) { entry.count } else { call.per_day }
+}
+
+pub fn note(call: Call, count: PerDay?) {
   advice.apply_all.stop()
-  if entry == call.per_day { forget(call) } else { @entries[call.id] = entry }
+  aim = aim_at(call)
+  if count == call.per_day { forget(aim) } else { @entries[aim] = Entry { count } }
 }
 
-fn forget(call: Call) { _ = @entries.swap_remove(call.id) }
+fn forget(aim: Aim) { _ = @entries.swap_remove(aim) }
 
 // If the save is refused, the entry stays to be tried again.
 pub fn save(call: Call) {
-  some(some(per_day)) = copy @entries.get(call.id) else return
-  if workspace.change(it => it.save_call(Call { ..call, per_day })) { forget(call) }
+  aim = aim_at(call)
+  per_day = copy @entries.get(aim)?.count else return
+  if workspace.change(it => it.save_call(Call { ..call, per_day })) { return forget(aim) }
+  @entries[aim] = Entry { count: per_day, is_refused: true }
 }
 
 pub fn leave(call: Call) {
   if shown(call) is not none { return save(call) }
-  forget(call)
+  forget(aim_at(call))
   give_range("Times a day for {call.name}")
 }
 

@@ -14,7 +14,7 @@ form { flex: none; }
   text-align: end;
 }
 
-.per-day input.unsaved:not(:focus) { border-color: var(--warning); box-shadow: 0 0 0 1px var(--warning); }
+.per-day input.unsaved { border-color: var(--warning); outline-color: var(--warning); box-shadow: 0 0 0 1px var(--warning); }
 
 /* The name's button covers the whole tile. */
 .call-name { position: static; font-weight: 600; text-align: start; white-space: normal; }

@@ -47,7 +47,7 @@ view CallTile(call: Call, tally: Tally?, longest: Effort) {
       >
         {call.name}
       </button>
-      <PerDayField call={call}/>
+      <PerDayField key={per_day.aim_at(call)} call={call}/>
     </div>
     if tally is some(counted) {
       <EffortBar tally={counted} full={longest}/>
@@ -82,7 +82,7 @@ view PerDayField(call: Call) {
         inputmode="numeric"
         required
         aria-label="Times a day for {call.name}"
-        class.unsaved={per_day.is_edited(call)}
+        class.unsaved={per_day.is_refused(call)}
         value={edit @typed}
         on.input={per_day.note(call, @typed)}
         on.invalid={
