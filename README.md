@@ -20,7 +20,7 @@ A first visit opens a sample help desk. The Project menu starts an empty one, or
 
 ## Dropping a block
 
-Where the pointer is when you let go decides, and the pane or the shelf under it is outlined.
+In a drag, where the pointer is when you let go decides, and the pane or the shelf under it is outlined.
 
 - On a tab's title, the block goes to the top of that tab. A tab opens as a block passes over its title.
 - Anywhere else in a pane, its scroll bar and its strip of tabs included, it goes to the nearest position on the open tab.
@@ -48,7 +48,7 @@ Neither changes any count or effort, but they decide what's advised:
 
 "Swap all" is under the list whenever that has two or more suggestions, unless "Keep swapping" is running. It makes the listed swaps from the top down, as one edit, and no others. Beside it are how many it makes and what they save together, which can be more or less than the sum of their separate savings, and even less than the first one's.
 
-It makes only the list that was showing when the press began. If that changes during the press, as it does when the click saves a typed "times a day", no swap is made. A double click acts once, as do any two clicks or taps within half a second.
+It makes only the list that was showing when the press began. If that changes during the press, as it does when the click saves a typed "times a day", no swap is made. A double click acts once, as do two clicks or taps on it within half a second.
 
 Swaps that are fine by themselves can together break a requirement that's now met, or fail to lower the effort. No advice may do either, so in just those cases "Swap all" leaves some out. It goes down the list, and skips each swap that, after those it has kept, would break such a requirement or save nothing more. The first is always made. The page names each that's left out, and says why, before you click.
 
@@ -108,6 +108,7 @@ The proofs are about the calculations and edits in site/src/rules, and `stet pro
 | A pin follows its block | Placing a block or making a swap changes no pin. Only a block that's in the layout has one, and pinning moves nothing. | That a copy has the same pins, and that a block which is put back has none. |
 | The best layout takes every call and meets every requirement | It has every block that a call needs and meets every requirement, and no other such layout takes less effort. There's a best just when there are calls and such a layout. Each layout's list of broken requirements is exact. | That the first of a tie wins, the reason that's given when there's no best, and that the best is the one that's exported. |
 | An edit moves only what it names | A placed block lands on the chosen tab, in the chosen position. Swapped blocks or tabs trade places. Placing, deleting or such a swap leaves the other blocks on their tabs and in order. In a group's swap, each side goes to the other's tab, and no other block changes tabs. Moving a tab or changing the set of panes loses no block, and splitting or joining a column moves no tab to the other side. Saving a block moves no other, and saving or deleting a call or a requirement changes nothing else. | The order of the blocks after a group's swap. That a drag, a menu or a form asks for the right edit, that the project keeps it, and that a pane is where its name says. |
+| A menu, a drop or a typed count changes only what it was aimed at | Only what the row above says of the edit that's asked for. | That it's the right edit, and when "Keep swapping" stops. Menus and counts are tried against changes in another browser tab, and drops round the edges of every pane and the shelf. |
 | Undo never erases an edit from another browser tab | The comparison that decides whether Undo is kept notices any difference between two projects, apart from which layout is open. | That the page makes that comparison, and what Undo and Redo do. They're compared with a model, with saves that are heard and missed. |
 | A click outside a form, a refused save or a reload never silently loses typing, unless the form closes because what it's about has changed | | All of it, apart from two browser tabs that save within a few milliseconds. One of those edits can be lost, with no warning. |
 | An edit that shows as made is saved, or the page says that it isn't | The comparison that decides whether unsaved edits may replace what's stored notices any difference, apart from which layout is open. | All the rest, apart from two saves within a few milliseconds. It's compared with a model, as the storage fills and is freed beside another browser tab. |

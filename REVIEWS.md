@@ -1,5 +1,7 @@
 # Reviews
 
+In each review below, bugs 1 to 3 have been fixed, and bug 4 is open. The owner accepts the first review's.
+
 ## 2027-01-08, at a7c8f47
 
 I tried the built site in Chromium, with real mouse and key events: double clicks, drags to 19 places, recordings, the forms for blocks, weights and requirements, odd numbers and names, exports, files that are cut short or edited, replacing a project and getting it back, two browser tabs, full storage, a killed browser, and 200 blocks with 50 calls and 27 layouts. Each case below begins from the sample.

@@ -92,6 +92,8 @@ task note_drops {
 fn drop_at(event: browser.PointerEvent) -> Drop? {
   move = try @board.planned
   found = try target_at(event.client_x, event.client_y)
+
+  // A block that was lifted by its handle can be put on a title too, by a click.
   if not @board.is_pressed and found is not :title(_) { return none }
   before = match found {
     :pane(tab) if list_of(tab) != move.to.list => block_below(event.client_y, tab, move.id)

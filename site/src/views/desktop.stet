@@ -40,7 +40,9 @@ view Pane(pane: Size, name: Str, area: Area) {
   <section
     id="pane-{pane}"
     class="pane"
-    class.target={moving.target is some(:title(id) | :pane(id)) and @pane_tabs.any(it => it.id == id)}
+    class.target={
+      moving.target is some(:title(id) | :pane(id)) and @pane_tabs.any(it => it.id == id)
+    }
     style.--x={area.x}
     style.--y={area.y}
     style.--pane-width={area.width}

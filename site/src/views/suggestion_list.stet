@@ -91,9 +91,8 @@ view SuggestionTile(suggestion: Suggestion) {
   </li>
 }
 
-// Each list has a button of its own, which takes only a press that began on it. The list can change
-// in the middle of a click, as when that saves a typed count, or between the halves of a double
-// one.
+// Each list has a button of its own, which takes only a first press that began on it. The list can
+// change during a click, as when that saves a typed count, or between the halves of a double one.
 view SwapAll(batch: Batch) {
   var has_first_press = false
 
