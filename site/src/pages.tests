@@ -113,6 +113,15 @@ pub fn open_sample_with(requirements: [Requirement]) -> BrowserTab {
   open_project(requiring(sample_project(), requirements))
 }
 
+pub fn fill_in_group(tab: BrowserTab, name: Str, members: [Str]) {
+  click_each(tab, ["Add a requirement", "Together"])
+  tab.type("Group’s name", name)
+  for member in members {
+    tab.type("Blocks", member)
+    tab.press("enter")
+  }
+}
+
 // "Met." or "Broken.", for each requirement.
 pub fn verdicts(tab: BrowserTab) -> List<Text> { tab.texts(css(".requirement p b")) }
 

@@ -70,6 +70,30 @@ test "if another browser tab has edited the project, both keep their work, and t
   expect first.browser_messages() == ["Leave site?"] and counts(first) == ["46", "40", "5"]
 }
 
+test "the warning goes at an Undo to what's stored, and Redo brings it back" {
+  set_time_limit(120s)
+  tab = open_on_laptop()
+  tab.click("Pin Name")
+  tab.set_storage_full(true)
+  enter(tab, "Pay a bill", 60)
+  expect tab.is_visible(warning)
+  tab.click("Undo")
+  expect counts(tab)[0] == "46" and not tab.is_visible(warning)
+  tab.click("Redo")
+  expect counts(tab)[0] == "60" and tab.is_visible(warning)
+}
+
+test "unsaved edits can be saved again once another browser tab has undone its own" {
+  set_time_limit(120s)
+  (first, second) = two_tabs()
+  enter(second, "Internet is down", 40)
+  expect first.has_text(warning, "Another browser tab has changed the project")
+  second.click("Undo")
+  expect first.has_text(warning, "your next edit will try again")
+  enter(first, "Moving house", 8)
+  expect not first.is_visible(warning) and counts(second) == ["60", "31", "8"]
+}
+
 test "they're saved too if room was made by clearing all that the site had stored" {
   set_time_limit(120s)
   (first, _) = two_tabs()

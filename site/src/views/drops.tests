@@ -148,3 +148,28 @@ test "the pane or the shelf that a block would land in is outlined, and no gap s
   tab.pointer_up()
   expect tab.count(outlined) == 0
 }
+
+test "the keys carry a block past the last tab to the shelf, in one step" {
+  set_time_limit(120s)
+  tab = open_on_laptop()
+  tab.press_in("Move Transfer call", "space")
+  for key in ["right", "right", "space"] { tab.press(key) }
+  expect tab.texts(css("#shelf .block-name")) == ["Transfer call"]
+  expect effort_shown(tab) == "11 min 36 s"
+  tab.click("Undo")
+  expect effort_shown(tab) == "11 min 47 s" and tab.is_disabled("Undo")
+}
+
+test "a finger's drag lands when that finger lifts, and not when another does" {
+  set_time_limit(120s)
+  tab = open_on_laptop()
+  tab.finger_down(block("Email"), 25.0, 8.0)
+  wait(1s)
+  tab.finger_move(block("Transfer call"), 20.0, 2.0)
+  wait(400ms)
+  tab.finger_down(css("#shelf h2"), 20.0, 5.0, finger: 2)
+  tab.finger_up(finger: 2)
+  expect saved_project(tab) == sample_project()
+  tab.finger_up()
+  expect blocks_in(tab, 2).has("Email")
+}

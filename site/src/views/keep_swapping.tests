@@ -1,6 +1,9 @@
 // "Keep swapping" stops when the person takes over.
-import test_tabs { BrowserTab, css, wait }
-import ../pages { click_each, effort_shown, open_on_laptop, tabs_in }
+import test_tabs { BrowserTab, becomes_true, css, open_tab, wait }
+import ../pages {
+  click_each, effort_shown, open_on_laptop, sample_block, save_elsewhere, saved_project, tabs_in,
+}
+import ../rules/sample { sample_project }
 
 with test_tabs
 
@@ -86,4 +89,56 @@ test "looking at a tab or a call doesn't stop it, and nor does a menu that was o
   click_each(tab, ["Panes", "Keep swapping", "Arrange", "Service", "Moving house"])
   wait(1s)
   expect tab.is_visible("Stop swapping")
+}
+
+test "swapping to the end makes the sample's first layout the best, until one Undo" {
+  set_time_limit(240s)
+  tab = start_swapping()
+  expect becomes_true(60s, () => not tab.is_visible("Stop swapping"))
+  expect effort_shown(tab) == "4 min 9 s"
+  expect tab.texts(css(".amount")) == ["54 tab changes", "0 rows scrolled", "122,627 px of travel"]
+  tab.click("Compare and export")
+  expect tab.texts(css(".best :is(h3, strong)")) == ["Today’s screen", "4 min 9 s"]
+  click_each(tab, ["Export Today’s screen", "Breakdown, as a spreadsheet"])
+  expect tab.downloads()[0].text().lines().last() == "Whole day,105,54,0,122627,248.74,In all"
+  tab.click("Undo")
+  expect tab.texts(css(".best :is(h3, strong)")) == ["Two long lists", "8 min 24 s"]
+}
+
+test "an edit in another browser tab stops the swapping" {
+  set_time_limit(120s)
+  (first, second) = (open_on_laptop(), open_tab("/"))
+  second.type("Times a day for Pay a bill", "60")
+  first.click("Keep swapping")
+  second.press("enter")
+  wait(5s)
+  expect saved_project(first)?.layouts[0].layout == sample_project().layouts[0].layout
+    .swapped(:blocks(sample_block("Account"), sample_block("Security question")))
+  expect effort_shown(first) == "10 min 21 s"
+  expect first.is_visible("Keep swapping") and first.is_disabled("Undo")
+}
+
+test "the shortest look at a dialog or a recording stops it, as does typing the count that's saved" {
+  set_time_limit(240s)
+  tab = start_swapping()
+  for clicks in ["How it works/Close", "Add a block/Cancel", "Record a call/Cancel"] {
+    click_each(tab, clicks.split('/').list())
+    expect_stopped(tab, clicks)
+  }
+
+  tab.type("Times a day for Moving house", "05")
+  expect_stopped(tab, "typing “05”")
+}
+
+test "a refused count that was typed before doesn't stop it" {
+  set_time_limit(120s)
+  tab = open_on_laptop()
+  var theirs = sample_project()
+  theirs.rename_layout("Theirs")
+  save_elsewhere(tab, theirs, is_heard: false)
+  tab.type("Times a day for Moving house", "50")
+  tab.press("tab")
+  tab.click("Keep swapping")
+  wait(1s)
+  expect tab.value(css("input.unsaved")) == "50" and tab.is_visible("Stop swapping")
 }

@@ -1,21 +1,13 @@
 import test_tabs { BrowserTab, css, open_tab }
 import ../pages {
-  click_each, click_outside, group, in_sight, open_project, open_sample, open_sample_with,
-  open_small, requiring, save_elsewhere, saved_project, small_project, verdicts,
+  click_each, click_outside, fill_in_group, group, in_sight, open_on_laptop, open_project,
+  open_sample, open_sample_with, open_small, requiring, save_elsewhere, saved_project,
+  small_project, verdicts,
 }
 import ../rules/blocks { Block }
 import ../rules/sample { sample_project }
 
 with test_tabs
-
-fn fill_in_group(tab: BrowserTab, name: Str, members: [Str]) {
-  click_each(tab, ["Add a requirement", "Together"])
-  tab.type("Group’s name", name)
-  for member in members {
-    tab.type("Blocks", member)
-    tab.press("enter")
-  }
-}
 
 fn saved_requirements(tab: BrowserTab) -> List<Requirement>? {
   saved_project(tab)?.workload.requirements
@@ -109,6 +101,16 @@ test "the form leaves out a block that another browser tab discards, even if its
   expect tab.is_visible("This leaves out 1 block that another browser tab has removed.")
   tab.click("Done")
   expect saved_requirements(tab) == [:together("Three", [1, 5])]
+}
+
+test "the form leaves out every block if another browser tab replaces the project" {
+  set_time_limit(120s)
+  tab = open_on_laptop()
+  fill_in_group(tab, "Reach", ["Email", "Phone"])
+  expect tab.is_enabled("Done")
+  click_each(open_tab("/"), ["Project", "Load the sample…", "Replace"])
+  expect tab.value("Group’s name") == "Reach" and tab.is_disabled("Done")
+  expect tab.is_visible("This leaves out 2 blocks that another browser tab has removed.")
 }
 
 test "the form closes just when another browser tab changes or removes its requirement" {

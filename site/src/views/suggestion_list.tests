@@ -1,8 +1,8 @@
 import test_tabs { BrowserTab, becomes_true, css, wait }
 import ../pages {
-  blocks_in, click_each, effort_shown, group, in_sight, large_project, marked_with, open_on_laptop,
-  open_project, open_sample, open_sample_with, open_small, sample_block, save_elsewhere,
-  saved_project, small_project, verdicts,
+  blocks_in, click_each, effort_shown, fill_in_group, group, in_sight, large_project, marked_with,
+  open_on_laptop, open_project, open_sample, open_sample_with, open_small, sample_block,
+  save_elsewhere, saved_project, small_project, verdicts,
 }
 import ../rules/effort { Call, Costs }
 import ../rules/sample { sample_project }
@@ -26,6 +26,15 @@ test "a swap saves what it said it would" {
   expect effort_shown(tab) == "0.0 s" and tab.texts(css("#trend")) == ["1 min 40 s less"]
   tab.click("Undo")
   expect tab.count(css("#trend")) == 0
+}
+
+test "a double click on a swap makes it once" {
+  set_time_limit(120s)
+  tab = open_on_laptop()
+  tab.double_click("Swap Account with Security question")
+  expect effort_shown(tab) == "9 min 26 s"
+  tab.click("Undo")
+  expect effort_shown(tab) == "11 min 47 s" and tab.is_disabled("Undo")
 }
 
 test "making a call impossible isn't shown as a saving" {
@@ -287,6 +296,21 @@ test "a group is swapped as one, unless one of its blocks is pinned" {
   click_each(tab, ["Undo", "Billing", "Pin Balance"])
   expect held_back(tab) == ["Payment ⇄ Contact history", "3 min 12 s", "The pin on Balance"]
   expect offers(tab) == usual_offers
+}
+
+test "two groups are swapped with each other, and each keeps its order" {
+  set_time_limit(240s)
+  tab = open_on_laptop()
+  fill_in_group(tab, "Payment", ["Balance", "Card on file"])
+  tab.click("Done")
+  fill_in_group(tab, "Past", ["Marketing consent", "Contact history"])
+  tab.click("Done")
+  expect offers(tab)[0] == "Payment ⇄ Past: 3 min 20 s"
+  tab.click("Swap Payment with Past")
+  expect effort_shown(tab) == "8 min 26 s" and verdicts(tab) == ["Met.", "Met."]
+  expect blocks_in(tab, 0)[4..8] == ["Phone", "Balance", "Card on file", "Security question"]
+  tab.click("Billing")
+  expect blocks_in(tab, 0) == ["Recent invoices", "Marketing consent", "Contact history"]
 }
 
 test "swapping keeps groups together, and names all that holds the next swap back" {
