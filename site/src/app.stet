@@ -7,12 +7,13 @@ import widgets/toasts
 import widgets/tooltips
 import ./state/advice
 import ./state/editors
+import ./state/edits
 import ./state/moving
 import ./state/open_menu  // This has only tasks.
 import ./state/per_day
 import ./state/playback
 import ./state/recorder
-import ./state/workspace
+import ./state/saving
 import ./views/block_list { Shelf }
 import ./views/call_list { CallList }
 import ./views/commands
@@ -42,15 +43,12 @@ fn show(chosen: Section) {
 }
 
 fn arrange(layout: Size) {
-  workspace.open_layout(layout)
+  edits.open_layout(layout)
   show(:arrange)
 }
 
 task guard_unsaved_work {
-  run while recorder.is_recording
-    or editors.is_form_open
-    or per_day.is_unsaved
-    or workspace.is_unsaved
+  run while recorder.is_recording or editors.is_form_open or per_day.is_unsaved or saving.is_unsaved
 
   await router.ask_before_leaving("Leave without saving?")
 }
@@ -69,7 +67,7 @@ view Page() {
         :compare => <Comparison on.open={arrange(value)}/>
       }
     </tabs.Panel>
-    if workspace.is_unsaved { <UnsavedWarning/> }
+    if saving.is_unsaved { <UnsavedWarning/> }
     <Dialogs/>
     <dialog.ConfirmDialog/>
     <toasts.ToastList/>
@@ -93,14 +91,14 @@ view TopBar() {
       <IconButton
         label="Undo"
         icon={icons.undo_2}
-        disabled={not workspace.can_undo}
-        on.click={workspace.undo_change()}
+        disabled={not edits.can_undo}
+        on.click={edits.undo_change()}
       />
       <IconButton
         label="Redo"
         icon={icons.redo_2}
-        disabled={not workspace.can_redo}
-        on.click={workspace.redo_change()}
+        disabled={not edits.can_redo}
+        on.click={edits.redo_change()}
       />
       <ProjectMenu/>
       <button class="ghost" on.click={editors.open(:help)}>
@@ -114,7 +112,7 @@ view TopBar() {
 view UnsavedWarning() {
   <p id="unsaved" class="alert danger" role="alert">
     <b>"Your latest changes aren’t saved. "</b>
-    if workspace.is_overtaken {
+    if saving.is_overtaken {
       "Another browser tab has changed the project, and saving here would overwrite that. To keep your work, choose “Save to a file” in the Project menu. Reload to see the other tab’s."
     } else {
       "The browser had no room for them, or refused them, and your next edit will try again. To keep your work, choose “Save to a file” in the Project menu."
@@ -126,7 +124,7 @@ view Arranger() {
   <main class="arranger">
     <div class="calls" inert={recorder.is_recording}><CallList/><Shelf/><RequirementList/></div>
     <div class="bench">
-      if workspace.is_unreadable {
+      if saving.is_unreadable {
         <div class="alert warning">
           <p>"Your saved project couldn’t be read, so this is the sample."</p>
           <p>"The Project menu can save yours to a file."</p>

@@ -3,7 +3,9 @@ import ../rules/batches { Batch }
 import ../rules/effort { Workload }
 import ../rules/layouts { Layout, Swap }
 import ../rules/swaps { Advice, Suggestion, best_swaps }
+import ./edits
 import ./moving
+import ./resizing
 import ./workspace
 
 const suggestions_shown = 4
@@ -72,14 +74,14 @@ pub fn point_at(swap: Swap?) { @pointed_at = swap }
 
 // While a divider is held, the suggestions are for panes that haven't been saved, and may never be.
 pub fn apply(swap: Swap, joins_last: Bool = false) -> ignorable Bool {
-  if workspace.is_resizing { return false }
-  workspace.change_layout(it => it = it.swapped(swap), joins_last: joins_last)
+  if resizing.is_under_way { return false }
+  edits.change_layout(it => it = it.swapped(swap), joins_last: joins_last)
 }
 
 pub fn apply_batch() {
-  if workspace.is_resizing { return }
+  if resizing.is_under_way { return }
   after = copy @batch?.after else return
-  workspace.change_layout(it => it = copy after)
+  edits.change_layout(it => it = copy after)
 }
 
 // Makes the best swap again and again, slowly enough to watch, as one step for Undo.
@@ -98,6 +100,6 @@ pub action apply_all() {
     expected = copy workspace.project
     await sleep(400ms)
     if workspace.project != expected { return }
-    if workspace.is_resizing or moving.board.planned is not none { return }
+    if resizing.is_under_way or moving.board.planned is not none { return }
   }
 }

@@ -5,6 +5,7 @@ import extra/sortable
 import ../rules/blocks { BlockId }
 import ../rules/frames { row_height }
 import ../rules/layouts { TabId }
+import ./edits
 import ./stage
 import ./workspace
 
@@ -35,8 +36,8 @@ pub fn list_of(tab: TabId) -> Size { @tab_order.find(tab) else panic("no tab has
 // The board decides a move by the keys or by a click. A drag is for `release_pointer`.
 fn drop(move: sortable.Move<BlockId>) {
   if @board.is_pressed { return }
-  tab = @tab_order.get(move.to.list) else return workspace.change_layout(it => it.delete(move.id))
-  workspace.change_layout(it => it.place(move.id, tab, before: move.before))
+  tab = @tab_order.get(move.to.list) else return edits.change_layout(it => it.delete(move.id))
+  edits.change_layout(it => it.place(move.id, tab, before: move.before))
   stage.show_tab(tab)
 }
 
@@ -129,5 +130,5 @@ pub fn release_pointer() {
 
   // A block that's put back where it was is no step for Undo.
   if @tab_order.all(tab => after.blocks_on(tab) == workspace.layout.blocks_on(tab)) { return }
-  workspace.change_layout(it => it = copy after)
+  edits.change_layout(it => it = copy after)
 }

@@ -3,6 +3,7 @@ import widgets/toasts
 import ../rules/blocks { BlockId }
 import ../rules/effort { Call, CallId, PerDay }
 import ./advice
+import ./edits
 import ./workspace
 
 // The call that a count is typed for. A later call may get its id, and another project may have
@@ -58,7 +59,7 @@ fn forget(aim: Aim) { _ = @entries.swap_remove(aim) }
 pub fn save(call: Call) {
   aim = aim_at(call)
   per_day = copy @entries.get(aim)?.count else return
-  if workspace.change(it => it.save_call(Call { ..call, per_day })) { return forget(aim) }
+  if edits.change(it => it.save_call(Call { ..call, per_day })) { return forget(aim) }
   @entries[aim] = Entry { count: per_day, is_refused: true }
 }
 

@@ -5,6 +5,7 @@ import ../rules/blocks { BlockId }
 import ../rules/effort { Call, PerDay }
 import ../rules/replay { Move, replay }
 import ./advice
+import ./edits
 import ./playback
 import ./stage
 import ./workspace
@@ -49,7 +50,7 @@ pub fn finish(name: Str, per_day: PerDay) {
   if @steps.is_empty() { return }
   id = workspace.project.id_for_recording(@original)
   call = Call { id, name, per_day, steps: @steps.map(step => step.block) }
-  if not workspace.change(it => it.save_call(call)) { return }
+  if not edits.change(it => it.save_call(call)) { return }
   @is_recording = false
   playback.choose(id)
   if @original is some(was) and was.id != id {

@@ -5,6 +5,7 @@ import ../pages {
   click_each, open_project, open_sample, open_small, save_elsewhere, saved_project, three_layouts,
 }
 import ../rules/effort { Call, PerDay }
+import ../rules/projects { Project, read_project }
 
 with test_tabs
 

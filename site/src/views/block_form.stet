@@ -2,13 +2,14 @@
 import ../rules/blocks { Block, BlockId, Kind, max_block_rows }
 import ../rules/layouts { TabId }
 import ../state/editors
+import ../state/edits
 import ../state/stage
 import ../state/workspace
 import ./dialogs { FormDialog }
 
 pub view BlockForm(id: BlockId?, first_tab: TabId?) {
   var block = id.map(known => workspace.block(known))
-    else Block { name: "", kind: :field, stamp: workspace.new_stamp() }
+    else Block { name: "", kind: :field, stamp: edits.new_stamp() }
   var tab: TabId? = first_tab
 
   fn choose_kind(kind: Kind) {
@@ -18,7 +19,7 @@ pub view BlockForm(id: BlockId?, first_tab: TabId?) {
 
   fn save() {
     (edited, chosen_tab) = (Block { ..@block, name: @block.name.trim() }, @tab)
-    if not workspace.change(it => it.save_block(id, edited, chosen_tab)) { return }
+    if not edits.change(it => it.save_block(id, edited, chosen_tab)) { return }
     editors.close()
     if chosen_tab is some(shown) { stage.show_tab(shown) }
   }

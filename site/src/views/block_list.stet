@@ -4,6 +4,7 @@ import extra/sortable
 import ../rules/blocks { BlockId }
 import ../rules/layouts { Tab }
 import ../state/editors
+import ../state/edits
 import ../state/moving
 import ../state/stage
 import ../state/workspace
@@ -34,7 +35,7 @@ pub view BlockList(tab: Tab) {
           verb="Delete"
           id={id}
           icon={icons.trash_2}
-          on.click={workspace.change_layout(it => it.delete(id))}
+          on.click={edits.change_layout(it => it.delete(id))}
         />
       </span>
     }
@@ -67,7 +68,7 @@ pub view Shelf() {
                 verb="Discard"
                 id={id}
                 icon={icons.x}
-                on.click={workspace.change(it => it.discard_block(id))}
+                on.click={edits.change(it => it.discard_block(id))}
               />
             }
           </span>
@@ -79,7 +80,7 @@ pub view Shelf() {
 
 fn put_back(id: BlockId) {
   tab = stage.first_open_tab() else return
-  workspace.change_layout(it => it.place_on_top(id, tab))
+  edits.change_layout(it => it.place_on_top(id, tab))
 }
 
 view PinTool(id: BlockId) {
@@ -89,7 +90,7 @@ view PinTool(id: BlockId) {
     verb={if is_pinned { "Unpin" } else { "Pin" }}
     id={id}
     icon={if is_pinned { icons.pin_off } else { icons.pin }}
-    on.click={workspace.change_layout(it => it.set_pins([id], not is_pinned))}
+    on.click={edits.change_layout(it => it.set_pins([id], not is_pinned))}
   />
 }
 

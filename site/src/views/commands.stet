@@ -1,7 +1,7 @@
 // What the keyboard can do anywhere on the page.
 import widgets/shortcuts
+import ../state/edits
 import ../state/recorder
-import ../state/workspace
 
 type Action = undo | redo
 
@@ -15,7 +15,7 @@ var listener = shortcuts.Listener()
 pub fn press(key: KeyEvent) {
   if recorder.is_recording { return }
   match @listener.press(key, all) else return {
-    :undo => workspace.undo_change()
-    :redo => workspace.redo_change()
+    :undo => edits.undo_change()
+    :redo => edits.redo_change()
   }
 }

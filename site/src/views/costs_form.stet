@@ -1,5 +1,6 @@
 // The dialog that says how long each kind of effort takes.
 import ../state/editors
+import ../state/edits
 import ../state/workspace
 import ./dialogs { FormDialog }
 
@@ -8,7 +9,7 @@ pub view CostsForm() {
 
   fn save() {
     chosen = copy @costs
-    if workspace.change(it => it.set_costs(chosen)) { editors.close() }
+    if edits.change(it => it.set_costs(chosen)) { editors.close() }
   }
 
   <FormDialog title="How effort is weighed" on.save={save()}>

@@ -1,6 +1,7 @@
 // Draws whichever dialog is open.
 import widgets/dialog
 import ../state/editors
+import ../state/edits
 import ../state/stage
 import ../state/workspace
 import ./block_form { BlockForm }
@@ -20,19 +21,19 @@ pub view Dialogs() {
     :rename_layout => <NameForm
       title="Rename layout"
       first_name={workspace.layout_name}
-      on.save={if workspace.change(it => it.rename_layout(value)) { editors.close() }}
+      on.save={if edits.change(it => it.rename_layout(value)) { editors.close() }}
     />
     :new_tab(pane) => <NameForm title="New tab" on.save={add_tab(value, pane)}/>
     :rename_tab(tab) => <NameForm
       title="Rename tab"
       first_name={tab.name}
-      on.save={if workspace.change_layout(it => it.rename_tab(tab.id, value)) { editors.close() }}
+      on.save={if edits.change_layout(it => it.rename_tab(tab.id, value)) { editors.close() }}
     />
   }
 }
 
 fn add_tab(name: Str, pane: Size) {
-  if not workspace.change_layout(it => _ = it.add_tab(name, pane)) { return }
+  if not edits.change_layout(it => _ = it.add_tab(name, pane)) { return }
   editors.close()
   if workspace.layout.tabs.last() is some(added) { stage.show_tab(added.id) }
 }

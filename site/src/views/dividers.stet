@@ -1,6 +1,7 @@
 // The lines between the panes, which resize them.
 import extra/panes/divider { Divider }
 import ../rules/frames { Seam, row_height }
+import ../state/resizing
 import ../state/stage
 import ../state/workspace
 
@@ -22,9 +23,9 @@ view SeamDivider(seam: Seam) {
   fn measure() { @scale = stage.scale() else 1.0 }
 
   fn follow(distance: Int) {
-    if distance == 0 { return workspace.try_splits(none) }
+    if distance == 0 { return resizing.cancel() }
     percent = 100.0 * (F64(@grabbed_at) + F64(distance) / @scale) / F64(@whole)
-    workspace.try_splits(
+    resizing.try_splits(
       workspace.layout.splits.moved(seam.split, percent.round().to_int_clamped(0, 100))
     )
   }
@@ -47,6 +48,6 @@ view SeamDivider(seam: Seam) {
       @grabbed_at = @position
     }
     on.move={follow(value)}
-    on.release={workspace.keep_splits()}
+    on.release={resizing.keep_splits()}
   />
 }

@@ -3,6 +3,7 @@ import icons { Icon }
 import ../rules/effort { Part }
 import ../rules/wording { amount_text, time_text }
 import ../state/editors
+import ../state/edits
 import ../state/workspace
 import ./controls { IconButton }
 import ./figures { EffortBar, part_icon }
@@ -53,7 +54,7 @@ pub view EffortPanel() {
 }
 
 view Trend() {
-  earlier = workspace.earlier_score else return
+  earlier = edits.earlier_score else return
   change = workspace.score.change_from(earlier) else return
 
   if change == 0 { return }

@@ -3,6 +3,7 @@ import icons { Icon }
 import widgets/menus { Menu, MenuItem }
 import ../rules/layouts { Tab }
 import ../state/editors
+import ../state/edits
 import ../state/stage
 import ../state/workspace
 
@@ -34,16 +35,16 @@ view TabItems(tab: Tab) {
     if pane == tab.pane { continue }
     <MenuItem on.click={move_tab(tab, pane)}>"Move it to the {name.lower_ascii()} pane"</MenuItem>
   }
-  <MenuItem class="danger" on.click={workspace.change_layout(it => it.delete_tab(tab.id))}>
+  <MenuItem class="danger" on.click={edits.change_layout(it => it.delete_tab(tab.id))}>
     "Delete this tab"
   </MenuItem>
 }
 
 fn set_pins(tab: Tab, is_pinned: Bool) {
-  workspace.change_layout(it => it.set_pins(it.blocks_on(tab.id), is_pinned))
+  edits.change_layout(it => it.set_pins(it.blocks_on(tab.id), is_pinned))
 }
 
 fn move_tab(tab: Tab, pane: Size) {
-  workspace.change_layout(it => it.move_tab(tab.id, pane, is_first: pane == tab.pane))
+  edits.change_layout(it => it.move_tab(tab.id, pane, is_first: pane == tab.pane))
   stage.show_tab(tab.id)
 }

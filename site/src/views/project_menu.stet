@@ -8,6 +8,8 @@ import widgets/menus { Menu, MenuItem }
 import widgets/toasts
 import ../rules/projects { Project, read_project }
 import ../rules/sample { sample_project }
+import ../state/edits
+import ../state/unreadable
 import ../state/workspace
 
 pub view ProjectMenu() {
@@ -22,7 +24,7 @@ pub view ProjectMenu() {
   <Menu class="ghost">
     view label() { "Project"<Icon name={icons.chevron_down}/> }
     <MenuItem on.click={save_file()}>"Save to a file"</MenuItem>
-    if workspace.unreadable_text is some(text) {
+    if unreadable.text is some(text) {
       <MenuItem on.click={Files.download(File([text], "unreadable-project.json"))}>
         "Save the unreadable project"
       </MenuItem>
@@ -58,6 +60,6 @@ fn offer(project: Project, description: Str) {
     accept: "Replace",
     is_destructive: true,
   ) {
-    workspace.replace_project(project)
+    edits.replace_project(project)
   }
 }

@@ -5,6 +5,7 @@ import ../rules/blocks { BlockId }
 import ../rules/findings { title }
 import ../rules/requirements { Requirement }
 import ../state/editors
+import ../state/edits
 import ../state/workspace
 import ./dialogs { FormDialog }
 
@@ -45,9 +46,7 @@ pub view RequirementForm(original: Requirement?) {
 
   fn save() {
     requirement = copy (@wanted else return)
-    if workspace.change(it => it.save_requirement(requirement, original: original)) {
-      editors.close()
-    }
+    if edits.change(it => it.save_requirement(requirement, original: original)) { editors.close() }
   }
 
   <FormDialog

@@ -2,6 +2,7 @@
 import icons { Icon }
 import ../rules/findings { Finding, title }
 import ../state/editors
+import ../state/edits
 import ../state/workspace
 import ./block_face { requirement_icon }
 import ./controls { IconButton }
@@ -46,7 +47,7 @@ view RequirementTile(finding: Finding) {
       class="small"
       label="Remove {name}"
       icon={icons.trash_2}
-      on.click={workspace.change(it => it.remove_requirement(finding.requirement))}
+      on.click={edits.change(it => it.remove_requirement(finding.requirement))}
     />
     <p class="note">
       <b class={if finding.is_met { "success" } else { "danger" }}>

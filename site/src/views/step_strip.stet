@@ -3,6 +3,7 @@ import icons { Icon }
 import ../rules/blocks { BlockId }
 import ../rules/effort { Call, Part, Tally }
 import ../rules/replay { Move }
+import ../state/edits
 import ../state/playback
 import ../state/recorder
 import ../state/workspace
@@ -47,7 +48,7 @@ view Heading(call: Call) {
     <IconButton
       label="Delete this call"
       icon={icons.trash_2}
-      on.click={workspace.change(it => it.delete_call(call.id))}
+      on.click={edits.change(it => it.delete_call(call.id))}
     />
     <IconButton label="Hide the route" icon={icons.x} on.click={playback.choose(none)}/>
   </div>

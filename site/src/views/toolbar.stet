@@ -4,6 +4,7 @@ import widgets/menus { Menu, RadioItem }
 import ../rules/frames { Desktop, Frame }
 import ../rules/layouts { Layout }
 import ../state/editors
+import ../state/edits
 import ../state/recorder
 import ../state/stage
 import ../state/workspace
@@ -29,7 +30,7 @@ view DesktopMenu() {
     for desktop in Desktop.all {
       <RadioItem
         checked={desktop == workspace.workload.desktop}
-        on.click={workspace.change(it => it.set_desktop(desktop))}
+        on.click={edits.change(it => it.set_desktop(desktop))}
       >
         {desktop.label()}
       </RadioItem>
@@ -50,7 +51,7 @@ view FrameMenu() {
 
 // Each empty pane gets a tab, so that blocks can be dragged into it at once.
 fn choose_frame(frame: Frame) {
-  workspace.change_layout(it => {
+  edits.change_layout(it => {
     it.set_frame(frame)
     for pane in 0..frame.panes {
       if it.first_tab(pane) is none { _ = it.add_tab("Untitled", pane) }
