@@ -58,7 +58,6 @@ view Page() {
     class="app"
     on.keydown={commands.press(event)}
     on.pointermove={moving.follow_pointer(event.client_x, event.client_y)}
-    on.pointerup={moving.release_pointer()}
   >
     <TopBar/>
     <tabs.Panel id="sections" class="section">

@@ -1,13 +1,24 @@
-// Dragging blocks among the tabs and the shelf of deleted blocks.
+// Moving blocks among the tabs and the shelf of deleted blocks.
+//
+// Every move ends as a `Drop`, which `land` makes. What differs is who says where:
+// - The board does for the keys, and for a click in a list while a block is lifted by its handle.
+// - The pointer does for a drag, and for such a click on a tab's title. The board knows nothing of
+//   titles, and in a drag it takes the nearest list, even if that's shut or in another pane.
 import browser
 import page
 import extra/sortable
 import ../rules/blocks { BlockId }
 import ../rules/frames { row_height }
-import ../rules/layouts { TabId }
+import ../rules/layouts { Layout, TabId }
 import ./edits
 import ./stage
 import ./workspace
+
+// What a block can be put on. `pane` is any part of that tab's pane but a title.
+pub type Target = title(TabId) | pane(open_tab: TabId) | shelf
+
+// In a pane, the block goes just above `before`, or else at the bottom.
+data Drop { block: BlockId, target: Target, before: BlockId? }
 
 // The board has a list for each tab, in the order that they're drawn, and then one for the shelf.
 live tab_order = workspace.layout.tabs.sorted_by(tab => tab.pane).map(tab => tab.id)
@@ -16,36 +27,79 @@ live lists = @tab_order.map(tab => workspace.layout.blocks_on(tab)) + [workspace
 pub live shelf_list = @tab_order.size
 
 pub live board =
-  sortable.board(@lists, id => id, id => workspace.block(id).name, on.move: drop(value))
+  sortable.board(@lists, id => id, id => workspace.block(id).name, on.move: land_by_board(value))
 
-// What a block can be let go on. `pane` is any part of that tab's pane but a title.
-pub type Target = title(TabId) | pane(open_tab: TabId) | shelf
-
-// What's under the pointer while it drags a block.
+// What's under the pointer while it drags a block, and whether the board's gap is somewhere else.
 pub var target: Target? = none
-
-// The board leaves a gap in whichever list is nearest, even if that's shut or in another pane.
 pub var is_gap_astray = false
 
-data Drop { block: BlockId, target: Target, before: BlockId? }
-
-var last_drop: Drop? = none
+// What was under the pointer as it was let go, until the board has heard of that too.
+var released: Drop? = none
 
 pub fn list_of(tab: TabId) -> Size { @tab_order.find(tab) else panic("no tab has this id") }
 
-// The board decides a move by the keys or by a click. A drag is for `release_pointer`.
-fn drop(move: sortable.Move<BlockId>) {
-  if @board.is_pressed { return }
-  tab = @tab_order.get(move.to.list) else return edits.change_layout(it => it.delete(move.id))
-  edits.change_layout(it => it.place(move.id, tab, before: move.before))
-  stage.show_tab(tab)
+fn list_at(target: Target) -> Size {
+  match target {
+    :title(tab) | :pane(tab) => list_of(tab)
+    :shelf => @shelf_list
+  }
 }
 
-// The arrow keys can carry a block to a tab that's shut. That has to open in the very same drawing,
-// or the block would lose the focus and fall back.
-pub fn tab_opened_by_keys() -> TabId? {
+fn target_of(list: Size) -> Target { :pane(@tab_order.get(list) else return :shelf) }
+
+fn Drop.apply(self, edit layout: Layout) {
+  match @target {
+    :title(tab) => layout.place_on_top(@block, tab)
+    :pane(tab) => layout.place(@block, tab, before: @before)
+    :shelf => layout.delete(@block)
+  }
+}
+
+fn land(drop: Drop) { edits.change_layout(it => drop.apply(edit it)) }
+
+fn land_by_board(move: sortable.Move<BlockId>) {
+  // The board reports a drag too, which is for the pointer to decide.
+  if @board.is_pressed { return }
+  drop = Drop { block: move.id, target: target_of(move.to.list), before: move.before }
+  land(drop)
+  if drop.target is :pane(tab) { stage.show_tab(tab) }
+}
+
+// This relies on an order of events that extra/sortable doesn't promise. The board has to hear of
+// a release after the first listener and before the second, and to report a drag while `is_pressed`
+// is still true. If a new version doesn't, the tests of drags will fail.
+task land_by_pointer {
+  // The block is still lifted, so the page is as the person saw it.
+  window.on_pointerup(event => @released = drop_at(event), capture: true)
+
+  // If the board is still pressed by now, it was another finger that lifted.
+  window.on_pointerup(_ => {
+    if @board.is_pressed { return }
+    drop = replace(edit @released, none) else return
+    if not is_put_back(drop) { land(drop) }
+  })
+
+  await until false
+}
+
+// A block that's put back where it was is no step for Undo. The board reports no such move.
+fn is_put_back(drop: Drop) -> Bool {
+  var after = copy workspace.layout
+  drop.apply(edit after)
+  @tab_order.all(tab => after.blocks_on(tab) == workspace.layout.blocks_on(tab))
+}
+
+// This is none if the release lands no block, or is a click that the board decides.
+fn drop_at(event: browser.PointerEvent) -> Drop? {
   move = try @board.planned
-  if @board.is_pressed { none } else { @tab_order.get(move.to.list) }
+  found = try target_at(event.client_x, event.client_y)
+  if not @board.is_pressed and found is not :title(_) { return none }
+  before = match found {
+    :pane(tab) if list_of(tab) != move.to.list => block_below(event.client_y, tab, move.id)
+    else => move.before
+  }
+
+  Drop { block: move.id, target: found, before }
 }
 
 // The board has captured the pointer, so what's under it hears nothing itself.
@@ -62,11 +116,17 @@ fn target_at(x: F64, y: F64) -> Target? {
   if under.any(it => it.id == "shelf") { :shelf } else { none }
 }
 
-fn list_at(target: Target) -> Size {
-  match target {
-    :title(tab) | :pane(tab) => list_of(tab)
-    :shelf => @shelf_list
+// The first block whose middle is below `y`, on a tab that has no gap.
+fn block_below(y: F64, tab: TabId, lifted: BlockId) -> BlockId? {
+  var top = (try page.rect("#rows-{tab} > ul")).y
+  row = F64(row_height) * try stage.scale()
+  for id in workspace.layout.blocks_on(tab).filter(it => it != lifted) {
+    height = F64(workspace.block(id).rows) * row
+    if y <= top + height / 2.0 { return id }
+    top += height
   }
+
+  none
 }
 
 // A tab opens when a block is held over its title.
@@ -84,51 +144,9 @@ task forget_target_after_drag {
   (@target, @is_gap_astray) = (none, false)
 }
 
-// This hears of a release before the board does, so the page is still as the person saw it.
-task note_drops {
-  window.on_pointerup(event => @last_drop = drop_at(event), capture: true)
-  await until false
-}
-
-fn drop_at(event: browser.PointerEvent) -> Drop? {
+// The arrow keys can carry a block to a tab that's shut. That has to open in the very same drawing,
+// or the block would lose the focus and fall back.
+pub fn tab_opened_by_keys() -> TabId? {
   move = try @board.planned
-  found = try target_at(event.client_x, event.client_y)
-
-  // A block that was lifted by its handle can be put on a title too, by a click.
-  if not @board.is_pressed and found is not :title(_) { return none }
-  before = match found {
-    :pane(tab) if list_of(tab) != move.to.list => block_below(event.client_y, tab, move.id)
-    else => move.before
-  }
-
-  Drop { block: move.id, target: found, before }
-}
-
-// The first block whose middle is below `y`, on a tab that has no gap.
-fn block_below(y: F64, tab: TabId, lifted: BlockId) -> BlockId? {
-  var top = (try page.rect("#rows-{tab} > ul")).y
-  row = F64(row_height) * try stage.scale()
-  for id in workspace.layout.blocks_on(tab).filter(it => it != lifted) {
-    height = F64(workspace.block(id).rows) * row
-    if y <= top + height / 2.0 { return id }
-    top += height
-  }
-
-  none
-}
-
-pub fn release_pointer() {
-  // If the drag goes on, it was another finger that lifted.
-  if @board.is_pressed { return }
-  Drop { block, target: onto, before } = replace(edit @last_drop, none) else return
-  var after = copy workspace.layout
-  match onto {
-    :title(tab) => after.place_on_top(block, tab)
-    :pane(tab) => after.place(block, tab, before: before)
-    :shelf => after.delete(block)
-  }
-
-  // A block that's put back where it was is no step for Undo.
-  if @tab_order.all(tab => after.blocks_on(tab) == workspace.layout.blocks_on(tab)) { return }
-  edits.change_layout(it => it = copy after)
+  if @board.is_pressed { none } else { @tab_order.get(move.to.list) }
 }
