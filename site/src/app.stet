@@ -5,15 +5,14 @@ import widgets/dialog
 import widgets/tabs
 import widgets/toasts
 import widgets/tooltips
-import ./state/advice
 import ./state/editors
 import ./state/edits
 import ./state/moving
-import ./state/open_menu  // This has only tasks.
+import ./state/open_menu  // This is for its tasks.
 import ./state/per_day
-import ./state/playback
 import ./state/recorder
 import ./state/saving
+import ./state/sections
 import ./views/block_list { Shelf }
 import ./views/call_list { CallList }
 import ./views/commands
@@ -29,22 +28,9 @@ import ./views/step_strip { StepStrip }
 import ./views/suggestion_list { SuggestionList }
 import ./views/toolbar { Toolbar }
 
-table Section | label: Str {
-  arrange     | "Arrange"
-  compare     | "Compare and export"
-}
-
-var section = Section.arrange
-
-fn show(chosen: Section) {
-  playback.stop()
-  if chosen != :arrange { advice.apply_all.stop() }
-  @section = chosen
-}
-
 fn arrange(layout: Size) {
   edits.open_layout(layout)
-  show(:arrange)
+  sections.show(:arrange)
 }
 
 task guard_unsaved_work {
@@ -61,7 +47,7 @@ view Page() {
   >
     <TopBar/>
     <tabs.Panel id="sections" class="section">
-      match @section {
+      match sections.current {
         :arrange => <Arranger/>
         :compare => <Comparison on.open={arrange(value)}/>
       }
@@ -80,9 +66,9 @@ view TopBar() {
     <tabs.Tabs
       id="sections"
       aria-label="Sections"
-      items={Section.all}
-      selected={@section}
-      on.select={show(value)}
+      items={sections.Section.all}
+      selected={sections.current}
+      on.select={sections.show(value)}
     >
       view label(choice) { {choice.label} }
     </tabs.Tabs>

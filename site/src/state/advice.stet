@@ -4,7 +4,6 @@ import ../rules/effort { Workload }
 import ../rules/layouts { Layout, Swap }
 import ../rules/swaps { Advice, Suggestion, best_swaps }
 import ./edits
-import ./moving
 import ./resizing
 import ./workspace
 
@@ -82,24 +81,4 @@ pub fn apply_batch() {
   if resizing.is_under_way { return }
   after = copy @batch?.after else return
   edits.change_layout(it => it = copy after)
-}
-
-// Makes the best swap again and again, slowly enough to watch, as one step for Undo.
-pub action apply_all() {
-  skip if running
-
-  var has_swapped = false
-  loop {
-    if copy @suggestions is some(found) {
-      best = found.first() else return
-      if not apply(best.swap, joins_last: has_swapped) { return }
-      has_swapped = true
-    }
-
-    // Any other change, or the start of one, means that the person has taken over.
-    expected = copy workspace.project
-    await sleep(400ms)
-    if workspace.project != expected { return }
-    if resizing.is_under_way or moving.board.planned is not none { return }
-  }
 }

@@ -4,7 +4,6 @@ import ../rules/effort { Costs }
 import ../rules/frames { Frame }
 import ../rules/layouts { Tab, TabId }
 import ../rules/requirements { Requirement }
-import ./advice
 import ./workspace
 
 pub type Editor =
@@ -60,7 +59,6 @@ fn is_outdated() -> Bool {
 }
 
 pub fn open(editor: Editor) {
-  advice.apply_all.stop()
   @current = editor
   @opened_with = basis()
 }

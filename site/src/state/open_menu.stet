@@ -1,16 +1,9 @@
 // Menus speak of "this tab" and "this layout", so those mustn't change while one is open.
+// keep_swapping.stet stops for a menu too.
 import page
 import widgets/menus
-import ./advice
 import ./playback
 import ./workspace
-
-task stop_swapping {
-  run while advice.apply_all.running
-
-  await wait_for_new("[role=menu]")
-  advice.apply_all.stop()
-}
 
 // A replay opens tabs.
 task stop_replay {
@@ -21,7 +14,7 @@ task stop_replay {
 }
 
 // A menu doesn't say when it opens.
-fn wait_for_new(selector: Str) {
+pub fn wait_for_new(selector: Str) {
   loop {
     await Window.wait_for_match(selector)
     if page.exists(selector) { return }

@@ -2,7 +2,6 @@
 import widgets/toasts
 import ../rules/blocks { BlockId }
 import ../rules/effort { Call, CallId, PerDay }
-import ./advice
 import ./edits
 import ./workspace
 
@@ -14,6 +13,9 @@ pub data Aim { id: CallId, name: Text, steps: List<(BlockId, Int?)> }
 data Entry { count: PerDay?, is_refused: Bool = false }
 
 var entries = Map<Aim, Entry>()
+
+// This goes up at any typing in a count's field, even if the count stays the same.
+pub var keystrokes = 0
 
 pub live is_unsaved = not @entries.is_empty()
 
@@ -48,7 +50,7 @@ pub fn shown(call: Call) -> PerDay? {
 }
 
 pub fn note(call: Call, count: PerDay?) {
-  advice.apply_all.stop()
+  @keystrokes += 1
   aim = aim_at(call)
   if count == call.per_day { forget(aim) } else { @entries[aim] = Entry { count } }
 }

@@ -4,7 +4,6 @@ import widgets/toasts
 import ../rules/blocks { BlockId }
 import ../rules/effort { Call, PerDay }
 import ../rules/replay { Move, replay }
-import ./advice
 import ./edits
 import ./playback
 import ./stage
@@ -28,7 +27,6 @@ pub live moves: List<Move> = replay(workspace.screen, @steps.map(step => step.bl
 
 // Begins a new call, or reopens one.
 pub fn start(call: Call?) {
-  advice.apply_all.stop()
   playback.stop()
   stage.show_first_tabs()
   (@is_recording, @original, @clicked) = (true, call, [])

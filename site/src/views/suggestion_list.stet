@@ -8,6 +8,7 @@ import ../rules/layouts { Swap, TabId }
 import ../rules/swaps { Suggestion }
 import ../rules/wording { signed, time_text }
 import ../state/advice
+import ../state/keep_swapping
 import ../state/workspace
 import ./figures { Count }
 
@@ -15,13 +16,13 @@ pub view SuggestionList() {
   <section id="suggestions" class="panel" tabindex="-1">
     <header>
       <h2>"Helpful swaps"</h2>
-      if advice.apply_all.running {
-        <button class="small" on.click={advice.apply_all.stop()}>"Stop swapping"</button>
+      if keep_swapping.run.running {
+        <button class="small" on.click={keep_swapping.run.stop()}>"Stop swapping"</button>
       } else if advice.suggestions is some([_, ..]) {
         <button
           class="small"
           data-tip="Make the best swap until none is offered"
-          on.click={advice.apply_all()}
+          on.click={keep_swapping.run()}
         >
           <Icon name={icons.sparkles}/>"Keep swapping"
         </button>
@@ -43,7 +44,7 @@ pub view SuggestionList() {
         <ul class="tiles">
           for suggestion in found key suggestion.swap { <SuggestionTile suggestion={suggestion}/> }
         </ul>
-        if advice.batch is some(batch) and not advice.apply_all.running {
+        if advice.batch is some(batch) and not keep_swapping.run.running {
           <SwapAll key={advice.list_id} batch={batch}/>
         }
         <p class="note">"Each swap was tried by itself, so the savings don’t add up."</p>
