@@ -65,7 +65,7 @@ spec fn Project.differs_only_in_requirements(self, other: Project) -> Bool {
 }
 
 // The calls are the same, and so are the requirements, the desktop and the weights.
-spec fn Project.has_calls_of(self, other: Project) -> Bool {
+spec fn Project.workload_differs_only_in_blocks(self, other: Project) -> Bool {
   @workload == Workload { ..other.workload, blocks: @workload.blocks }
 }
 
@@ -93,7 +93,7 @@ pub fn Project.add_block(edit self, block: Block) -> BlockId {
   // It never takes the place of a block that calls may be following.
   claim not (old @workload.blocks).has(result) and @workload.blocks.get(result) == block
   claim every id, was in old @workload.blocks { @workload.blocks.get(id) == was }
-  claim @has_calls_of(old self) and @has_layouts_of(old self)
+  claim @workload_differs_only_in_blocks(old self) and @has_layouts_of(old self)
 
   id = unused_id(@workload.blocks.keys())
   @workload.blocks[id] = block
@@ -102,7 +102,7 @@ pub fn Project.add_block(edit self, block: Block) -> BlockId {
 
 // Replaces a block, or adds one if there's no `id`. `tab` is where it goes in the current layout.
 pub fn Project.save_block(edit self, id: BlockId?, block: Block, tab: TabId?) -> ignorable BlockId {
-  claim @has_calls_of(old self) and @has_other_layouts_of(old self)
+  claim @workload_differs_only_in_blocks(old self) and @has_other_layouts_of(old self)
   claim every other, was in old @workload.blocks {
     @workload.blocks.get(other) == if other == id { block } else { was }
   }
@@ -139,7 +139,7 @@ pub fn Project.stamp_blocks(edit self, stamp: Int) {
     @workload.blocks.get(id) == (old @workload.blocks).get(id).map(was => Block { ..was, stamp })
   }
 
-  claim @has_calls_of(old self) and @has_layouts_of(old self)
+  claim @workload_differs_only_in_blocks(old self) and @has_layouts_of(old self)
 
   for _, edit block in @workload.blocks { block.stamp = stamp }
 }
@@ -152,7 +152,7 @@ pub fn Project.is_in_use(self, block: BlockId) -> Bool {
 
 // Forgets a block, unless a call, a requirement or a layout still has it.
 pub fn Project.discard_block(edit self, block: BlockId) {
-  claim @has_calls_of(old self) and @has_layouts_of(old self)
+  claim @workload_differs_only_in_blocks(old self) and @has_layouts_of(old self)
   claim @workload.blocks.has(block) == @is_in_use(block)
   claim every id, was in old @workload.blocks { id == block or @workload.blocks.get(id) == was }
 

@@ -260,7 +260,7 @@ pub fn best_swaps(
   if workload.score(layout).impossible_calls() > 0 { return Advice {} }
 
   work_per_swap = 1 + layout.placements.size + workload.calls.sum(call => call.steps.size)
-  batch = work_between_pauses.ceil_div(work_per_swap)
+  swaps_between_pauses = work_between_pauses.ceil_div(work_per_swap)
   swaps = candidates(workload, layout)
   var found = List<Suggestion>(), tried = 0
   while tried < swaps.size {
@@ -275,7 +275,7 @@ pub fn best_swaps(
     }
 
     if tried > 0 { await sleep(1ms) }
-    end = min(tried + batch, swaps.size)
+    end = min(tried + swaps_between_pauses, swaps.size)
     found += helpful(workload, layout, swaps[tried..end])
     tried = end
   }

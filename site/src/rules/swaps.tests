@@ -47,8 +47,8 @@ test "pauses don't change what a search offers" (changes: List<(SmallId, SmallTa
   at_once = shortlist(helpful(workload, layout, candidates(workload, layout)), 13)
 
   // Each of the 13 swaps is 11 blocks' work.
-  for batch in [1, 2, 6, 12, 13, 14] {
-    expect best_swaps(workload, layout, 13, work_between_pauses: 11 * batch)
+  for swaps_between_pauses in [1, 2, 6, 12, 13, 14] {
+    expect best_swaps(workload, layout, 13, work_between_pauses: 11 * swaps_between_pauses)
       == Advice { offered: at_once }
   }
 }

@@ -77,7 +77,7 @@ pub fn apply(swap: Swap, joins_last: Bool = false) -> ignorable Bool {
   edits.change_layout(it => it = it.swapped(swap), joins_last: joins_last)
 }
 
-pub fn apply_batch() {
+pub fn swap_all() {
   if resizing.is_under_way { return }
   after = copy @batch?.after else return
   edits.change_layout(it => it = copy after)

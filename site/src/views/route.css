@@ -2,15 +2,15 @@
 line { stroke: var(--part); stroke-width: 2.5; stroke-linecap: round; opacity: 0.5; }
 circle { fill: var(--part); fill-opacity: 0.15; stroke: var(--part); stroke-opacity: 0.6; stroke-width: 2; }
 
-.pins, #agent-pointer {
+.step-numbers, #agent-pointer {
   position: absolute;
   left: calc(var(--x) * var(--px));
   top: calc(var(--y) * var(--px));
 }
 
-.pins { display: flex; gap: 0.15em; translate: -0.75em -50%; }
+.step-numbers { display: flex; gap: 0.15em; translate: -0.75em -50%; }
 
-.pin {
+.step-number {
   min-width: 1.8em;
   border: 0.12em solid var(--card);
   border-radius: 1em;
@@ -24,7 +24,7 @@ circle { fill: var(--part); fill-opacity: 0.15; stroke: var(--part); stroke-opac
   white-space: nowrap;
 }
 
-.pin.unseen { padding-inline: 0.5em; border: 1px dashed var(--part); background: var(--card); color: var(--part); }
+.step-number.unseen { padding-inline: 0.5em; border: 1px dashed var(--part); background: var(--card); color: var(--part); }
 
 #agent-pointer { margin: -0.3em; line-height: 0; transition: left 0.55s ease-in-out, top 0.55s ease-in-out; }
 

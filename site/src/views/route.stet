@@ -25,7 +25,7 @@ pub view Route(moves: [Move]) {
       }
     </svg>
     for target in Set.of(moves.map(move => move.target)) key target {
-      <Pins target={target} moves={moves}/>
+      <StepNumbers target={target} moves={moves}/>
     }
     if playback.progress is some(progress) {
       <span id="agent-pointer" style.--x={progress.pointer.x} style.--y={progress.pointer.y}>
@@ -35,15 +35,15 @@ pub view Route(moves: [Move]) {
   </div>
 }
 
-// Several steps can end at one point. A pin names its block if that isn't the one now under it.
-view Pins(target: Point, moves: [Move]) {
-  <span class="pins" style.--x={target.x} style.--y={target.y} data-part="pointer">
+// Several steps can end at one point. A number names its block if that isn't the one under it.
+view StepNumbers(target: Point, moves: [Move]) {
+  <span class="step-numbers" style.--x={target.x} style.--y={target.y} data-part="pointer">
     for step, move in moves key step {
       if move.target != target { continue }
       if stage.is_showing(move) {
-        <span class="pin">"{step + 1}"</span>
+        <span class="step-number">"{step + 1}"</span>
       } else {
-        <span class="pin unseen">"{step + 1} {workspace.block(move.spot.block).name}"</span>
+        <span class="step-number unseen">"{step + 1} {workspace.block(move.spot.block).name}"</span>
       }
     }
   </span>

@@ -17,12 +17,12 @@ fn line_ends(tab: BrowserTab) -> List<Text> {
 test "the route goes by way of the tab, and names the block that's out of sight" {
   tab = open_small()
   expect line_ends(tab) == ["320 240 160 60", "160 60 168 20", "168 20 160 60", "160 60 480 60"]
-  expect tab.texts(css(".pin")) == ["1", "2 Balance", "3"]
+  expect tab.texts(css(".step-number")) == ["1", "2 Balance", "3"]
   expect tab.texts(css(".step .count")) == ["241", "1", "82", "320"]
   tab.click("More")
-  expect tab.texts(css(".pin")) == ["1 Name", "2", "3"]
+  expect tab.texts(css(".step-number")) == ["1 Name", "2", "3"]
   tab.click("Hide the route")
-  expect tab.count(css(".pin")) == 0
+  expect tab.count(css(".step-number")) == 0
 }
 
 test "blocks say how often they're used, and panes how much is out of sight" {
@@ -41,9 +41,9 @@ test "at each step, the block is drawn just where the replay counted it to be" {
     scale = desktop.width / 640.0
     expect (face.x + face.width / 2.0 - desktop.x - x * scale).abs() < 1.0
     expect (face.y + face.height / 2.0 - desktop.y - y * scale).abs() < 1.0
-    pin = tab.bounding_boxes(css(".pin"))[step]
-    expect (pin.x + pin.width / 2.0 - desktop.x - x * scale).abs() < 1.0
-    expect (pin.y + pin.height / 2.0 - desktop.y - y * scale).abs() < 1.0
+    number = tab.bounding_boxes(css(".step-number"))[step]
+    expect (number.x + number.width / 2.0 - desktop.x - x * scale).abs() < 1.0
+    expect (number.y + number.height / 2.0 - desktop.y - y * scale).abs() < 1.0
   }
 }
 

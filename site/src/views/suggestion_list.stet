@@ -99,7 +99,7 @@ view SwapAll(batch: Batch) {
 
   // A key's click has a count of 0.
   fn click(count: Int) {
-    if count == 0 or (count == 1 and @has_first_press) { advice.apply_batch() }
+    if count == 0 or (count == 1 and @has_first_press) { advice.swap_all() }
   }
 
   <p class="spread">

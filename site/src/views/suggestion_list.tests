@@ -133,7 +133,7 @@ fn first_offer(tab: BrowserTab) -> Text {
 }
 
 // Expects that nothing is offered, and that the panel says only why.
-fn expect_held_back(tab: BrowserTab, missing: Str) {
+fn expect_missing_blocks(tab: BrowserTab, missing: Str) {
   wait(1s)
   expect tab.count(css(".suggestion")) == 0 and not tab.is_visible("Keep swapping")
   expect not tab.is_visible("Swap all")
@@ -148,7 +148,7 @@ test "no swap is offered until the block that calls need is back" {
   tab = open_sample()
   tab.click("Delete Call notes")
   expect effort_shown(tab) == "1 min 12 s" and tab.is_visible("This leaves out 4 impossible calls.")
-  expect_held_back(tab, "Call notes")
+  expect_missing_blocks(tab, "Call notes")
   tab.click("Undo")
   expect first_offer(tab) == "Account ⇄ Security question: Saves 2 min 21 s a day"
   expect effort_shown(tab) == "11 min 47 s" and tab.count(css(".suggestion")) == 4
@@ -158,22 +158,22 @@ test "no swap is offered until the block that calls need is back" {
 test "each missing block is named once, even if no call is possible" {
   tab = open_sample()
   click_each(tab, ["Delete Wrap up", "Delete Email"])
-  expect_held_back(tab, "Email, Wrap up")
+  expect_missing_blocks(tab, "Email, Wrap up")
 }
 
-test "a deleted block that no call needs holds nothing back, and isn't named" {
+test "a deleted block that no call needs stops no suggestion, and isn't named" {
   tab = open_sample()
   tab.click("Delete Marketing consent")
   expect first_offer(tab) == "Account ⇄ Security question: Saves 2 min 4 s a day"
   expect effort_shown(tab) == "11 min 25 s"
   tab.click("Delete Call notes")
-  expect_held_back(tab, "Call notes")
+  expect_missing_blocks(tab, "Call notes")
 }
 
-test "a missing block holds back only its own layout, and only while a call needs it" {
+test "a missing block stops suggestions only on its layout, and only while a call needs it" {
   tab = open_sample()
   click_each(tab, ["Repairs", "Delete Book engineer"])
-  expect_held_back(tab, "Book engineer")
+  expect_missing_blocks(tab, "Book engineer")
   click_each(tab, ["Layout: Today’s screen", "Two long lists"])
   expect first_offer(tab) == "Contact history ⇄ Book engineer: Saves 2 min 4 s a day"
   click_each(tab, ["Layout: Two long lists", "Today’s screen", "Moving house", "Delete this call"])
