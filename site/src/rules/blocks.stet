@@ -17,3 +17,16 @@ pub table Kind | label: Str       | usual_rows: BlockRows {
 pub data Block { name: Text, kind: Kind, rows: BlockRows = 1, example: Text = "", stamp: Int = 0 }
 
 pub type Blocks = Map<BlockId, Block>
+
+// One very block, for whatever has to remember it while the project changes. An id alone won't do,
+// since another browser tab can discard the block or replace the project, and the id is then
+// reused. `stamp` is none if the block had already gone.
+pub type BlockRef { pub readonly id: BlockId, stamp: Int? }
+
+pub fn BlockRef.new(id: BlockId, known: Blocks) -> BlockRef {
+  BlockRef { id, stamp: known.get(id)?.stamp }
+}
+
+pub fn BlockRef.is_in(self, known: Blocks) -> Bool {
+  known.get(@id) is some(block) and block.stamp == @stamp
+}

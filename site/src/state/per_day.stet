@@ -1,13 +1,12 @@
 // What's been typed as a call's times a day, until it's saved.
 import widgets/toasts
-import ../rules/blocks { BlockId }
+import ../rules/blocks { BlockRef }
 import ../rules/effort { Call, CallId, PerDay }
 import ./edits
 import ./workspace
 
-// The call that a count is typed for. A later call may get its id, and another project may have
-// its name and steps too, so each step has its block's stamp.
-pub data Aim { id: CallId, name: Text, steps: List<(BlockId, Int?)> }
+// The call that a count is typed for. Its id isn't enough, since a later call may get that.
+pub data Aim { id: CallId, name: Text, steps: List<BlockRef> }
 
 // `count` is none while its field's text isn't one.
 data Entry { count: PerDay?, is_refused: Bool = false }
@@ -39,8 +38,7 @@ task forget_settled_entries {
 }
 
 pub fn aim_at(call: Call) -> Aim {
-  steps = call.steps.map(id => (id, workspace.workload.blocks.get(id)?.stamp))
-  Aim { id: call.id, name: call.name, steps }
+  Aim { id: call.id, name: call.name, steps: call.steps.map(id => workspace.block_ref(id)) }
 }
 
 pub fn is_refused(call: Call) -> Bool { @entries.get(aim_at(call))?.is_refused else false }

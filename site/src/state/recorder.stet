@@ -1,7 +1,7 @@
 // The call that's being recorded or edited. Nothing is saved until it's finished.
 import extra/sortable
 import widgets/toasts
-import ../rules/blocks { BlockId }
+import ../rules/blocks { BlockId, BlockRef }
 import ../rules/effort { Call, PerDay }
 import ../rules/replay { Move, replay }
 import ./edits
@@ -9,8 +9,8 @@ import ./playback
 import ./stage
 import ./workspace
 
-// A call may use a block twice, so each step has an id of its own. `stamp` is its block's.
-pub data Step { key id: Int, block: BlockId, stamp: Int }
+// A call may use a block twice, so each step has an id of its own.
+pub data Step { key id: Int, block: BlockRef }
 
 pub var is_recording = false
 pub var original: Call? = none
@@ -18,12 +18,9 @@ pub var original: Call? = none
 var clicked: List<Step> = []
 var next_step_id = 0
 
-// Another browser tab can discard a block in the middle of a recording, and reuse its id.
-pub live steps =
-  @clicked.filter(step => workspace.workload.blocks.get(step.block)?.stamp == step.stamp)
-
+pub live steps = @clicked.filter(step => workspace.still_has(step.block))
 pub live steps_left_out = @clicked.size - @steps.size
-pub live moves: List<Move> = replay(workspace.screen, @steps.map(step => step.block)) else []
+pub live moves: List<Move> = replay(workspace.screen, @steps.map(step => step.block.id)) else []
 
 // Begins a new call, or reopens one.
 pub fn start(call: Call?) {
@@ -34,7 +31,7 @@ pub fn start(call: Call?) {
 }
 
 pub fn add_step(block: BlockId) {
-  @clicked.push(Step { id: @next_step_id, block, stamp: workspace.block(block).stamp })
+  @clicked.push(Step { id: @next_step_id, block: workspace.block_ref(block) })
   @next_step_id += 1
 }
 
@@ -47,7 +44,7 @@ pub fn cancel() { @is_recording = false }
 pub fn finish(name: Str, per_day: PerDay) {
   if @steps.is_empty() { return }
   id = workspace.project.id_for_recording(@original)
-  call = Call { id, name, per_day, steps: @steps.map(step => step.block) }
+  call = Call { id, name, per_day, steps: @steps.map(step => step.block.id) }
   if not edits.change(it => it.save_call(call)) { return }
   @is_recording = false
   playback.choose(id)

@@ -1,5 +1,5 @@
 // The project as the page shows it, and what follows from it. edits.stet is for changing it.
-import ../rules/blocks { Block, BlockId }
+import ../rules/blocks { Block, BlockId, BlockRef }
 import ../rules/findings { findings }
 import ../rules/screens { Screen }
 import ./resizing
@@ -16,3 +16,7 @@ pub live checklist = findings(@workload, @layout)
 pub live deleted_blocks = @workload.blocks.keys().filter(id => not @layout.has(id))
 
 pub fn block(id: BlockId) -> Block { @workload.block(id) }
+
+pub fn block_ref(id: BlockId) -> BlockRef { BlockRef(id, @workload.blocks) }
+
+pub fn still_has(wanted: BlockRef) -> Bool { wanted.is_in(@workload.blocks) }

@@ -82,12 +82,12 @@ view RecordedSteps() {
     flow={:across}
     items={recorder.steps}
     id={step => step.id}
-    name={step => workspace.block(step.block).name}
+    name={step => workspace.block(step.block.id).name}
     on.move={recorder.move_step(value)}
   >
     view row(step) {
       at = recorder.steps.find(step) else return
-      <StepLabel number={at + 1} block={step.block} move={recorder.moves.get(at)}/>
+      <StepLabel number={at + 1} block={step.block.id} move={recorder.moves.get(at)}/>
       <IconButton
         class="small"
         label="Remove step {at + 1}"

@@ -1,7 +1,7 @@
 // The dialog that adds a requirement, or changes one.
 import text_search
 import widgets/combobox { MultiSelect, Option }
-import ../rules/blocks { BlockId }
+import ../rules/blocks { BlockId, BlockRef }
 import ../rules/findings { title }
 import ../rules/requirements { Requirement }
 import ../state/editors
@@ -9,21 +9,12 @@ import ../state/edits
 import ../state/workspace
 import ./dialogs { FormDialog }
 
-// Another browser tab can discard a block that's been picked, and reuse its id.
-data Pick { block: BlockId, stamp: Int }
-
-fn pick(block: BlockId) -> Pick { Pick { block, stamp: workspace.block(block).stamp } }
-
-fn still_there(picks: [Pick]) -> List<BlockId> {
-  picks.filter(it => workspace.workload.blocks.get(it.block)?.stamp == it.stamp).map(it => it.block)
-}
-
 pub view RequirementForm(original: Requirement?) {
   var is_group = original is some(:together(_, _))
   var name: Text = if original is some(:together(was, _)) { was } else { "" }
-  var picks: List<Pick> = (original?.blocks() else []).map(block => pick(block))
+  var picks: List<BlockRef> = (original?.blocks() else []).map(id => workspace.block_ref(id))
 
-  live blocks = still_there(@picks)
+  live blocks = @picks.filter(it => workspace.still_has(it)).map(it => it.id)
   live wanted: Requirement? = if @is_group {
     Requirement.together(@name.trim(), @blocks)
   } else {
@@ -42,7 +33,7 @@ pub view RequirementForm(original: Requirement?) {
     @wanted is not none
   }
 
-  fn choose(chosen: [BlockId]) { @picks = chosen.map(block => pick(block)) }
+  fn choose(chosen: [BlockId]) { @picks = chosen.map(id => workspace.block_ref(id)) }
 
   fn save() {
     requirement = copy (@wanted else return)
