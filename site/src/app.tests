@@ -1,8 +1,8 @@
 import test_tabs { css, open_tab }
 import ./pages {
-  blocks_in, click_each, open_project, open_small, requiring, saved_project, small_project, tabs_in,
+  blocks_in, click_each, open_project, open_small, requiring, small_project, tabs_in,
 }
-import ./rules/projects { Project }
+import ./rules/projects { Project, read_project }
 
 with test_tabs
 
@@ -41,7 +41,7 @@ test "random use of two browser tabs never panics, or saves what can't be read" 
   for _ in 0..6 {
     one.run_random_steps(30)
     other.run_random_steps(10)
-    expect saved_project(one) is not none
+    expect read_project(one.stored(:unsent, "project") else "") is not none
   }
 }
 

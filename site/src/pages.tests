@@ -17,8 +17,10 @@ pub fn open_project(project: Project, browser: Str = "tab") -> BrowserTab {
   tab
 }
 
-pub fn saved_project(tab: BrowserTab) -> Project? {
-  read_project(try tab.stored(:unsent, "project"))
+// The test fails if nothing is saved, or if that can't be read.
+pub fn saved_project(tab: BrowserTab) -> Project {
+  text = tab.stored(:unsent, "project") else panic("no project is saved")
+  read_project(text) else panic("the saved project can't be read")
 }
 
 // Saves a project as another browser tab would. A tab that's frozen doesn't hear of it.

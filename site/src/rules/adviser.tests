@@ -185,12 +185,8 @@ fn any_requirements(
   wanted
 }
 
-fn picture(layout: Layout) -> List<(TabId, List<(BlockId, Bool)>)> {
-  layout.tabs.map(tab => (tab.id, layout.blocks_on(tab.id).map(id => (id, layout.is_pinned(id)))))
-}
-
-test "advice matches the slow adviser's, through three swaps in a row" (seed: u64) {
-  set_time_limit(240s)
+// A workload with requirements, and a layout with pins. Adding those must change no count.
+fn any_case(seed: u64) -> (Workload, Layout) {
   var dice = random.new(seed)
   var workload = any_workload(edit dice, Desktop.all[dice.below(Desktop.all.size)])
 
@@ -201,7 +197,17 @@ test "advice matches the slow adviser's, through three swaps in a row" (seed: u6
   workload.requirements = any_requirements(edit dice, layout, workload)
   for id, _ in workload.blocks { layout.set_pins([id], dice.below(5) == 0) }
   expect workload.score(layout) == plain_score
+  (workload, layout)
+}
 
+fn picture(layout: Layout) -> List<(TabId, List<(BlockId, Bool)>)> {
+  layout.tabs.map(tab => (tab.id, layout.blocks_on(tab.id).map(id => (id, layout.is_pinned(id)))))
+}
+
+test "advice matches the slow adviser's, through three swaps in a row" (seed: u64) {
+  set_time_limit(240s)
+  (workload, start) = any_case(seed)
+  var layout = start
   for _ in 0..3 {
     expect workload.broken_by(layout)
       == workload.requirements.filter(it => not holds(it, layout, workload))
@@ -218,13 +224,8 @@ test "advice matches the slow adviser's, through three swaps in a row" (seed: u6
 
 test "“Swap all” matches the slow adviser's, three times in a row" (seed: u64) {
   set_time_limit(240s)
-  var dice = random.new(seed)
-  var workload = any_workload(edit dice, Desktop.all[dice.below(Desktop.all.size)])
-  if dice.below(3) == 0 { workload.costs.thousand_pixels = 0 }
-  var layout = any_layout(edit dice, Frame.all[dice.below(Frame.all.size)], workload.blocks)
-  workload.requirements = any_requirements(edit dice, layout, workload)
-  for id, _ in workload.blocks { layout.set_pins([id], dice.below(5) == 0) }
-
+  (workload, start) = any_case(seed)
+  var layout = start
   for _ in 0..3 {
     listed = best_swaps(workload, layout, 4).offered.map(it => it.swap)
     if listed.size < 2 { return }

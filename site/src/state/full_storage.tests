@@ -221,6 +221,6 @@ test "a project that couldn't be read is still kept, if the save over it has to 
     expect tab.is_visible(warning) == is_full
   }
 
-  expect saved_project(tab)?.layouts.size == 4
+  expect saved_project(tab).layouts.size == 4
   expect tab.stored(:unsent, "project.unread") == "nonsense"
 }

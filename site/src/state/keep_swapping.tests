@@ -112,7 +112,7 @@ test "an edit in another browser tab stops the swapping" {
   first.click("Keep swapping")
   second.press("enter")
   wait(5s)
-  expect saved_project(first)?.layouts[0].layout == sample_project().layouts[0].layout
+  expect saved_project(first).layouts[0].layout == sample_project().layouts[0].layout
     .swapped(:blocks(sample_block("Account"), sample_block("Security question")))
   expect effort_shown(first) == "10 min 21 s"
   expect first.is_visible("Keep swapping") and first.is_disabled("Undo")

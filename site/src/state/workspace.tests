@@ -13,9 +13,9 @@ test "an edit in a browser tab that has fallen behind keeps the layouts that wer
   tab = open_small()
   save_elsewhere(tab, three_layouts(), is_heard: false)
   tab.click("Delete History")
-  expect saved_project(tab)?.layouts.size == 3
+  expect saved_project(tab).layouts.size == 3
   tab.click("Delete History")
-  expect saved_project(tab)?.layouts.size == 3
+  expect saved_project(tab).layouts.size == 3
     and tab.texts(css("#shelf .block-name")) == ["History"]
 }
 
@@ -52,7 +52,7 @@ test "edits go on while the storage is full, and the first that fits saves them 
   click_each(tab, ["Try a copy", "Delete this call"])
   tab.set_storage_full(false)
   tab.click("Try a copy")
-  expect saved_project(tab)?.layouts.size == 3 and saved_project(tab)?.workload.calls.size == 1
+  expect saved_project(tab).layouts.size == 3 and saved_project(tab).workload.calls.size == 1
 }
 
 test "an edit is saved in the one area that outlasts a killed browser" {
@@ -67,7 +67,7 @@ test "a project that an earlier version saved is carried on with" {
   tab.visit("/")
   tab.click("Try a copy")
   tab.reload()
-  expect saved_project(tab)?.layouts.size == 4 and tab.texts(css("#layout-name")) == ["Idea"]
+  expect saved_project(tab).layouts.size == 4 and tab.texts(css("#layout-name")) == ["Idea"]
 }
 
 test "if what an earlier version saved can't be read, the page says so and keeps it" {

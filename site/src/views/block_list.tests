@@ -124,7 +124,7 @@ test "a lifted block lands where the keys or a click put it, wherever the mouse 
       tab.press("right")
       tab.point_at(title, 20.0, 10.0)
       if is_clicked { tab.click(title) } else { tab.press("space") }
-      landed = saved_project(tab)?.layouts.first()?.layout.tab_of(2)
+      landed = saved_project(tab).layouts.first()?.layout.tab_of(2)
       expect landed == if is_clicked { clicked_tab } else { 2 }
       tab.click("Undo")
     }

@@ -30,7 +30,7 @@ test "a count outlasts a refused save, and Enter again saves it" {
   expect tab.screen().contains("Another browser tab has changed the project")
   expect saved_project(tab) == theirs and tab.value("Times a day for Pay a bill") == "60"
   tab.press("enter")
-  expect saved_project(tab)?.workload.calls.map(call => Int(call.per_day)) == [60, 31, 14, 9]
+  expect saved_project(tab).workload.calls.map(call => Int(call.per_day)) == [60, 31, 14, 9]
 }
 
 const field = "Times a day for Check"
@@ -107,7 +107,7 @@ test "a count can be corrected after Enter has turned it down" {
     tab.press("enter")
   }
 
-  expect saved_project(tab)?.workload.calls.map(call => Int(call.per_day)) == [1000, 10]
+  expect saved_project(tab).workload.calls.map(call => Int(call.per_day)) == [1000, 10]
 }
 
 test "a count that's saved follows Undo and other browser tabs" {
@@ -160,7 +160,7 @@ test "a refused count stays, outlined, if the missed save left its call alone" {
   expect tab.value(css("input.unsaved")) == "77" and saved_project(tab) == theirs
   expect not tab.screen().contains("was dropped")
   tab.press("enter")
-  expect saved_project(tab)?.workload.calls.last()?.per_day == 77
+  expect saved_project(tab).workload.calls.last()?.per_day == 77
   expect tab.count(css("input.unsaved")) == 0
 }
 

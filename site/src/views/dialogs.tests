@@ -145,7 +145,7 @@ test "a new block's form outlasts a refused save, and Done again saves it" {
   expect saved_project(tab) == theirs
   expect tab.is_visible("Done") and tab.value("Label") == "Refund script"
   tab.click("Done")
-  expect saved_project(tab)?.workload.blocks.count((_, it) => it.name == "Refund script") == 1
+  expect saved_project(tab).workload.blocks.count((_, it) => it.name == "Refund script") == 1
   expect tab.value("Times a day for Pay a bill") == "50" and not tab.is_visible("Done")
 }
 
@@ -194,7 +194,7 @@ test "every form keeps what's typed until it's saved, and then goes on top of th
   }
 
   tab.click("Done")
-  var saved = saved_project(tab) else panic("it was saved")
+  var saved = saved_project(tab)
   saved.stamp_blocks(0)
   expect saved == with_form_saved(theirs, form) and not tab.is_visible("Done")
 }
@@ -216,11 +216,7 @@ test "a new tab that's refused opens no other in its place" {
   tab = open_small()
   click_each(tab, ["Actions", "Right pane’s menu", "Move it to the left pane", "Main"])
   fill_in(tab, :new_tab)
-  save_elsewhere(
-    tab,
-    with_form_saved(saved_project(tab) else panic("saved"), :edit_block),
-    is_heard: false,
-  )
+  save_elsewhere(tab, with_form_saved(saved_project(tab), :edit_block), is_heard: false)
   tab.click("Done")
   expect blocks_in(tab, 0) == ["77", "History", "Notes"]
 }

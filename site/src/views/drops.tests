@@ -118,7 +118,7 @@ test "wherever a block is let go, it lands by what's under the pointer, or nothi
     carry(tab, name, x, y)
     expected = after_drop(tab, project, name, x, y)
     tab.pointer_up()
-    expect (x, y, saved_project(tab).map(it => lists_of(it))) == (x, y, lists_of(expected))
+    expect (x, y, lists_of(saved_project(tab))) == (x, y, lists_of(expected))
     is_moved = lists_of(expected) != lists_of(project)
     expect tab.is_enabled("Undo") == is_moved
     if is_moved { tab.click("Undo") }

@@ -119,7 +119,7 @@ test "saving a call keeps what another browser tab has made of it meanwhile" {
   tab.click("Edit this call")
   click_each(open_tab("/"), ["Edit this call", "Use Notes", "Save call"])
   click_each(tab, ["Use History", "Save call"])
-  calls = saved_project(tab)?.workload.calls else []
+  calls = saved_project(tab).workload.calls
   expect calls.map(call => call.steps) == [[1, 4, 5, 3], [3, 5], [1, 4, 5, 2]]
 }
 
@@ -159,15 +159,15 @@ test "whatever a recording misses, it has only the blocks that were clicked, and
   click_each(tab, ["Edit this call", "Use Old"])
 
   // A second browser makes the changes, so that they arrive all at once.
-  other = open_project(saved_project(tab) else panic("it was saved"), browser: "other")
+  other = open_project(saved_project(tab), browser: "other")
   left = interrupt(other, Interruption.all[each(0..Interruption.all.size)])
-  theirs = saved_project(other) else panic("it was saved")
+  theirs = saved_project(other)
   save_elsewhere(tab, theirs, is_heard: false)
   tab.click("Save call")
   expect tab.screen().contains("This recording leaves out") == (left.size < 4)
 
   click_each(tab, ["Use Name", "Save call"])
-  (calls, edited) = (saved_project(tab)?.workload.calls else [], small_project().workload.calls[0])
+  (calls, edited) = (saved_project(tab).workload.calls, small_project().workload.calls[0])
   expect theirs.workload.calls.all(call => calls.has(call) == (call != edited))
   expect tab.texts(css(".step-name")).map(step => Text(step[2..])) == left + ["Name"]
 }

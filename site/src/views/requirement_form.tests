@@ -9,8 +9,8 @@ import ../rules/sample { sample_project }
 
 with test_tabs
 
-fn saved_requirements(tab: BrowserTab) -> List<Requirement>? {
-  saved_project(tab)?.workload.requirements
+fn saved_requirements(tab: BrowserTab) -> List<Requirement> {
+  saved_project(tab).workload.requirements
 }
 
 test "a block is required in sight, and then another in its place" {

@@ -259,7 +259,7 @@ test "pinned blocks are swapped only within their tabs, and pins belong to one l
   keep_swapping(tab)
   expect effort_shown(tab) == "8 min 25 s"
   tab.click("Try a copy")
-  layouts = (saved_project(tab) else panic("it was saved")).layouts.map(saved => saved.layout)
+  layouts = saved_project(tab).layouts.map(saved => saved.layout)
   for was in sample_project().layouts[0].layout.placements {
     expect layouts[0].tab_of(was.block) == was.tab
   }
@@ -362,7 +362,7 @@ test "“Swap all” makes the listed swaps, saves what it said, and changes no 
   expect actions.first() == "Offers"
   expect actions[actions.size - 2..] == ["Recent invoices", "Contact history"]
   expect offers(tab)[0] == "Call notes ⇄ Change plan: 26.6 s"
-  expect saved_project(tab)?.layouts[0] == sample_project().layouts[0]
+  expect saved_project(tab).layouts[0] == sample_project().layouts[0]
   click_each(tab, ["Layout: Two long lists", "Today’s screen"])
   expect effort_shown(tab) == "11 min 47 s"
 }
@@ -414,7 +414,7 @@ test "“Swap all” doesn't make the swap that's held back, and needs two sugge
   tab.click("Swap all")
   expect effort_shown(tab) == "8 min 29 s"
   offers_id = sample_block("Offers")
-  expect saved_project(tab)?.layouts[0].layout.tab_of(offers_id)
+  expect saved_project(tab).layouts[0].layout.tab_of(offers_id)
     == project.layouts[0].layout.tab_of(offers_id)
   take_first(tab, 2)
   expect together(tab).is_empty() and tab.texts(css(".pair")) == ["Email ⇄ Account"]
@@ -423,7 +423,7 @@ test "“Swap all” doesn't make the swap that's held back, and needs two sugge
 test "“Swap all” is refused in a browser tab that's behind, which then catches up" {
   set_time_limit(120s)
   tab = open_long_lists()
-  var newer = saved_project(tab) else panic("opening a layout saves the project")
+  var newer = saved_project(tab)
   newer.save_call(Call { ..newer.workload.calls[0], per_day: 60 })
   save_elsewhere(tab, newer, is_heard: false)
   details = blocks_in(tab, 0)
@@ -450,7 +450,7 @@ test "“Swap all” does nothing while a divider is held" {
   tab.point_at(css("#desktop"), 100.0, 200.0)
   expect not together(tab).is_empty()
   tab.press_in("Swap all", "enter")
-  expect saved_project(tab)?.layouts[0].layout.placements
+  expect saved_project(tab).layouts[0].layout.placements
     == sample_project().layouts[0].layout.placements
 }
 
@@ -508,8 +508,8 @@ test "a click on “Swap all” that saves a typed count makes no swap" {
   tab.pointer_down()
   wait(200ms)
   tab.pointer_up()
-  expect saved_project(tab)?.workload.calls.last()?.per_day == 50
-  expect saved_project(tab)?.layouts == sample_project().layouts
+  expect saved_project(tab).workload.calls.last()?.per_day == 50
+  expect saved_project(tab).layouts == sample_project().layouts
   expect effort_shown(tab) == "17 min 16 s"
   expect offers(tab)[0].starts_with("Contact history ⇄ Book engineer")
   expect together(tab) == ["4 swaps, saving 6 min 18 s a day"]

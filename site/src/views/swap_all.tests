@@ -33,19 +33,18 @@ fn finish(tab: BrowserTab, press: Press) {
   }
 }
 
-fn saved(tab: BrowserTab) -> Project { saved_project(tab) else panic("it was saved") }
-
 fn layouts_of(project: Project) -> List<Layout> { project.layouts.map(it => it.layout) }
 
 // The effort that has gone since `before`, as the page would word it.
 fn saving_since(tab: BrowserTab, before: Project) -> Text {
-  efforts = [before, saved(tab)].map(it => it.workload.score(it.layouts[it.current].layout).effort)
+  efforts =
+    [before, saved_project(tab)].map(it => it.workload.score(it.layouts[it.current].layout).effort)
   time_text(efforts[0] - efforts[1])
 }
 
 fn expect_made_as_shown(tab: BrowserTab, press_button: fn()) {
   expect becomes_true(10s, () => tab.is_visible("Swap all"))
-  (before, shown) = (saved(tab), tab.texts(css("#together")))
+  (before, shown) = (saved_project(tab), tab.texts(css("#together")))
   press_button()
   expect shown == ["4 swaps, saving {saving_since(tab, before)} a day"]
 }
@@ -77,7 +76,7 @@ test "a press makes no swap if the project changes during it, and the next makes
     wait(200ms)
     finish(tab, press)
     wait(1s)
-    expect (change, layouts_of(saved(tab))) == (change, layouts_of(theirs))
+    expect (change, layouts_of(saved_project(tab))) == (change, layouts_of(theirs))
     expect_made_as_shown(tab, () => {
       begin(tab, press)
       finish(tab, press)
@@ -115,7 +114,7 @@ test "a double press that saves a typed count makes no swap" {
   for (press, count) in [(Press.mouse, 50), (Press.finger, 60)] {
     tab.type("Times a day for Moving house", "{count}")
     press_twice(tab, press)
-    expect saved(tab).workload.calls[4].per_day == count
-    expect layouts_of(saved(tab)) == layouts_of(sample_project())
+    expect saved_project(tab).workload.calls[4].per_day == count
+    expect layouts_of(saved_project(tab)) == layouts_of(sample_project())
   }
 }
