@@ -1,26 +1,57 @@
-// Where a dragged block lands, by where the pointer is when it's let go.
+// Where a block lands when it's dragged, and then when it's moved by the keys or by clicks.
 import test_tabs { BoundingBox, BrowserTab, css, wait }
 import ../pages {
-  blocks_in, effort_shown, open_on_laptop, sample_block, save_elsewhere, saved_project,
+  blocks_in, effort_shown, open_on_laptop, open_small, sample_block, save_elsewhere, saved_project,
+  small_project,
 }
 import ../rules/projects { Project }
 import ../rules/sample { sample_project }
 
 with test_tabs
 
+const whole_page = css(".app")
+
 fn block(name: Str) -> Text { css(".block-name", text: name) }
 
-// Takes a block straight to a point of the window, so that it crosses no title.
-fn carry(tab: BrowserTab, name: Str, x: F64, y: F64) {
+// Lifts a block and takes it straight to a point of `to`, so that it crosses no title.
+fn carry(tab: BrowserTab, name: Str, to: Str, x: F64 = 20.0, y: F64 = 4.0) {
   tab.point_at(block(name), 25.0, 8.0)
   tab.pointer_down()
   tab.point_at(block(name), 15.0, 8.0)
-  tab.point_at(css(".app"), x, y)
+  tab.point_at(to, x, y)
   wait(400ms)
 }
 
+test "a call follows a block that's dragged to another pane" {
+  tab = open_small()
+  tab.click("More")
+  carry(tab, "Balance", block("Save"))
+  tab.pointer_up()
+  expect blocks_in(tab, 1) == ["Balance", "Save"]
+  expect tab.texts(css(".call .count"))[..3] == ["0", "0", "{241 + 320 + 40}"]
+}
+
+test "a block can be dropped on a tab's title, in one step" {
+  tab = open_small()
+  carry(tab, "Save", block("History"))
+  tab.point_at("More", 20.0, 10.0)
+  tab.pointer_up()
+  expect blocks_in(tab, 0) == ["Save", "Balance"]
+  tab.click("Undo")
+  expect blocks_in(tab, 1) == ["Save"] and tab.is_disabled("Undo")
+}
+
+test "a block can be carried through a tab's title into that tab" {
+  tab = open_small()
+  carry(tab, "Name", "More")
+  tab.point_at(css("#pane-0"), 100.0, 300.0)
+  wait(400ms)
+  tab.pointer_up()
+  expect blocks_in(tab, 0) == ["Balance", "Name"]
+}
+
 fn drop_email(tab: BrowserTab, x: F64, y: F64) {
-  carry(tab, "Email", x, y)
+  carry(tab, "Email", whole_page, x: x, y: y)
   tab.pointer_up()
 }
 
@@ -115,7 +146,7 @@ test "wherever a block is let go, it lands by what's under the pointer, or nothi
   for (x, y) in tab.bounding_boxes(css(".pane, #shelf")).flat_map(box => points_round(box)) {
     tab.click("Customer")
     tab.scroll_by(css("#rows-1"), 0.0, -500.0)
-    carry(tab, name, x, y)
+    carry(tab, name, whole_page, x: x, y: y)
     expected = after_drop(tab, project, name, x, y)
     tab.pointer_up()
     expect (x, y, lists_of(saved_project(tab))) == (x, y, lists_of(expected))
@@ -126,20 +157,11 @@ test "wherever a block is let go, it lands by what's under the pointer, or nothi
   }
 }
 
-test "Escape cancels a drag, however soon the block is let go after it" {
-  tab = open_on_laptop()
-  title = tab.bounding_box("Billing")
-  carry(tab, "Email", title.x + 20.0, title.y + each(10.0, 100.0))
-  tab.press("escape")
-  tab.pointer_up()
-  expect saved_project(tab) == sample_project()
-}
-
 test "the pane or the shelf that a block would land in is outlined, and no gap shows elsewhere" {
   set_time_limit(120s)
   tab = open_on_laptop()
   (outlined, gap) = (css(".target"), css(".sortable-gap"))
-  carry(tab, "Email", 800.0, 420.0)
+  carry(tab, "Email", whole_page, x: 800.0, y: 420.0)
   expect tab.attribute(outlined, "id") == "pane-2" and tab.is_visible(gap)
   tab.point_at(css("#effort"), 40.0, 15.0)
   expect tab.count(outlined) == 0 and not tab.is_visible(gap)
@@ -149,15 +171,33 @@ test "the pane or the shelf that a block would land in is outlined, and no gap s
   expect tab.count(outlined) == 0
 }
 
-test "the keys carry a block past the last tab to the shelf, in one step" {
-  set_time_limit(120s)
+test "Escape cancels a drag, even over a tab's title" {
+  tab = open_small()
+  carry(tab, "Name", "More")
+  tab.press("escape")
+  wait(100ms)
+  tab.pointer_up()
+  expect tab.is_disabled("Undo")
+}
+
+test "Escape cancels a drag, however soon the block is let go after it" {
   tab = open_on_laptop()
-  tab.press_in("Move Transfer call", "space")
-  for key in ["right", "right", "space"] { tab.press(key) }
-  expect tab.texts(css("#shelf .block-name")) == ["Transfer call"]
-  expect effort_shown(tab) == "11 min 36 s"
-  tab.click("Undo")
-  expect effort_shown(tab) == "11 min 47 s" and tab.is_disabled("Undo")
+  title = tab.bounding_box("Billing")
+  carry(tab, "Email", whole_page, x: title.x + 20.0, y: title.y + each(10.0, 100.0))
+  tab.press("escape")
+  tab.pointer_up()
+  expect saved_project(tab) == sample_project()
+}
+
+test "a block that Undo takes away in the middle of a drag isn't dropped" {
+  tab = open_small()
+  tab.click("Add a block")
+  tab.type("Label", "Extra")
+  tab.click("Done")
+  carry(tab, "Extra", each(Text("More"), block("Save")))
+  tab.press("ctrl+z")
+  tab.pointer_up()
+  expect saved_project(tab) == small_project()
 }
 
 test "a finger's drag lands when that finger lifts, and not when another does" {
@@ -172,4 +212,49 @@ test "a finger's drag lands when that finger lifts, and not when another does" {
   expect saved_project(tab) == sample_project()
   tab.finger_up()
   expect blocks_in(tab, 2).has("Email")
+}
+
+test "the keys carry a block to a tab that was shut" {
+  tab = open_small()
+  tab.press_in(css("#pane-0 li:first-child > button"), "space")
+  tab.press("right")
+  tab.press("space")
+  expect blocks_in(tab, 0) == ["Name", "Balance"] and tab.is_enabled("Undo")
+}
+
+test "the keys carry a block past the last tab to the shelf, in one step" {
+  set_time_limit(120s)
+  tab = open_on_laptop()
+  tab.press_in("Move Transfer call", "space")
+  for key in ["right", "right", "space"] { tab.press(key) }
+  expect tab.texts(css("#shelf .block-name")) == ["Transfer call"]
+  expect effort_shown(tab) == "11 min 36 s"
+  tab.click("Undo")
+  expect effort_shown(tab) == "11 min 47 s" and tab.is_disabled("Undo")
+}
+
+test "a move by the keys is kept, though the mouse is on a tab's title" {
+  tab = open_small()
+  tab.press_in("Move Name", "space")
+  tab.press("down")
+  tab.point_at("Main", 20.0, 10.0)
+  tab.press("space")
+  expect blocks_in(tab, 0) == ["History", "Name", "Notes"]
+}
+
+test "a lifted block lands where the keys or a click put it, wherever the mouse has been" {
+  set_time_limit(240s)
+  tab = open_small()
+  for (title, clicked_tab) in [("Main", 1), ("More", 2), ("Actions", 3)] {
+    for is_clicked in [true, false] {
+      tab.click("Main")
+      tab.press_in("Move History", "space")
+      tab.press("right")
+      tab.point_at(title, 20.0, 10.0)
+      if is_clicked { tab.click(title) } else { tab.press("space") }
+      landed = saved_project(tab).layouts.first()?.layout.tab_of(2)
+      expect landed == if is_clicked { clicked_tab } else { 2 }
+      tab.click("Undo")
+    }
+  }
 }
