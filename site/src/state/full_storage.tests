@@ -2,10 +2,11 @@
 import random
 import test_tabs { BrowserTab, css, open_tab, wait }
 import ../pages {
-  click_each, open_on_laptop, open_project, save_elsewhere, saved_project, three_layouts,
+  click_each, open_on_laptop, open_project, open_small, save_elsewhere, saved_project,
+  three_layouts,
 }
-import ../rules/effort { Call, PerDay }
 import ../rules/projects { Project, read_project }
+import ./model_steps { change_desktop, open_next_layout, with_count, with_next_layout }
 
 with test_tabs
 
@@ -34,6 +35,22 @@ fn two_tabs() -> (BrowserTab, BrowserTab) {
   enter(first, "Pay a bill", 60)
   first.set_storage_full(false)
   (first, second)
+}
+
+test "the page says so if it can't save" {
+  tab = open_small()
+  tab.set_storage_full(true)
+  tab.click("Try a copy")
+  expect tab.screen().contains("Your latest changes aren’t saved.")
+}
+
+test "edits go on while the storage is full, and the first that fits saves them all" {
+  tab = open_small()
+  tab.set_storage_full(true)
+  click_each(tab, ["Try a copy", "Delete this call"])
+  tab.set_storage_full(false)
+  tab.click("Try a copy")
+  expect saved_project(tab).layouts.size == 3 and saved_project(tab).workload.calls.size == 1
 }
 
 test "a warning that can't be dismissed stays for as long as an edit is unsaved" {
@@ -124,16 +141,6 @@ data Model {
   knows_why: Bool = false,
 }
 
-fn with_count(take project: Project, per_day: PerDay) -> Project {
-  project.save_call(Call { ..project.workload.calls[0], per_day })
-  project
-}
-
-fn with_next_layout(take project: Project) -> Project {
-  project.open_layout((project.current + 1) % project.layouts.size)
-  project
-}
-
 fn Model.step_elsewhere(edit self, tab: BrowserTab, saved: Project, is_heard: Bool) {
   if @is_unsaved and saved.workload != @saved.workload { @is_overtaken = true }
   @saved = saved
@@ -143,16 +150,10 @@ fn Model.step_elsewhere(edit self, tab: BrowserTab, saved: Project, is_heard: Bo
 }
 
 fn Model.step_here(edit self, tab: BrowserTab, step: Step) {
-  var next = copy @shown
-  if step == :open_here {
-    next = with_next_layout(next)
-    click_each(tab, [
-      "Layout: {@shown.layouts[@shown.current].name}",
-      next.layouts[next.current].name,
-    ])
+  next = if step == :open_here {
+    open_next_layout(tab, @shown)
   } else {
-    next.set_desktop(if next.workload.desktop == :vga { :hd } else { :vga })
-    click_each(tab, ["Desktop size", next.workload.desktop.label()])
+    change_desktop(tab, @shown)
   }
 
   // One that's behind, and has nothing of its own to lose, refuses the step and catches up.

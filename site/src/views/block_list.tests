@@ -1,4 +1,4 @@
-import test_tabs { css, open_tab }
+import test_tabs { css }
 import ../pages { blocks_in, effort_shown, open_small }
 
 with test_tabs
@@ -23,13 +23,6 @@ test "an unused block can be discarded, and the keys undo and redo that" {
   expect tab.texts(css("#shelf .block-name")) == ["History"]
   tab.press("ctrl+shift+z")
   expect tab.count(css("#shelf .block-name")) == 0
-}
-
-test "Undo can't erase another browser tab's work" {
-  tab = open_small()
-  tab.click("Delete History")
-  open_tab("/").click("Delete Notes")
-  expect blocks_in(tab, 0) == ["Name"] and tab.is_disabled("Undo")
 }
 
 test "a double click doesn't delete the block that slides up into its place" {

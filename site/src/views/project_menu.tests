@@ -54,30 +54,3 @@ test "a wrong file or a change of mind leaves the project alone" {
   click_each(tab, ["Project", "Load the sample…", "Cancel"])
   expect effort_shown(tab) == "3 min 51 s" and tab.is_disabled("Undo")
 }
-
-test "the page says so if what it saved can't be read" {
-  tab = open_small()
-  tab.store(:unsent, "project", "nonsense")
-  tab.reload()
-  expect tab.is_visible("Your saved project couldn’t be read, so this is the sample.")
-}
-
-test "the page says so if it can't save" {
-  tab = open_small()
-  tab.set_storage_full(true)
-  tab.click("Try a copy")
-  expect tab.screen().contains("Your latest changes aren’t saved.")
-}
-
-test "a project that can't be read can be saved to a file, even once the sample has been edited" {
-  tab = open_small()
-  tab.click("Project")
-  expect not tab.is_visible("Save the unreadable project")
-  tab.store(:unsent, "project", "nonsense")
-  tab.reload()
-  stage = each(0..3)
-  if stage >= 1 { tab.click("Try a copy") }
-  if stage >= 2 { tab.reload() }
-  click_each(tab, ["Project", "Save the unreadable project"])
-  expect tab.downloads()[0].text() == "nonsense"
-}

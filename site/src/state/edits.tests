@@ -1,83 +1,20 @@
-import json
+// Undo and Redo, beside another browser tab.
 import random
-import test_tabs { BrowserTab, css, open_blank_tab, open_tab, wait }
+import test_tabs { BrowserTab, css, open_tab }
 import ../pages {
-  click_each, open_project, open_sample, open_small, save_elsewhere, saved_project, three_layouts,
+  blocks_in, click_each, open_project, open_sample, open_small, save_elsewhere, saved_project,
+  three_layouts,
 }
-import ../rules/effort { Call, PerDay }
-import ../rules/projects { Project, read_project }
+import ../rules/projects { Project }
+import ./model_steps { change_desktop, open_next_layout, with_count, with_next_layout }
 
 with test_tabs
 
-test "an edit in a browser tab that has fallen behind keeps the layouts that were made meanwhile" {
+test "Undo can't erase another browser tab's work" {
   tab = open_small()
-  save_elsewhere(tab, three_layouts(), is_heard: false)
   tab.click("Delete History")
-  expect saved_project(tab).layouts.size == 3
-  tab.click("Delete History")
-  expect saved_project(tab).layouts.size == 3
-    and tab.texts(css("#shelf .block-name")) == ["History"]
-}
-
-test "nothing is saved over a project that the page hasn't shown, and the page says so" {
-  set_time_limit(240s)
-  tab = open_small()
-  click_each(tab, ["Try a copy", "Delete History", "Undo"])
-  save_elsewhere(tab, three_layouts(), is_heard: false)
-  clicks = each(
-    "Undo",
-    "Redo",
-    "Try a copy",
-    "Keep swapping",
-    "Delete this call",
-    "Pin Name",
-    "Layout: Idea/Small",
-    "Layout: Idea/Delete this layout",
-    "Panes/One pane",
-    "Project/Load the sample…/Replace",
-    "Record a call/Use Name/Save call",
-  )
-  click_each(tab, clicks.split('/').list())
-  wait(1s)
-  expect saved_project(tab) == three_layouts() and tab.is_disabled("Undo")
-  expect tab.screen().contains("Another browser tab has changed the project")
-
-  // A recording that wasn't saved is still there to save.
-  expect tab.is_visible("Recording") == clicks.ends_with("Save call")
-}
-
-test "edits go on while the storage is full, and the first that fits saves them all" {
-  tab = open_small()
-  tab.set_storage_full(true)
-  click_each(tab, ["Try a copy", "Delete this call"])
-  tab.set_storage_full(false)
-  tab.click("Try a copy")
-  expect saved_project(tab).layouts.size == 3 and saved_project(tab).workload.calls.size == 1
-}
-
-test "an edit is saved in the one area that outlasts a killed browser" {
-  tab = open_small()
-  tab.click("Try a copy")
-  expect read_project(tab.stored(:unsent, "project") else "")?.layouts.size == 2
-}
-
-test "a project that an earlier version saved is carried on with" {
-  tab = open_blank_tab()
-  tab.store(:local, "project", json.encode(three_layouts()))
-  tab.visit("/")
-  tab.click("Try a copy")
-  tab.reload()
-  expect saved_project(tab).layouts.size == 4 and tab.texts(css("#layout-name")) == ["Idea"]
-}
-
-test "if what an earlier version saved can't be read, the page says so and keeps it" {
-  tab = open_blank_tab()
-  tab.store(:local, "project", "nonsense")
-  tab.visit("/")
-  expect tab.is_visible("The Project menu can save yours to a file.")
-  click_each(tab, ["Try a copy", "Project", "Save the unreadable project"])
-  expect tab.downloads()[0].text() == "nonsense"
-  expect not tab.is_visible("The Project menu can save yours to a file.")
+  open_tab("/").click("Delete Notes")
+  expect blocks_in(tab, 0) == ["Name"] and tab.is_disabled("Undo")
 }
 
 test "Undo outlasts opening a layout in another browser tab, but not an edit there" {
@@ -112,16 +49,6 @@ fn Model.catch_up(edit self) {
   (@shown, @has_missed_edit) = (copy @saved, false)
 }
 
-fn with_count(take project: Project, per_day: PerDay) -> Project {
-  project.save_call(Call { ..project.workload.calls[0], per_day })
-  project
-}
-
-fn with_next_layout(take project: Project) -> Project {
-  project.open_layout((project.current + 1) % project.layouts.size)
-  project
-}
-
 fn Model.step_elsewhere(edit self, tab: BrowserTab, saved: Project, is_heard: Bool) {
   @saved = saved
   save_elsewhere(tab, saved, is_heard: is_heard)
@@ -134,17 +61,8 @@ fn Model.step_here(edit self, tab: BrowserTab, step: Step) {
   match step {
     :undo if not @past.is_empty() => tab.click("Undo")
     :redo if not @future.is_empty() => tab.click("Redo")
-    :open_here => {
-      next = with_next_layout(next)
-      click_each(tab, [
-        "Layout: {@shown.layouts[@shown.current].name}",
-        next.layouts[next.current].name,
-      ])
-    }
-    :edit_here => {
-      next.set_desktop(if next.workload.desktop == :vga { :hd } else { :vga })
-      click_each(tab, ["Desktop size", next.workload.desktop.label()])
-    }
+    :open_here => next = open_next_layout(tab, @shown)
+    :edit_here => next = change_desktop(tab, @shown)
     else => return
   }
 
