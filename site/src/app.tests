@@ -1,13 +1,46 @@
 import test_tabs { css, open_tab }
 import ./pages {
-  blocks_in, click_each, open_project, open_small, requiring, small_project, tabs_in,
+  blocks_in, click_each, effort_shown, open_project, open_small, requiring, small_project, tabs_in,
 }
 import ./rules/projects { Project, read_project }
+import ./views/suggestions { offers, swap_to_the_end }
 
 with test_tabs
 
 test "a first visit opens the sample" {
   expect tabs_in(open_tab("/"), 0) == ["Customer", "Billing", "Service"]
+}
+
+test "README.md's example runs as shown" {
+  set_time_limit(240s)
+  tab = open_tab("/")
+  tab.resize(1366, 768)
+  expect tab.texts(css("#layout-name")) == ["Today’s screen"] and effort_shown(tab) == "11 min 47 s"
+  expect tab.texts(css(".amount"))
+    == ["195 tab changes", "210 rows scrolled", "287,118 px of travel"]
+
+  tab.click("Record a call")
+  click_each(tab, ["Use Name", "Use Security question", "Billing", "Use Balance", "Use Wrap up"])
+  tab.type("Name of the call", "Check a balance")
+  tab.type("Times a day", "20")
+  tab.click("Save call")
+  expect effort_shown(tab) == "13 min 17 s"
+
+  click_each(tab, ["Try a copy", "Add a requirement"])
+  tab.type("Block", "Greeting script")
+  tab.click("Done")
+  expect offers(tab)[0] == "Account ⇄ Security question: 2 min 53 s"
+  tab.click("Swap Account with Security question")
+  expect effort_shown(tab) == "10 min 24 s"
+  swap_to_the_end(tab)
+  expect effort_shown(tab) == "3 min 54 s"
+
+  tab.click("Compare and export")
+  expect tab.texts(css(".layout-cards :is(h3, strong)"))
+    == ["Today’s screen", "13 min 17 s", "Two long lists", "9 min 30 s", "Idea", "3 min 54 s"]
+  click_each(tab, ["Export the best", "Export Idea", "Breakdown, as a spreadsheet"])
+  expect tab.downloads().map(file => file.name) == ["Idea.html", "Idea.csv"]
+  expect tab.downloads()[1].text().lines().last() == "Whole day,125,28,0,133277,233.52,In all"
 }
 
 test "each pane shows the blocks of its open tab" {

@@ -1,5 +1,5 @@
-// A slow adviser, written from README.md's "Requirements and pins" and "Swap all", who keeps each
-// tab as a list of blocks and asks the slow agent of model.tests what a screen takes.
+// A slow adviser, written from README.md's "Requirements and pins", "Suggestions" and "Swap all",
+// who keeps each tab as a list of blocks and asks model.tests' slow agent what a screen takes.
 import random
 import ./batches { Batch }
 import ./blocks { BlockId }
